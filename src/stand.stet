@@ -1,0 +1,54 @@
+// The input file: the stand's hours, its specialists and the buyers' requests.
+import json { Json }
+import unicode
+import ./hours { Period, SlotMinutes }
+
+pub type Name = Text where not unicode.trim(it).is_empty(), "can't be blank"
+
+// A person with no `available` is there all day.
+pub data Specialist { name: Name, products: List<Name> = [], available: List<Period>? = none }
+pub data Buyer { name: Name, wants: List<Name>, available: List<Period>? = none }
+
+pub type OpeningHours = List<Period>
+  where every i in 1..it.size { it[i - 1].end <= it[i].start }, "must be in order, and not overlap"
+
+pub data Stand {
+  hours: OpeningHours,
+  slot_minutes: SlotMinutes,
+  specialists: List<Specialist>,
+  buyers: List<Buyer>,
+}
+
+pub Stand is Json
+
+// One person who was listed twice would get two cards, whose times could clash.
+pub data ListedTwice { name: Text }
+
+pub ListedTwice is Shown {
+  fn text(self) -> Text { "{@name} is listed twice" }
+}
+
+pub fn Stand.read(source: [u8]) -> Stand {
+  stand = json.decode_strict<Stand>(source)
+  var seen = Set<Text>()
+  for name in stand.names() {
+    if not seen.add(unicode.name_key(name)) { fail ListedTwice { name } }
+  }
+
+  stand
+}
+
+// Lists everyone, with the buyers first. A position here is that person's number everywhere else.
+pub fn Stand.names(self) -> List<Name> {
+  @buyers.map(buyer => buyer.name) + @specialists.map(specialist => specialist.name)
+}
+
+pub fn Stand.slots(self) -> List<Period> { hours.cut_into_slots(@hours, @slot_minutes) }
+
+// Says for each person, and then each slot, whether they're there for the whole of it.
+pub fn Stand.availability(self) -> List<List<Bool>> {
+  slots = @slots()
+  everyone =
+    @buyers.map(buyer => buyer.available) + @specialists.map(specialist => specialist.available)
+  everyone.map(available => slots.map(slot => hours.cover(available else @hours, slot)))
+}

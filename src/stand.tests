@@ -1,0 +1,34 @@
+const sample = `
+  {
+    "hours": ["09:00-10:00", "13:00-13:30"],
+    "slot_minutes": 30,
+    "specialists": [{"name": "李伟", "products": ["lamps"]}],
+    "buyers": [
+      {"name": "Amara", "wants": ["lamps"], "available": ["09:15-18:00"]},
+      {"name": "Bo", "wants": [], "available": []}
+    ]
+  }
+  `
+
+fn refusal(from: Str, to: Str) -> Text {
+  _ = Stand.read(sample.replace(from, to)) catch e { return "{e}" }
+  "accepted"
+}
+
+test "a file says who is there in each slot" {
+  stand = Stand.read(sample)
+  expect stand.names() == ["Amara", "Bo", "李伟"]
+  expect stand.availability() == [[false, true, true], [false, false, false], [true, true, true]]
+}
+
+test "a mistake in the file is named" {
+  expect refusal("Bo", "amara") == "amara is listed twice"
+  expect refusal("Bo", "李伟") == "李伟 is listed twice"
+  expect refusal("Bo", " ") == `"buyers[1].name": can't be blank`
+  expect refusal(": 30", ": 0") == `"slot_minutes": must be 1 to 1440`
+  expect refusal("13:00", "09:30") == `"hours": must be in order, and not overlap`
+  expect refusal("18:00", "08:00")
+    == `"buyers[0].available[0]": must be a period within one day, such as 09:00-12:00`
+  expect refusal("available", "availible")
+    == `"buyers[0]": line 6: availible isn't allowed here. Did you mean available?`
+}
