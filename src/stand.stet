@@ -6,8 +6,8 @@ import ./hours { Period, SlotMinutes }
 pub type Name = Text where not unicode.trim(it).is_empty(), "can't be blank"
 
 // A person with no `available` is there all day.
-pub data Specialist { name: Name, products: List<Name> = [], available: List<Period>? = none }
-pub data Buyer { name: Name, wants: List<Name>, available: List<Period>? = none }
+pub data Specialist { name: Name, products: List<Text> = [], available: List<Period>? = none }
+pub data Buyer { name: Name, wants: List<Text>, available: List<Period>? = none }
 
 pub type OpeningHours = List<Period>
   where every i in 1..it.size { it[i - 1].end <= it[i].start }, "must be in order, and not overlap"
