@@ -78,3 +78,39 @@ pub fn Timetable.cancel(edit self, person: Person, slot: Slot) -> Meeting? {
   @diaries[other][slot] = none
   Meeting.between(person, other)
 }
+
+// Everyone who is linked to `start` by meetings in these two slots. Each person has at most one
+// meeting in each, so they form a path or a ring whose meetings alternate between the slots.
+pub fn Timetable.chain(self, start: Person, one: Slot, other: Slot) -> List<Person> {
+  var people: List<Person> = [start], visited = 0
+  while visited < people.size {
+    person = people[visited]
+    if @diaries[person][one] is some(partner) { people.push_unique(partner) }
+    if @diaries[person][other] is some(partner) { people.push_unique(partner) }
+    visited += 1
+  }
+
+  people
+}
+
+// False if swapping would move someone's meeting to a time when they're away.
+pub fn Timetable.can_swap(self, chain: [Person], one: Slot, other: Slot) -> Bool {
+  chain.all(
+    person => (@is_free(person, one) or @day.is_available(person, other))
+      and (@is_free(person, other) or @day.is_available(person, one))
+  )
+}
+
+// Recolors a chain: its meetings in each of the two slots move to the other.
+pub fn Timetable.swap(edit self, chain: [Person], one: Slot, other: Slot) {
+  for person in chain { @diaries[person].swap(one, other) }
+}
+
+// Frees a person's slot, by swapping it along their chain with a slot that they have spare.
+// Returns false if someone's absence prevents that.
+pub fn Timetable.vacate(edit self, person: Person, slot: Slot, spare: Slot) -> Bool {
+  chain = @chain(person, slot, spare)
+  if not @can_swap(chain, slot, spare) { return false }
+  @swap(chain, slot, spare)
+  true
+}

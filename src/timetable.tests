@@ -26,3 +26,34 @@ test "either person can cancel for both" {
   expect timetable.cancel(each(0, 2), 1) == first
   expect timetable.unbooked() == [first, second] and timetable.length() == 0
 }
+
+// The path 0-3-1-4 alternates between the two slots, and 2 meets 5 apart from it.
+fn with_a_path(absences: [(Int, Int)]) -> Timetable {
+  day = day_of(3, 3, 2, [(0, 3), (1, 3), (1, 4), (2, 5)], absences)
+  var timetable = Timetable.empty(day)
+  for at, slot in [0, 1, 0, 0] { timetable.book(day.meetings[at], slot) }
+  timetable
+}
+
+test "a chain is the same from any of its people" {
+  expect with_a_path([]).chain(each(0, 1, 3, 4), 0, 1).sorted() == [0, 1, 3, 4]
+}
+
+test "a chain can be a ring" {
+  day = day_of(2, 2, 2, [(0, 2), (0, 3), (1, 2), (1, 3)])
+  var timetable = Timetable.empty(day)
+  for at, slot in [0, 1, 1, 0] { timetable.book(day.meetings[at], slot) }
+  expect timetable.chain(0, 0, 1) == [0, 2, 3, 1]
+}
+
+test "vacating a slot moves the whole chain, and nobody else" {
+  var timetable = with_a_path([])
+  expect timetable.vacate(0, slot: 0, spare: 1)
+  expect timetable.diaries == [[none, 3], [3, 4], [5, none], [1, 0], [none, 1], [2, none]]
+}
+
+test "an absence at the far end of a chain stops the swap" {
+  var timetable = with_a_path([(4, 1)])
+  expect not timetable.vacate(0, slot: 0, spare: 1)
+  expect timetable == with_a_path([(4, 1)])
+}
