@@ -1,5 +1,7 @@
 // Days for the other tests to share.
+import random
 import ./day { Day, Meeting }
+import ./timetable { Timetable }
 
 // Each pair is a buyer and a specialist, and each absence is a person and a slot.
 pub fn day_of(
@@ -13,4 +15,57 @@ pub fn day_of(
   for (person, slot) in absences { availability[person][slot] = false }
   meetings = pairs.map(((buyer, specialist)) => Meeting { buyer, specialist })
   Day.of(buyers, slots, availability, meetings) else panic("not a day")
+}
+
+// Each pair meets, and each person is away in each slot, with the given chances.
+pub fn random_day(
+  seed: u64,
+  buyers: Size,
+  specialists: Size,
+  slots: Size,
+  meets: F64,
+  away: F64,
+) -> Day {
+  var rng = random.new(seed), pairs = List<(Int, Int)>(), absences = List<(Int, Int)>()
+  for buyer in 0..buyers {
+    for specialist in buyers..buyers + specialists {
+      if rng.chance(meets) { pairs.push((buyer, specialist)) }
+    }
+  }
+
+  for person in 0..buyers + specialists {
+    for slot in 0..slots {
+      if rng.chance(away) { absences.push((person, slot)) }
+    }
+  }
+
+  rng.shuffle(edit pairs)
+  day_of(buyers, specialists, slots, pairs, absences)
+}
+
+// The old rule, without the trip to Python.
+pub fn earliest_first(day: Day) -> Timetable {
+  var timetable = Timetable.empty(day)
+  for meeting in day.meetings {
+    for slot in 0..day.slot_count {
+      if timetable.can_book(meeting, slot) {
+        timetable.book(meeting, slot)
+        break
+      }
+    }
+  }
+
+  timetable
+}
+
+// Reads the diaries directly, so that it relies on none of Timetable's methods.
+pub fn expect_valid(timetable: Timetable, day: Day) {
+  for meeting in day.meetings {
+    slot = timetable.diaries[meeting.buyer].find(meeting.specialist) else panic("a meeting is lost")
+    expect timetable.diaries[meeting.specialist][slot] == meeting.buyer
+    expect day.availability[meeting.buyer][slot] and day.availability[meeting.specialist][slot]
+  }
+
+  entries = timetable.diaries.sum(diary => diary.count(entry => entry is not none))
+  expect entries == 2 * day.meetings.size
 }

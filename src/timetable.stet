@@ -79,6 +79,13 @@ pub fn Timetable.cancel(edit self, person: Person, slot: Slot) -> Meeting? {
   Meeting.between(person, other)
 }
 
+// Cancels every meeting that isn't in the first `limit` slots.
+pub fn Timetable.cancel_from(edit self, limit: Size) {
+  for edit diary in @diaries {
+    for slot in limit..diary.size { diary[slot] = none }
+  }
+}
+
 // Everyone who is linked to `start` by meetings in these two slots. Each person has at most one
 // meeting in each, so they form a path or a ring whose meetings alternate between the slots.
 pub fn Timetable.chain(self, start: Person, one: Slot, other: Slot) -> List<Person> {

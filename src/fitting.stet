@@ -1,0 +1,88 @@
+// Fits every meeting into as few slots as it can.
+//
+// If everyone is there all day, a chain can always make room, as in König's edge coloring theorem.
+// With absences the problem is NP-hard, so when no chain helps, a meeting bumps others out of a
+// slot and they look for new ones.
+import random { Rng }
+import ./day { Meeting, Person, Slot }
+import ./timetable { Timetable }
+
+// How long to search before giving up on a number of slots.
+const bumps_per_meeting = 500
+
+// Returns none if it finds no way to book every meeting.
+pub fn tighten(start: Timetable) -> Timetable? {
+  var best = try fit_within(start, start.day.slot_count)
+  fewest = start.day.heaviest_load()
+  while best.length() > fewest { best = fit_within(best, best.length() - 1) else break }
+  best
+}
+
+// Books every meeting in the first `limit` slots, or returns none.
+fn fit_within(take timetable: Timetable, limit: Size) -> Timetable? {
+  timetable.cancel_from(limit)
+
+  // The seed is fixed, so that the same requests always give the same cards.
+  var pending = timetable.unbooked(), rng = random.new(1), bumps = 0
+  while pending.pop() is some(meeting) {
+    if make_room(edit timetable, meeting, limit) is some(slot) {
+      timetable.book(meeting, slot)
+      continue
+    }
+
+    if bumps == bumps_per_meeting * timetable.day.meetings.size { return none }
+    bumps += 1
+    slot = try slot_to_take(timetable, meeting, limit, edit rng)
+    if timetable.cancel(meeting.buyer, slot) is some(bumped) { pending.push(bumped) }
+    if timetable.cancel(meeting.specialist, slot) is some(bumped) { pending.push(bumped) }
+    timetable.book(meeting, slot)
+  }
+
+  timetable
+}
+
+// Finds a slot that both people have free, by swapping a chain if need be.
+fn make_room(edit timetable: Timetable, meeting: Meeting, limit: Size) -> Slot? {
+  for slot in 0..limit {
+    if timetable.can_book(meeting, slot) { return slot }
+  }
+
+  for slot in 0..limit {
+    if not timetable.day.allows(meeting, slot) { continue }
+    if timetable.is_free(meeting.buyer, slot) {
+      if move_aside(edit timetable, meeting.specialist, slot, limit) { return slot }
+    } else if timetable.is_free(meeting.specialist, slot) {
+      if move_aside(edit timetable, meeting.buyer, slot, limit) { return slot }
+    }
+  }
+
+  none
+}
+
+// Frees a person's slot, trying each of their spare slots in turn.
+fn move_aside(edit timetable: Timetable, person: Person, slot: Slot, limit: Size) -> Bool {
+  for spare in 0..limit {
+    is_spare = timetable.is_free(person, spare) and timetable.day.is_available(person, spare)
+    if is_spare and timetable.vacate(person, slot, spare) { return true }
+  }
+
+  false
+}
+
+// Prefers a slot where just one meeting is in the way, so that the pending ones don't multiply. But
+// now and then it picks any, since some timetables can't be reached otherwise.
+fn slot_to_take(timetable: Timetable, meeting: Meeting, limit: Size, edit rng: Rng) -> Slot? {
+  var allowed = List<Slot>()
+  for slot in 0..limit {
+    if timetable.day.allows(meeting, slot) { allowed.push(slot) }
+  }
+
+  half_free = allowed.filter(
+    slot => timetable.is_free(meeting.buyer, slot) or timetable.is_free(meeting.specialist, slot)
+  )
+  if half_free.is_empty() or rng.below(5) == 0 {
+    rng.choice(allowed)
+  } else {
+    rng.choice(half_free)
+  }
+}

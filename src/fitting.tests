@@ -1,0 +1,86 @@
+import ./day { Day }
+import ./samples { day_of, earliest_first, expect_valid, random_day }
+
+test "three slots become two" {
+  start = earliest_first(day_of(3, 2, 5, [(0, 3), (1, 4), (2, 3), (2, 4)]))
+  expect start.length() == 3 and (try tighten(start)).length() == 2
+}
+
+test "a buyer who leaves early gets the slot that the old rule gave away" {
+  start = earliest_first(day_of(2, 1, 2, [(0, 2), (1, 2)], absences: [(1, 1)]))
+  expect start.unbooked().size == 1
+  expect (try tighten(start)).diaries[2] == [1, 0]
+}
+
+test "with no absences, a day needs just the busiest person's slots" (seed: u64) {
+  (buyers, specialists, meets) = each((0, 0, 0.0), (9, 9, 1.0), (12, 10, 0.7), (4, 15, 0.5))
+  busiest = random_day(seed, buyers, specialists, 0, meets, away: 0.0).heaviest_load()
+  day = random_day(seed, buyers, specialists, busiest + each(0, 9), meets, away: 0.0)
+  tight = try tighten(earliest_first(day))
+  expect_valid(tight, day)
+  expect tight.length() == busiest
+}
+
+// Tries every slot for every meeting. `slots` has those of the meetings that are placed so far.
+fn can_fit(day: Day, limit: Int, slots: [Int]) -> Bool {
+  next = day.meetings.get(slots.size) else return true
+  for slot in 0..limit {
+    var is_open = day.availability[next.buyer][slot] and day.availability[next.specialist][slot]
+    for at, taken in slots {
+      placed = day.meetings[at]
+      if taken == slot and (placed.buyer == next.buyer or placed.specialist == next.specialist) {
+        is_open = false
+      }
+    }
+
+    if is_open and can_fit(day, limit, slots + [slot]) { return true }
+  }
+
+  false
+}
+
+fn shortest_possible(day: Day) -> Size? {
+  for limit in 0..=day.slot_count {
+    if can_fit(day, limit, []) { return limit }
+  }
+
+  none
+}
+
+test "with absences, small days are as short as an exhaustive search makes them" {
+  for seed in 0..2_000 {
+    day = random_day(u64(seed), 4, 4, 5, meets: 0.6, away: 0.2)
+    tight = tighten(earliest_first(day))
+    if tight is some(found) { expect_valid(found, day) }
+    expect tight?.length() == shortest_possible(day)
+  }
+}
+
+// Builds a day around a timetable that keeps the specialists 90% busy. Each buyer stays for just
+// eight slots.
+fn crowded_day(seed: u64) -> Day {
+  (buyers, specialists, slots, stay) = (60, 10, 24, 8)
+  var rng = random.new(seed), pairs = List<(Int, Int)>(), absences = List<(Int, Int)>()
+  arrivals = List.filled_by(buyers, _ => rng.between(-4, slots - 4).clamp(0, slots - stay))
+  for slot in 0..slots {
+    var idle = List<Int>()
+    for buyer, arrival in arrivals {
+      if arrival <= slot < arrival + stay { idle.push(buyer) } else { absences.push((buyer, slot)) }
+    }
+
+    rng.shuffle(edit idle)
+    for specialist in buyers..buyers + specialists {
+      at = idle.find_where(buyer => not pairs.has((buyer, specialist))) else continue
+      if rng.chance(0.9) { pairs.push((idle.remove(at), specialist)) }
+    }
+  }
+
+  day_of(buyers, specialists, slots, pairs.sorted(), absences)
+}
+
+test "a crowded day of short visits is fitted, where the old rule fails" {
+  day = crowded_day(u64(each(0..100)))
+  start = earliest_first(day)
+  expect not start.unbooked().is_empty()
+  expect_valid(try tighten(start), day)
+}
