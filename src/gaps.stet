@@ -1,0 +1,66 @@
+// Reduces the time that buyers wait between their meetings, by swapping chains within the day's
+// length.
+import random
+import ./day { Person, Slot }
+import ./timetable { Timetable }
+
+// How long to search while anyone still waits.
+const tries_per_meeting = 1_000
+
+// The empty slots between a diary's first and last meetings, apart from those when its owner is
+// away.
+pub fn idle_slots(diary: [Person?], availability: [Bool]) -> Size {
+  var idle: Size = 0, gap: Size = 0, has_started = false
+  for slot, entry in diary {
+    if entry is not none {
+      idle += gap
+      gap = 0
+      has_started = true
+    } else if has_started and availability[slot] {
+      gap += 1
+    }
+  }
+
+  idle
+}
+
+// Specialists are at the stand anyway, so only buyers count as waiting.
+pub fn waiting(timetable: Timetable, person: Person) -> Size {
+  if not timetable.day.is_buyer(person) { return 0 }
+  idle_slots(timetable.diaries[person], timetable.day.availability[person])
+}
+
+pub fn total_waiting(timetable: Timetable) -> Int {
+  var total = 0
+  for person in 0..timetable.day.person_count() { total += waiting(timetable, person) }
+  total
+}
+
+// Tries moving random meetings to random slots. The seed is fixed, so that the same requests always
+// give the same cards.
+pub fn reduce(edit timetable: Timetable) {
+  length = timetable.length()
+  var rng = random.new(1), remaining = total_waiting(timetable)
+  for _ in 0..tries_per_meeting * timetable.day.meetings.size {
+    if remaining == 0 { return }
+    meeting = timetable.day.meetings[rng.below(timetable.day.meetings.size)]
+    slot = timetable.diaries[meeting.buyer].find(meeting.specialist)
+      else panic("every meeting is booked")
+    remaining -= try_swap(edit timetable, meeting.buyer, slot, rng.below(length))
+  }
+}
+
+// Swaps a buyer's chain unless that adds waiting, and returns the slots that it saved. A swap that
+// saves nothing is kept too, since it often opens the way for one that does.
+fn try_swap(edit timetable: Timetable, buyer: Person, one: Slot, other: Slot) -> Int {
+  chain = timetable.chain(buyer, one, other)
+  if not timetable.can_swap(chain, one, other) { return 0 }
+
+  before = chain.sum(person => waiting(timetable, person))
+  timetable.swap(chain, one, other)
+  saved = before - chain.sum(person => waiting(timetable, person))
+  if saved >= 0 { return saved }
+
+  timetable.swap(chain, one, other)
+  0
+}
