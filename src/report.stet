@@ -1,0 +1,91 @@
+// The appointment cards, and the comparison with the old rule.
+import printf
+import unicode
+import ./day { Meeting, Person }
+import ./gaps
+import ./hours
+import ./stand { Stand }
+import ./timetable { Timetable }
+
+// A card for each buyer and then each specialist, with a blank line between them.
+pub fn cards(stand: Stand, timetable: Timetable, topics: Map<Meeting, List<Text>>) -> Text {
+  names = stand.names()
+  slots = stand.slots()
+  var all = List<Text>()
+  for person, diary in timetable.diaries {
+    var rows = List<List<Text>>()
+    for slot, entry in diary {
+      other = entry else continue
+      meeting = Meeting.between(person, other)
+      asked = topics.get(meeting) else panic("every meeting has topics")
+      rows.push(["  {slots[slot]}", names[other], products(asked, names[meeting.specialist])])
+    }
+
+    role = if timetable.day.is_buyer(person) { "Buyer" } else { "Specialist" }
+    body = if rows.is_empty() { "  No meetings\n" } else { unicode.format_table(rows, []) }
+    all.push("{role}: {printf.replace_control_chars(names[person])}\n{body}")
+  }
+
+  all.join("\n")
+}
+
+// Leaves out a request for the specialist by name, which the card already shows.
+fn products(topics: [Text], specialist: Str) -> Text {
+  topics.filter(topic => unicode.name_key(topic) != unicode.name_key(specialist)).join(", ")
+}
+
+pub fn comparison(stand: Stand, before: Timetable, after: Timetable) -> Text {
+  busiest = after.day.heaviest_load().with_noun("meeting")
+  "{by_buyer(stand, before, after)}\n{totals(stand, before, after)}\nThe busiest person has {busiest}.\n"
+}
+
+fn by_buyer(stand: Stand, before: Timetable, after: Timetable) -> Text {
+  var rows: List<List<Text>> = [["Buyer", "Old finish", "New finish", "Old wait", "New wait"]]
+  for person, buyer in stand.buyers {
+    rows.push([
+      buyer.name,
+      buyer_finish(stand, before, person),
+      buyer_finish(stand, after, person),
+      minutes(stand, gaps.waiting(before, person)),
+      minutes(stand, gaps.waiting(after, person)),
+    ])
+  }
+
+  unicode.format_table(rows, [:left, :right, :right, :right, :right])
+}
+
+fn totals(stand: Stand, before: Timetable, after: Timetable) -> Text {
+  rows: List<List<Text>> = [
+    ["Whole day", "Old", "New"],
+    ["Meetings booked", booked(before), booked(after)],
+    ["Slots", "{before.length()}", "{after.length()}"],
+    ["Finish", finish(stand, before.length()), finish(stand, after.length())],
+    [
+      "Buyers' waiting",
+      minutes(stand, gaps.total_waiting(before)),
+      minutes(stand, gaps.total_waiting(after)),
+    ],
+  ]
+
+  unicode.format_table(rows, [:left, :right, :right])
+}
+
+fn booked(timetable: Timetable) -> Text {
+  requested = timetable.day.meetings.size
+  "{requested - timetable.unbooked().size} of {requested}"
+}
+
+// A buyer who is left without a meeting hasn't finished, so no time is shown for them.
+fn buyer_finish(stand: Stand, timetable: Timetable, buyer: Person) -> Text {
+  diary = timetable.diaries[buyer]
+  missed = timetable.day.load(buyer) - diary.count(entry => entry is not none)
+  if missed > 0 { return "{missed} unbooked" }
+  finish(stand, diary.find_last_where(entry => entry is not none).map(last => last + 1) else 0)
+}
+
+// The time at which the first `length` slots are over.
+fn finish(stand: Stand, length: Size) -> Text {
+  if length == 0 { "-" } else { hours.clock(stand.slots()[length - 1].end) }
+}
+
+fn minutes(stand: Stand, slots: Int) -> Text { "{slots * stand.slot_minutes} min" }

@@ -1,0 +1,62 @@
+import ./baseline { Baseline }
+import ./fitting
+
+const sample = `
+  {
+    "hours": ["09:00-10:00", "13:00-14:00"],
+    "slot_minutes": 30,
+    "specialists": [
+      {"name": "李伟", "products": ["lamps", "bulbs"]},
+      {"name": "Wang Fang", "available": ["13:00-14:00"]}
+    ],
+    "buyers": [
+      {"name": "Amara", "wants": ["lamps", "bulbs", "wang fang"]},
+      {"name": "Bo", "wants": ["lamps"], "available": ["09:00-09:30"]},
+      {"name": "C\ny", "wants": []}
+    ]
+  }
+  `
+
+test "cards line up Chinese names, and a name can't add a line" {
+  stand = Stand.read(sample)
+  Baseline { timetable, topics } = Baseline.of(stand)
+  expect cards(stand, try fitting.tighten(timetable), topics) == """
+    Buyer: Amara
+      09:30-10:00  李伟       lamps, bulbs
+      13:00-13:30  Wang Fang
+
+    Buyer: Bo
+      09:00-09:30  李伟  lamps
+
+    Buyer: C�y
+      No meetings
+
+    Specialist: 李伟
+      09:00-09:30  Bo     lamps
+      09:30-10:00  Amara  lamps, bulbs
+
+    Specialist: Wang Fang
+      13:00-13:30  Amara
+
+    """
+}
+
+test "the comparison shows what the old rule left out, and lunch isn't waiting" {
+  stand = Stand.read(sample)
+  before = Baseline.of(stand).timetable
+  expect comparison(stand, before, try fitting.tighten(before)) == """
+    Buyer  Old finish  New finish  Old wait  New wait
+    Amara       13:30       13:30    30 min     0 min
+    Bo     1 unbooked       09:30     0 min     0 min
+    C�y             -           -     0 min     0 min
+
+    Whole day           Old     New
+    Meetings booked  2 of 3  3 of 3
+    Slots                 3       3
+    Finish            13:30   13:30
+    Buyers' waiting  30 min   0 min
+
+    The busiest person has 2 meetings.
+
+    """
+}
