@@ -14,7 +14,7 @@ const bumps_per_meeting = 500
 pub fn tighten(start: Timetable) -> Timetable? {
   var best = try fit_within(start, start.day.slot_count)
   fewest = start.day.heaviest_load()
-  while best.length() > fewest { best = fit_within(best, best.length() - 1) else break }
+  while best.length() > fewest { best = fit_within(copy best, best.length() - 1) else break }
   best
 }
 

@@ -1,0 +1,63 @@
+// These tests run the real main, and the real Python module, on a simulated machine.
+import server/scenarios { CommandResult, run_command }
+
+const sample = `
+  {
+    "hours": ["09:00-12:00"],
+    "slot_minutes": 20,
+    "specialists": [{"name": "Li", "products": ["lamps"]}, {"name": "Wu", "products": ["pumps"]}],
+    "buyers": [
+      {"name": "Amara", "wants": ["lamps"]},
+      {"name": "Bo", "wants": ["pumps"]},
+      {"name": "Cy", "wants": ["Li", "Wu"]}
+    ]
+  }
+  `
+
+fn with_tool(scene: fn()) {
+  scenarios.run(main, autostart: false, files: [("day.json", sample)], scene)
+}
+
+fn run_changed(from: Str, to: Str) -> CommandResult {
+  run_command("", input: sample.replace(from, to))
+}
+
+fn refusal(exit_code: u8, message: Str) -> CommandResult {
+  CommandResult { exit_code, stderr: "fair: {message}\n" }
+}
+
+test "a file and standard input give the same cards, in a shorter day" with scenarios {
+  with_tool(() => {
+    output = run_command("day.json").stdout
+    expect output.starts_with("Buyer: Amara\n")
+      and output.contains("Finish            10:00   09:40\n")
+    expect run_command("", input: sample) == CommandResult { stdout: output }
+  })
+}
+
+test "a day with nobody in it takes no slots" with scenarios {
+  with_tool(() => {
+    ran = run_command(
+      "",
+      input: `{"hours": [], "slot_minutes": 5, "specialists": [], "buyers": []}`,
+    )
+    expect ran.exit_code == 0 and ran.stdout.contains("Slots                 0       0\n")
+  })
+}
+
+test "a mistake in the input prints no cards" with scenarios {
+  with_tool(() => {
+    expect run_command("x") == refusal(2, `"x": no such file or folder`)
+    expect run_changed("Bo", "Cy") == refusal(2, "Cy is listed twice")
+    expect run_changed(`"Wu"]`, `"tea"]`)
+      == refusal(2, `Cy asks for "tea", which isn't a specialist or a product`)
+    expect run_changed(`"products": ["pumps"`, `"products": ["lamps"`)
+      == refusal(2, `Amara asks for "lamps", which could mean Li or Wu`)
+  })
+}
+
+test "meetings that don't fit print no cards" with scenarios {
+  with_tool(() => {
+    expect run_changed("12:00", "09:20") == refusal(1, "found no way to fit every meeting")
+  })
+}
