@@ -6,6 +6,7 @@ import cli
 import io
 import system
 import ./baseline { BadRequest, Baseline, WrongAnswer }
+import ./obstacle { Obstacle }
 import ./plan
 import ./report
 import ./stand { Stand }
@@ -33,8 +34,13 @@ fn run(options: Options) {
     }
   }
 
-  after =
-    plan.improve(before.timetable) else fail Failure.no_fit("found no way to fit every meeting")
+  if Obstacle.find(before.timetable.day) is some(reason) {
+    fail Failure.no_fit(reason.describe(stand.names()))
+  }
+
+  after = plan.improve(before.timetable) else fail Failure.no_fit(
+    "found no way to fit every meeting into the hours when people are there"
+  )
   cards = report.cards(stand, after, before.topics)
   comparison = report.comparison(stand, before.timetable, after)
   io.write_stdout("{cards}\n{comparison}") catch e {

@@ -58,6 +58,18 @@ test "a mistake in the input prints no cards" with scenarios {
 
 test "meetings that don't fit print no cards" with scenarios {
   with_tool(() => {
-    expect run_changed("12:00", "09:20") == refusal(1, "found no way to fit every meeting")
+    expect run_changed("12:00", "09:20")
+      == refusal(1, "Cy has 2 meetings, but only 1 slot for them")
+    expect run_changed(`"Bo"`, `"Bo", "available": ["14:00-15:00"]`)
+      == refusal(1, "Bo and Wu have no slot in common")
+
+    // Amara and Bo take the first slot, which leaves Cy just the second for both specialists.
+    early = `, "available": ["09:00-09:20"]`
+    tangled = sample
+      .replace("12:00", "09:40")
+      .replace(`"Amara"`, `"Amara"` + early)
+      .replace(`"Bo"`, `"Bo"` + early)
+    expect run_command("", input: tangled)
+      == refusal(1, "found no way to fit every meeting into the hours when people are there")
   })
 }

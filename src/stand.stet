@@ -39,7 +39,7 @@ pub fn Stand.read(source: [u8]) -> Stand {
 }
 
 // Lists everyone, with the buyers first. A position here is that person's number everywhere else.
-pub fn Stand.names(self) -> List<Name> {
+pub fn Stand.names(self) -> List<Text> {
   @buyers.map(buyer => buyer.name) + @specialists.map(specialist => specialist.name)
 }
 
