@@ -53,6 +53,12 @@ pub fn Day.person_count(self) -> Size { @availability.size }
 pub fn Day.is_buyer(self, person: Person) -> Bool { person < @buyer_count }
 pub fn Day.is_available(self, person: Person, slot: Slot) -> Bool { @availability[person][slot] }
 
+pub spec fn Day.has_no_absences(self) -> Bool {
+  every person in 0..@availability.size {
+    every slot in 0..@slot_count { @availability[person][slot] }
+  }
+}
+
 pub fn Day.allows(self, meeting: Meeting, slot: Slot) -> Bool {
   @is_available(meeting.buyer, slot) and @is_available(meeting.specialist, slot)
 }

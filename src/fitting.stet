@@ -4,6 +4,7 @@
 // With absences the problem is NP-hard, so when no chain helps, a meeting bumps others out of a
 // slot and they look for new ones.
 import random { Rng }
+import ./counting
 import ./day { Meeting, Person, Slot }
 import ./timetable { Timetable }
 
@@ -12,19 +13,51 @@ const bumps_per_meeting = 500
 
 // Returns none if it finds no way to book every meeting.
 pub fn tighten(start: Timetable) -> Timetable? {
+  claim if result is some(tight) { identical(tight.day, start.day) and tight.is_complete() }
+  claim if start.is_complete() { result is some(tight) and tight.length() <= start.length() }
+  claim if start.day.has_no_absences() and start.day.heaviest_load() <= start.day.slot_count {
+    result is some(tight) and tight.length() <= start.day.heaviest_load()
+  }
+
   var best = try fit_within(start, start.day.slot_count)
   fewest = start.day.heaviest_load()
-  while best.length() > fewest { best = fit_within(copy best, best.length() - 1) else break }
+  while best.length() > fewest {
+    invariant identical(best.day, start.day) and best.is_complete()
+    invariant if start.is_complete() { best.length() <= start.length() }
+
+    best = fit_within(best, best.length() - 1) else break
+  }
+
   best
 }
 
 // Books every meeting in the first `limit` slots, or returns none.
-fn fit_within(take timetable: Timetable, limit: Size) -> Timetable? {
+fn fit_within(start: Timetable, limit: Size) -> Timetable? {
+  require limit <= start.day.slot_count
+  claim if result is some(fitted) {
+    identical(fitted.day, start.day) and fitted.is_complete() and fitted.is_within(limit)
+  }
+
+  claim if start.is_complete() and start.is_within(limit) {
+    result is some(fitted) and fitted.diaries == start.diaries
+  }
+
+  claim if start.day.has_no_absences() and start.day.heaviest_load() <= limit { result is not none }
+
+  var timetable = copy start
   timetable.cancel_from(limit)
 
   // The seed is fixed, so that the same requests always give the same cards.
   var pending = timetable.unbooked(), rng = random.new(1), bumps = 0
   while pending.pop() is some(meeting) {
+    invariant identical(timetable.day, start.day) and timetable.is_within(limit)
+    invariant pending.all_distinct(each => each)
+    invariant every each in pending { timetable.day.meetings.has(each) }
+    invariant every each in timetable.day.meetings { pending.has(each) != timetable.has(each) }
+    invariant if start.is_complete() and start.is_within(limit) {
+      timetable.diaries == start.diaries
+    }
+
     if make_room(edit timetable, meeting, limit) is some(slot) {
       timetable.book(meeting, slot)
       continue
@@ -43,11 +76,32 @@ fn fit_within(take timetable: Timetable, limit: Size) -> Timetable? {
 
 // Finds a slot that both people have free, by swapping a chain if need be.
 fn make_room(edit timetable: Timetable, meeting: Meeting, limit: Size) -> Slot? {
+  proved require timetable.day.meetings.has(meeting) and not timetable.has(meeting)
+  proved require limit <= timetable.day.slot_count and timetable.is_within(limit)
+  claim timetable.rearranges(old timetable) and timetable.is_within(limit)
+  claim if result is some(slot) { slot < limit and timetable.can_book(meeting, slot) }
+  claim if timetable.day.has_no_absences() and timetable.day.heaviest_load() <= limit {
+    result is not none
+  }
+
+  prove if timetable.day.heaviest_load() <= limit {
+    (any slot in 0..limit { timetable.is_free(meeting.buyer, slot) })
+      and (any slot in 0..limit { timetable.is_free(meeting.specialist, slot) })
+  } by {
+    counting.has_free_slot(timetable, meeting, meeting.buyer, limit)
+    counting.has_free_slot(timetable, meeting, meeting.specialist, limit)
+  }
+
   for slot in 0..limit {
     if timetable.can_book(meeting, slot) { return slot }
   }
 
   for slot in 0..limit {
+    invariant identical(timetable, old timetable)
+    invariant if timetable.day.has_no_absences() and timetable.day.heaviest_load() <= limit {
+      every earlier in 0..slot { not timetable.is_free(meeting.buyer, earlier) }
+    }
+
     if not timetable.day.allows(meeting, slot) { continue }
     if timetable.is_free(meeting.buyer, slot) {
       if move_aside(edit timetable, meeting.specialist, slot, limit) { return slot }
@@ -61,7 +115,26 @@ fn make_room(edit timetable: Timetable, meeting: Meeting, limit: Size) -> Slot? 
 
 // Frees a person's slot, trying each of their spare slots in turn.
 fn move_aside(edit timetable: Timetable, person: Person, slot: Slot, limit: Size) -> Bool {
+  proved require person < timetable.diaries.size
+    and slot < limit <= timetable.day.slot_count
+    and timetable.is_within(limit)
+  claim timetable.rearranges(old timetable) and timetable.is_within(limit)
+  claim if result {
+    timetable.has_made_room(old timetable, person, slot)
+  } else {
+    identical(timetable, old timetable)
+  }
+
+  claim if timetable.day.has_no_absences() and not result {
+    every spare in 0..limit { not timetable.is_free(person, spare) }
+  }
+
   for spare in 0..limit {
+    invariant identical(timetable, old timetable)
+    invariant if timetable.day.has_no_absences() {
+      every earlier in 0..spare { not timetable.is_free(person, earlier) }
+    }
+
     is_spare = timetable.is_free(person, spare) and timetable.day.is_available(person, spare)
     if is_spare and timetable.vacate(person, slot, spare) { return true }
   }
@@ -72,6 +145,8 @@ fn move_aside(edit timetable: Timetable, person: Person, slot: Slot, limit: Size
 // Prefers a slot where just one meeting is in the way, so that the pending ones don't multiply. But
 // now and then it picks any, since some timetables can't be reached otherwise.
 fn slot_to_take(timetable: Timetable, meeting: Meeting, limit: Size, edit rng: Rng) -> Slot? {
+  claim if result is some(slot) { slot < limit and timetable.day.allows(meeting, slot) }
+
   var allowed = List<Slot>()
   for slot in 0..limit {
     if timetable.day.allows(meeting, slot) { allowed.push(slot) }

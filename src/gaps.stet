@@ -39,9 +39,14 @@ pub fn total_waiting(timetable: Timetable) -> Int {
 // Tries moving random meetings to random slots. The seed is fixed, so that the same requests always
 // give the same cards.
 pub fn reduce(edit timetable: Timetable) {
+  proved require timetable.is_complete()
+  claim timetable.rearranges(old timetable) and timetable.length() <= (old timetable).length()
+
   length = timetable.length()
   var rng = random.new(1), remaining = total_waiting(timetable)
   for _ in 0..tries_per_meeting * timetable.day.meetings.size {
+    invariant timetable.rearranges(old timetable) and timetable.is_within(length)
+
     if remaining == 0 { return }
     meeting = timetable.day.meetings[rng.below(timetable.day.meetings.size)]
     slot = timetable.diaries[meeting.buyer].find(meeting.specialist)
@@ -53,6 +58,13 @@ pub fn reduce(edit timetable: Timetable) {
 // Swaps a buyer's chain unless that adds waiting, and returns the slots that it saved. A swap that
 // saves nothing is kept too, since it often opens the way for one that does.
 fn try_swap(edit timetable: Timetable, buyer: Person, one: Slot, other: Slot) -> Int {
+  claim timetable.rearranges(old timetable)
+  claim every limit: Int {
+    if one < limit and other < limit and (old timetable).is_within(limit) {
+      timetable.is_within(limit)
+    }
+  }
+
   chain = timetable.chain(buyer, one, other)
   if not timetable.can_swap(chain, one, other) { return 0 }
 

@@ -1,4 +1,5 @@
 // The new rule, from start to end.
+import ./counting
 import ./fitting
 import ./gaps
 import ./timetable { Timetable }
@@ -6,7 +7,39 @@ import ./timetable { Timetable }
 // Tightens the old rule's timetable, and then closes its gaps. Returns none if it finds no way to
 // book every meeting.
 pub fn improve(start: Timetable) -> Timetable? {
+  // Every requested meeting is in both people's diaries exactly once.
+  claim if result is some(plan) {
+    identical(plan.day, start.day) and every meeting in start.day.meetings {
+      plan.diaries[meeting.buyer].count(entry => entry == meeting.specialist) == 1
+        and plan.diaries[meeting.specialist].count(entry => entry == meeting.buyer) == 1
+    }
+  }
+
+  // With no absences, it uses one slot for each of the busiest person's meetings, from the day's
+  // start.
+  claim if start.day.has_no_absences() and start.day.heaviest_load() <= start.day.slot_count {
+    result is some(plan) and every slot in 0..start.day.slot_count {
+      (any person in 0..plan.diaries.size { not plan.is_free(person, slot) })
+        == (slot < start.day.heaviest_load())
+    }
+  }
+
+  // If the old rule booked everything, so does this, and it finishes no later.
+  claim if start.is_complete() { result is some(plan) and plan.length() <= start.length() }
+
   var timetable = try fitting.tighten(start)
   gaps.reduce(edit timetable)
+
+  spec busiest = timetable.day.heaviest_load()
+  prove every person in 0..timetable.diaries.size {
+    if timetable.is_within(busiest)
+        and timetable.day.load(person) == busiest
+        and busiest <= timetable.day.slot_count {
+      every slot in 0..busiest { not timetable.is_free(person, slot) }
+    }
+  } by {
+    counting.fills_slots(timetable, person, busiest)
+  }
+
   timetable
 }

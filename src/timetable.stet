@@ -31,7 +31,33 @@ pub type Timetable { pub readonly day: Frozen<Day>, pub readonly diaries: List<L
     }
   }
 
+// A diary has one entry for each slot, so a clash could only be two people expecting the same
+// third.
+pub proof fn nobody_is_double_booked(timetable: Timetable, one: Person, other: Person, slot: Slot) {
+  require one < other < timetable.diaries.size and slot < timetable.day.slot_count
+  claim if timetable.diaries[one][slot] is some(third) { timetable.diaries[other][slot] != third }
+}
+
+pub spec fn Timetable.is_complete(self) -> Bool {
+  every meeting in @day.meetings { @has(meeting) }
+}
+
+// Nothing is booked after the first `limit` slots.
+pub spec fn Timetable.is_within(self, limit: Int) -> Bool {
+  every person in 0..@diaries.size {
+    every slot in 0..@day.slot_count { slot < limit or @diaries[person][slot] is none }
+  }
+}
+
+// The same meetings are booked, though perhaps at other times.
+pub spec fn Timetable.rearranges(self, other: Timetable) -> Bool {
+  identical(@day, other.day)
+    and every meeting in @day.meetings { @has(meeting) == other.has(meeting) }
+}
+
 pub fn Timetable.empty(day: Day) -> Timetable {
+  claim result.day.meetings == day.meetings and result.is_within(0)
+
   diary = List<Person?>.filled(day.slot_count, none)
   Timetable { day: Frozen.of(day), diaries: List.filled(day.person_count(), diary) }
 }
@@ -57,6 +83,9 @@ pub fn Timetable.can_book(self, meeting: Meeting, slot: Slot) -> Bool {
 
 // The number of slots from the start of the day to the end of its last meeting.
 pub fn Timetable.length(self) -> Size {
+  claim result <= @day.slot_count and @is_within(result)
+  claim result == 0 or not @is_within(result - 1)
+
   for slot in reverse 0..@day.slot_count {
     if @diaries.any(diary => diary[slot] is not none) { return slot + 1 }
   }
@@ -66,6 +95,11 @@ pub fn Timetable.length(self) -> Size {
 
 pub fn Timetable.book(edit self, meeting: Meeting, slot: Slot) {
   proved require @day.meetings.has(meeting) and not @has(meeting) and @can_book(meeting, slot)
+  claim identical(@day, old @day)
+  claim every other in @day.meetings { @has(other) == (other == meeting or (old self).has(other)) }
+  claim every limit: Int {
+    if slot < limit and (old self).is_within(limit) { @is_within(limit) }
+  }
 
   @diaries[meeting.buyer][slot] = meeting.specialist
   @diaries[meeting.specialist][slot] = meeting.buyer
@@ -73,6 +107,12 @@ pub fn Timetable.book(edit self, meeting: Meeting, slot: Slot) {
 
 // Frees a person's slot, and returns the meeting that was in it.
 pub fn Timetable.cancel(edit self, person: Person, slot: Slot) -> Meeting? {
+  claim identical(@day, old @day) and @is_free(person, slot)
+  claim if result is some(meeting) { @day.meetings.has(meeting) and (old self).has(meeting) }
+  claim every meeting in @day.meetings {
+    @has(meeting) == (result != meeting and (old self).has(meeting))
+  }
+
   other = try @diaries[person][slot]
   @diaries[person][slot] = none
   @diaries[other][slot] = none
@@ -81,16 +121,66 @@ pub fn Timetable.cancel(edit self, person: Person, slot: Slot) -> Meeting? {
 
 // Cancels every meeting that isn't in the first `limit` slots.
 pub fn Timetable.cancel_from(edit self, limit: Size) {
-  for edit diary in @diaries {
-    for slot in limit..diary.size { diary[slot] = none }
-  }
+  claim identical(@day, old @day) and @is_within(limit)
+  claim if (old self).is_within(limit) { @diaries == old @diaries }
+
+  @diaries = @diaries.map(diary => cleared_from(diary, limit))
+}
+
+fn cleared_from(diary: [Person?], limit: Size) -> List<Person?> {
+  List.filled_by(diary.size, slot => if slot < limit { diary[slot] } else { none })
+}
+
+// Nobody is listed twice, and nobody meets an outsider in either slot.
+pub spec fn Timetable.is_closed(self, people: [Person], one: Slot, other: Slot) -> Bool {
+  one < @day.slot_count
+    and other < @day.slot_count
+    and people.all_distinct(person => person)
+    and every person in people {
+      person < @diaries.size
+        and @stays_among(people, person, one)
+        and @stays_among(people, person, other)
+    }
+}
+
+spec fn Timetable.stays_among(self, people: [Person], person: Person, slot: Slot) -> Bool {
+  if @diaries[person][slot] is some(partner) { people.has(partner) } else { true }
 }
 
 // Everyone who is linked to `start` by meetings in these two slots. Each person has at most one
 // meeting in each, so they form a path or a ring whose meetings alternate between the slots.
 pub fn Timetable.chain(self, start: Person, one: Slot, other: Slot) -> List<Person> {
+  require start < @diaries.size and one < @day.slot_count and other < @day.slot_count
+  claim result.has(start) and @is_closed(result, one, other)
+
+  // This is the heart of König's theorem. A path that leaves `start` by slot `one` always crosses
+  // to the far side by that slot, so it can't reach anyone there who has it free.
+  claim if @is_free(start, other) {
+    every person in result {
+      @day.is_buyer(person) == @day.is_buyer(start) or not @is_free(person, one)
+    }
+  }
+
   var people: List<Person> = [start], visited = 0
   while visited < people.size {
+    invariant 0 <= visited <= people.size
+      and people.has(start)
+      and people.all_distinct(each => each)
+    invariant every member in people { member < @diaries.size }
+    invariant every at in 0..visited {
+      @stays_among(people, people[at], one) and @stays_among(people, people[at], other)
+    }
+
+    invariant if @is_free(start, other) {
+      every member in people {
+        if @day.is_buyer(member) == @day.is_buyer(start) {
+          @stays_among(people, member, other)
+        } else {
+          not @is_free(member, one) and @stays_among(people, member, one)
+        }
+      }
+    }
+
     person = people[visited]
     if @diaries[person][one] is some(partner) { people.push_unique(partner) }
     if @diaries[person][other] is some(partner) { people.push_unique(partner) }
@@ -100,22 +190,80 @@ pub fn Timetable.chain(self, start: Person, one: Slot, other: Slot) -> List<Pers
   people
 }
 
+pub spec fn Timetable.swap_avoids_absences(self, people: [Person], one: Slot, other: Slot) -> Bool {
+  every person in people {
+    (@diaries[person][one] is none or @day.availability[person][other])
+      and (@diaries[person][other] is none or @day.availability[person][one])
+  }
+}
+
 // False if swapping would move someone's meeting to a time when they're away.
 pub fn Timetable.can_swap(self, chain: [Person], one: Slot, other: Slot) -> Bool {
+  proved require @is_closed(chain, one, other)
+  claim result == @swap_avoids_absences(chain, one, other)
+
   chain.all(
     person => (@is_free(person, one) or @day.is_available(person, other))
       and (@is_free(person, other) or @day.is_available(person, one))
   )
 }
 
+spec fn swapped(diary: [Person?], one: Slot, other: Slot) -> [Person?] {
+  diary.with_item_at(one, diary[other]).with_item_at(other, diary[one])
+}
+
 // Recolors a chain: its meetings in each of the two slots move to the other.
 pub fn Timetable.swap(edit self, chain: [Person], one: Slot, other: Slot) {
-  for person in chain { @diaries[person].swap(one, other) }
+  proved require @is_closed(chain, one, other) and @swap_avoids_absences(chain, one, other)
+  claim @rearranges(old self)
+  claim every person in 0..@diaries.size {
+    @diaries[person]
+      == if chain.has(person) {
+        swapped((old @diaries)[person], one, other)
+      } else {
+        (old @diaries)[person]
+      }
+  }
+
+  claim every limit: Int {
+    if one < limit and other < limit and (old self).is_within(limit) { @is_within(limit) }
+  }
+
+  for at, member in chain {
+    invariant @diaries.size == (old @diaries).size
+    invariant every person in 0..@diaries.size {
+      @diaries[person]
+        == if chain[..at].has(person) {
+          swapped((old @diaries)[person], one, other)
+        } else {
+          (old @diaries)[person]
+        }
+    }
+
+    @diaries[member].swap(one, other)
+  }
+}
+
+// The person has the slot free, and so does everyone on the other side who had it free before.
+pub spec fn Timetable.has_made_room(self, before: Timetable, person: Person, slot: Slot) -> Bool {
+  @is_free(person, slot) and every other in 0..@diaries.size {
+    if @day.is_buyer(other) != @day.is_buyer(person) and before.is_free(other, slot) {
+      @is_free(other, slot)
+    }
+  }
 }
 
 // Frees a person's slot, by swapping it along their chain with a slot that they have spare.
 // Returns false if someone's absence prevents that.
 pub fn Timetable.vacate(edit self, person: Person, slot: Slot, spare: Slot) -> Bool {
+  proved require person < @diaries.size and spare < @day.slot_count and @is_free(person, spare)
+  claim @rearranges(old self)
+  claim if result { @has_made_room(old self, person, slot) } else { identical(self, old self) }
+  claim if @day.has_no_absences() { result }
+  claim every limit: Int {
+    if slot < limit and spare < limit and (old self).is_within(limit) { @is_within(limit) }
+  }
+
   chain = @chain(person, slot, spare)
   if not @can_swap(chain, slot, spare) { return false }
   @swap(chain, slot, spare)
