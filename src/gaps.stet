@@ -10,8 +10,13 @@ const tries_per_meeting = 1_000
 // The empty slots between a diary's first and last meetings, apart from those when its owner is
 // away.
 pub fn idle_slots(diary: [Person?], availability: [Bool]) -> Size {
+  require diary.size == availability.size
+  claim never panics
+
   var idle: Size = 0, gap: Size = 0, has_started = false
   for slot, entry in diary {
+    invariant idle + gap <= slot
+
     if entry is not none {
       idle += gap
       gap = 0
@@ -30,9 +35,15 @@ pub fn waiting(timetable: Timetable, person: Person) -> Size {
   idle_slots(timetable.diaries[person], timetable.day.availability[person])
 }
 
+spec fn waiting_of_all(timetable: Timetable) -> Int {
+  range_list(0, timetable.diaries.size).sum(person => waiting(timetable, person))
+}
+
 pub fn total_waiting(timetable: Timetable) -> Int {
+  claim result == waiting_of_all(timetable)
+
   var total = 0
-  for person in 0..timetable.day.person_count() { total += waiting(timetable, person) }
+  for person in 0..timetable.diaries.size { total += waiting(timetable, person) }
   total
 }
 
@@ -41,11 +52,13 @@ pub fn total_waiting(timetable: Timetable) -> Int {
 pub fn reduce(edit timetable: Timetable) {
   proved require timetable.is_complete()
   claim timetable.rearranges(old timetable) and timetable.length() <= (old timetable).length()
+  claim waiting_of_all(timetable) <= waiting_of_all(old timetable)
 
   length = timetable.length()
   var rng = random.new(1), remaining = total_waiting(timetable)
   for _ in 0..tries_per_meeting * timetable.day.meetings.size {
     invariant timetable.rearranges(old timetable) and timetable.is_within(length)
+    invariant waiting_of_all(timetable) <= waiting_of_all(old timetable)
 
     if remaining == 0 { return }
     meeting = timetable.day.meetings[rng.below(timetable.day.meetings.size)]
@@ -59,6 +72,7 @@ pub fn reduce(edit timetable: Timetable) {
 // saves nothing is kept too, since it often opens the way for one that does.
 fn try_swap(edit timetable: Timetable, buyer: Person, one: Slot, other: Slot) -> Int {
   claim timetable.rearranges(old timetable)
+  claim result >= 0 and waiting_of_all(timetable) == waiting_of_all(old timetable) - result
   claim every limit: Int {
     if one < limit and other < limit and (old timetable).is_within(limit) {
       timetable.is_within(limit)
@@ -71,8 +85,47 @@ fn try_swap(edit timetable: Timetable, buyer: Person, one: Slot, other: Slot) ->
   before = chain.sum(person => waiting(timetable, person))
   timetable.swap(chain, one, other)
   saved = before - chain.sum(person => waiting(timetable, person))
+  proof only_these_differ(
+    chain,
+    timetable.diaries.size,
+    person => waiting(old timetable, person),
+    person => waiting(timetable, person),
+  )
   if saved >= 0 { return saved }
 
+  // Swapping again puts everything back.
   timetable.swap(chain, one, other)
+  prove every person in 0..timetable.diaries.size {
+    timetable.diaries[person] == (old timetable).diaries[person]
+  }
+
+  prove timetable.diaries == (old timetable).diaries
   0
+}
+
+// If two amounts differ only for some people, their totals over everyone differ by those people's.
+proof fn only_these_differ(
+  people: [Person],
+  count: Size,
+  before: fn(Int) -> Int,
+  after: fn(Int) -> Int,
+) {
+  require count <= Size.max_items()
+  require people.all_distinct(person => person), every person in people { person < count }
+  require every person in 0..count { people.has(person) or before(person) == after(person) }
+  claim range_list(0, count).sum(before) - range_list(0, count).sum(after)
+    == people.sum(person => before(person)) - people.sum(person => after(person))
+
+  lists_differ(people, range_list(0, count).map(before), range_list(0, count).map(after))
+}
+
+proof fn lists_differ(places: [Person], before: [Int], after: [Int]) {
+  require places.all_distinct(at => at), every at in places { at < before.size }
+  require before.size == after.size,
+    every at in 0..before.size { places.has(at) or before[at] == after[at] }
+  claim before.sum() - after.sum() == places.sum(at => before[at]) - places.sum(at => after[at])
+
+  if places.last() is some(last) {
+    lists_differ(places[..places.size - 1], before.with_item_at(last, after[last]), after)
+  }
 }
