@@ -22,6 +22,7 @@ pub fn tighten(start: Timetable) -> Timetable? {
   var best = try fit_within(start, start.day.slot_count)
   fewest = start.day.heaviest_load()
   while best.length() > fewest {
+    decreases best.length()
     invariant identical(best.day, start.day) and best.is_complete()
     invariant if start.is_complete() { best.length() <= start.length() }
 
@@ -48,8 +49,10 @@ fn fit_within(start: Timetable, limit: Size) -> Timetable? {
   timetable.cancel_from(limit)
 
   // The seed is fixed, so that the same requests always give the same cards.
-  var pending = timetable.unbooked(), rng = random.new(1), bumps = 0
+  var pending = timetable.unbooked(), rng = random.new(1)
+  var bumps_left = bumps_per_meeting * start.day.meetings.size
   while pending.pop() is some(meeting) {
+    decreases (bumps_left, pending.size)
     invariant identical(timetable.day, start.day) and timetable.is_within(limit)
     invariant pending.all_distinct(each => each)
     invariant every each in pending { timetable.day.meetings.has(each) }
@@ -63,8 +66,8 @@ fn fit_within(start: Timetable, limit: Size) -> Timetable? {
       continue
     }
 
-    if bumps == bumps_per_meeting * timetable.day.meetings.size { return none }
-    bumps += 1
+    if bumps_left == 0 { return none }
+    bumps_left -= 1
     slot = try slot_to_take(timetable, meeting, limit, edit rng)
     if timetable.cancel(meeting.buyer, slot) is some(bumped) { pending.push(bumped) }
     if timetable.cancel(meeting.specialist, slot) is some(bumped) { pending.push(bumped) }

@@ -7,6 +7,8 @@ import ./timetable { Timetable }
 // Tightens the old rule's timetable, and then closes its gaps. Returns none if it finds no way to
 // book every meeting.
 pub fn improve(start: Timetable) -> Timetable? {
+  claim terminates
+
   // Every requested meeting is in both people's diaries exactly once.
   claim if result is some(plan) {
     identical(plan.day, start.day) and every meeting in start.day.meetings {

@@ -163,6 +163,7 @@ pub fn Timetable.chain(self, start: Person, one: Slot, other: Slot) -> List<Pers
 
   var people: List<Person> = [start], visited = 0
   while visited < people.size {
+    decreases @diaries.size - visited
     invariant 0 <= visited <= people.size
       and people.has(start)
       and people.all_distinct(each => each)
@@ -181,6 +182,7 @@ pub fn Timetable.chain(self, start: Person, one: Slot, other: Slot) -> List<Pers
       }
     }
 
+    proof pigeonhole_in_range(people, member => member, 0, @diaries.size)
     person = people[visited]
     if @diaries[person][one] is some(partner) { people.push_unique(partner) }
     if @diaries[person][other] is some(partner) { people.push_unique(partner) }
