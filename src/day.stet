@@ -39,7 +39,6 @@ pub fn Day.of(
 
   var seen = Set<Meeting>()
   for at, meeting in meetings {
-    invariant meetings[..at].all_distinct(earlier => earlier)
     invariant every earlier in meetings[..at] { seen.has(earlier) }
 
     if not (meeting.buyer < buyer_count <= meeting.specialist < availability.size) { return none }

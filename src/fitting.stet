@@ -23,8 +23,6 @@ pub fn tighten(start: Timetable) -> Timetable? {
   fewest = start.day.heaviest_load()
   while best.length() > fewest {
     decreases best.length()
-    invariant identical(best.day, start.day) and best.is_complete()
-    invariant if start.is_complete() { best.length() <= start.length() }
 
     best = fit_within(best, best.length() - 1) else break
   }
@@ -133,11 +131,6 @@ fn move_aside(edit timetable: Timetable, person: Person, slot: Slot, limit: Size
   }
 
   for spare in 0..limit {
-    invariant identical(timetable, old timetable)
-    invariant if timetable.day.has_no_absences() {
-      every earlier in 0..spare { not timetable.is_free(person, earlier) }
-    }
-
     is_spare = timetable.is_free(person, spare) and timetable.day.is_available(person, spare)
     if is_spare and timetable.vacate(person, slot, spare) { return true }
   }

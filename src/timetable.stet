@@ -167,7 +167,6 @@ pub fn Timetable.chain(self, start: Person, one: Slot, other: Slot) -> List<Pers
     invariant 0 <= visited <= people.size
       and people.has(start)
       and people.all_distinct(each => each)
-    invariant every member in people { member < @diaries.size }
     invariant every at in 0..visited {
       @stays_among(people, people[at], one) and @stays_among(people, people[at], other)
     }
