@@ -6,6 +6,7 @@
 import random { Rng }
 import ./counting
 import ./day { Meeting, Person, Slot }
+import ./obstacle { Obstacle }
 import ./timetable { Timetable }
 
 // How long to search before giving up on a number of slots.
@@ -24,7 +25,9 @@ pub fn tighten(start: Timetable) -> Timetable? {
   while best.length() > fewest {
     decreases best.length()
 
-    best = fit_within(best, best.length() - 1) else break
+    limit = best.length() - 1
+    if Obstacle.find(best.day, limit) is not none { break }
+    best = fit_within(best, limit) else break
   }
 
   best

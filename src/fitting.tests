@@ -84,3 +84,8 @@ test "a crowded day of short visits is fitted, where the old rule fails" {
   expect not start.unbooked().is_empty()
   expect_valid(try tighten(start), day)
 }
+
+test "a busy specialist's break doesn't start a long, hopeless search" {
+  day = day_of(600, 1, 700, List.filled_by(600, buyer => (Int(buyer), 600)), absences: [(600, 5)])
+  expect (try tighten(earliest_first(day))).length() == 601
+}

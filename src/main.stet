@@ -34,7 +34,8 @@ fn run(options: Options) {
     }
   }
 
-  if Obstacle.find(before.timetable.day) is some(reason) {
+  day = before.timetable.day
+  if Obstacle.find(day, day.slot_count) is some(reason) {
     fail Failure.no_fit(reason.describe(stand.names()))
   }
 

@@ -6,12 +6,24 @@ pub type Obstacle =
   | never_together(Meeting)
   | overbooked(person: Person, meetings: Size, slots: Size)
 
-pub fn Obstacle.find(day: Day) -> Obstacle? {
+// Looks for a reason why the first `limit` slots aren't enough.
+pub fn Obstacle.find(day: Day, limit: Size) -> Obstacle? {
+  require limit <= day.slot_count
+  claim if day.has_no_absences() and day.heaviest_load() <= limit { result is none }
+
   // For each person, the slots in which they're there with someone whom they have to meet.
-  var usable = List.filled(day.person_count(), List.filled(day.slot_count, false))
-  for meeting in day.meetings {
+  var usable = List.filled(day.person_count(), List.filled(limit, false))
+  for at, meeting in day.meetings {
+    invariant usable.size == day.availability.size and every row in usable { row.size == limit }
+    invariant if day.has_no_absences() {
+      every done in day.meetings[..at] {
+        every slot in 0..limit { usable[done.buyer][slot] and usable[done.specialist][slot] }
+      }
+    }
+
+    prove day.load(meeting.buyer) >= 1
     var can_meet = false
-    for slot in 0..day.slot_count {
+    for slot in 0..limit {
       if not day.allows(meeting, slot) { continue }
       can_meet = true
       usable[meeting.buyer][slot] = true
