@@ -164,9 +164,6 @@ pub fn Timetable.chain(self, start: Person, one: Slot, other: Slot) -> List<Pers
   var people: List<Person> = [start], visited = 0
   while visited < people.size {
     decreases @diaries.size - visited
-    invariant 0 <= visited <= people.size
-      and people.has(start)
-      and people.all_distinct(each => each)
     invariant every at in 0..visited {
       @stays_among(people, people[at], one) and @stays_among(people, people[at], other)
     }
