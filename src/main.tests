@@ -1,5 +1,6 @@
 // These tests run the real main, and the real Python module, on a simulated machine.
-import server/scenarios { CommandResult, run_command }
+import server/scenarios { CommandResult, run_command, start_command }
+import ./old_booking
 
 const sample = `
   {
@@ -71,5 +72,21 @@ test "meetings that don't fit print no cards" with scenarios {
       .replace(`"Bo"`, `"Bo"` + early)
     expect run_command("", input: tangled)
       == refusal(1, "found no way to fit every meeting into the hours when people are there")
+  })
+}
+
+test "a wrong answer from Python prints no cards" with scenarios {
+  old_booking.OldBooking.pair_up.answer_next([])
+  with_tool(() => {
+    expect run_command("day.json")
+      == refusal(4, "the Python module's pairs don't match the requests")
+  })
+}
+
+test "lost output is reported" with scenarios {
+  with_tool(() => {
+    process = start_command("day.json")
+    process.close_output()
+    expect process.wait_for_exit(1m) == 3
   })
 }
