@@ -15,3 +15,18 @@
 4. Nobody is booked for a time when they're away.
 5. The day never finishes later than the old rule would have finished the same meetings.
 6. Closing the buyers' gaps never makes the day longer, or adds to their total waiting.
+
+## Other rules
+- Each meeting takes one slot. Slots are cut from the start of each opening period, and a remainder
+  that's too short is unused. A person is available in a slot only if they're there for all of it.
+- A buyer waits in each empty slot between their first and last meetings. Time when they're away or
+  the stand is closed doesn't count, and nor does a specialist's idle time.
+- "Slots" in the comparison counts from opening to the last meeting, including any empty slots.
+- Only the whole day's finish and total waiting are improved. One buyer may finish later than before.
+- If the old rule finds no slot for a meeting, its buyer shows as "1 unbooked", and the old figures
+  cover just the meetings that it did book.
+- Requests are matched ignoring case, extra spaces and full-width letters. One that fits no
+  specialist, or several, is refused, and the buyer can ask by name instead.
+- No two people may have the same name, even in a different case or in different roles.
+- An unknown field in the file is refused, so that a misspelled `available` can't be ignored.
+- The same file always gives the same cards, but any change to it may move anyone's meetings.
