@@ -27,6 +27,7 @@
   cover just the meetings that it did book.
 - Requests are matched ignoring case, extra spaces and full-width letters. One that fits no
   specialist, or several, is refused, and the buyer can ask by name instead.
-- No two people may have the same name, even in a different case or in different roles.
+- No two people may have the same name, even in different roles. Case, extra spaces and full-width
+  letters are ignored here too.
 - An unknown field in the file is refused, so that a misspelled `available` can't be ignored.
 - The same file always gives the same cards, but any change to it may move anyone's meetings.

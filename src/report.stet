@@ -4,6 +4,7 @@ import unicode
 import ./day { Meeting, Person }
 import ./gaps
 import ./hours
+import ./spelling
 import ./stand { Stand }
 import ./timetable { Timetable }
 
@@ -31,7 +32,7 @@ pub fn cards(stand: Stand, timetable: Timetable, topics: Map<Meeting, List<Text>
 
 // Leaves out a request for the specialist by name, which the card already shows.
 fn products(topics: [Text], specialist: Str) -> Text {
-  topics.filter(topic => unicode.name_key(topic) != unicode.name_key(specialist)).join(", ")
+  topics.filter(topic => spelling.key(topic) != spelling.key(specialist)).join(", ")
 }
 
 pub fn comparison(stand: Stand, before: Timetable, after: Timetable) -> Text {

@@ -60,3 +60,7 @@ test "the comparison shows what the old rule left out, and lunch isn't waiting" 
 
     """
 }
+
+test "a specialist's name isn't shown as a product, however it's spelled" {
+  expect products(["lamps", each("wang fang", "Wang  Fang", "Ｗang Fang")], "Wang Fang") == "lamps"
+}

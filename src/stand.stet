@@ -2,6 +2,7 @@
 import json { Json }
 import unicode
 import ./hours { Period, SlotMinutes }
+import ./spelling
 
 pub type Name = Text where not unicode.trim(it).is_empty(), "can't be blank"
 
@@ -29,14 +30,34 @@ pub ListedTwice is Shown {
 }
 
 pub fn Stand.read(source: [u8]) -> Stand {
-  stand = json.decode_strict<Stand>(source)
-  var seen = Set<Text>()
-  for name in stand.names() {
-    if not seen.add(unicode.name_key(name)) { fail ListedTwice { name } }
-  }
+  claim if succeeds { are_different_people(result.names()) }
 
+  stand = json.decode_strict<Stand>(source)
+  refuse_repeats(stand.names())
   stand
 }
+
+// A request can tell any two of these names apart.
+spec fn are_different_people(names: [Text]) -> Bool {
+  every at, name in names {
+    every earlier in names[..at] { spelling.key(earlier) != spelling.key(name) }
+  }
+}
+
+fn refuse_repeats(names: [Text]) {
+  claim if succeeds { are_different_people(names) }
+
+  var seen = Set<Text>()
+  for at, name in names {
+    invariant every earlier in names[..at] { seen.has(person_key(earlier)) }
+    invariant are_different_people(names[..at])
+
+    if not seen.add(person_key(name)) { fail ListedTwice { name } }
+  }
+}
+
+// `name_key` also matches a few accented Greek letters with their capitals, which requests don't.
+fn person_key(name: Str) -> Text { unicode.name_key(spelling.key(name)) }
 
 // Lists everyone, with the buyers first. A position here is that person's number everywhere else.
 pub fn Stand.names(self) -> List<Text> {

@@ -32,3 +32,16 @@ test "a mistake in the file is named" {
   expect refusal("available", "availible")
     == `"buyers[0]": line 6: availible isn't allowed here. Did you mean available?`
 }
+
+test "one name can't be listed in two spellings" {
+  (one, other) = each(
+    ("A B", "A  B"),
+    ("AB", "ＡＢ"),
+    ("王 芳", "王\u{3000}芳"),
+    ("Strauß", "STRAUSS"),
+    ("Zo\u{eb}", "Zoe\u{308}"),
+    ("Πα\u{390}σιος", "ΠΑ\u{3aa}\u{301}ΣΙΟΣ"),
+  )
+  source = sample.replace("Amara", one).replace(each("Bo", "李伟"), other)
+  expect Stand.read(source) fails ListedTwice { .. }
+}
