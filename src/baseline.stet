@@ -2,6 +2,7 @@
 // checked here before anything relies on them.
 import ./day { Day, Meeting, Slot }
 import ./old_booking { OldBooking, Pair, UnclearRequest }
+import ./requests
 import ./stand { Stand }
 import ./timetable { Timetable }
 
@@ -44,10 +45,16 @@ pub fn Baseline.of(stand: Stand) -> Baseline {
 }
 
 fn pair_up(stand: Stand) -> List<Pair> {
-  requests = stand.buyers.map(buyer => buyer.wants)
+  claim if succeeds { requests.are_right_pairs(result, stand) }
+
+  wants = stand.buyers.map(buyer => buyer.wants)
   subjects = stand.specialists.map(specialist => specialist.products + [specialist.name])
-  pairs = OldBooking.pair_up(requests, subjects) catch e { fail with_names(e, stand) }
-  if not match_requests(pairs, stand) { fail WrongAnswer.pairs }
+  pairs = OldBooking.pair_up(wants, subjects) catch unclear {
+    if not requests.confirm_unclear(unclear, stand) { fail WrongAnswer.pairs }
+    fail with_names(unclear, stand)
+  }
+
+  if not requests.confirm_pairs(pairs, stand) { fail WrongAnswer.pairs }
   pairs
 }
 
@@ -57,21 +64,6 @@ fn with_names(unclear: UnclearRequest, stand: Stand) -> BadRequest {
     request: unclear.request,
     specialists: unclear.specialists.map(at => stand.specialists[at].name),
   }
-}
-
-// Checks that each request is a topic of exactly one of its buyer's pairs, and that every pair was
-// asked for. Which specialist a request means is left to the old module.
-fn match_requests(pairs: [Pair], stand: Stand) -> Bool {
-  var unmet = stand.buyers.map(buyer => Set.of(buyer.wants))
-  for pair in pairs {
-    if pair.buyer >= stand.buyers.size or pair.specialist >= stand.specialists.size { return false }
-    if pair.topics.is_empty() { return false }
-    for topic in pair.topics {
-      if not unmet[pair.buyer].swap_remove(topic) { return false }
-    }
-  }
-
-  unmet.all(requests => requests.is_empty())
 }
 
 fn available_slots(availability: [Bool]) -> List<Slot> {

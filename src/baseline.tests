@@ -59,6 +59,53 @@ test "pairs that lose, repeat or invent a meeting are refused" {
   expect Baseline.of(stand) fails WrongAnswer.pairs
 }
 
+test "a pair that names the wrong specialist is refused" {
+  stand = stand_where_bo_wants("pumps")
+  var pairs = pair_up(stand)
+  match each(0..3) {
+    0 => pairs[2].specialist = 0
+    1 => for edit pair in pairs { pair.specialist = 1 - pair.specialist }
+    else => {
+      pairs[0].topics = ["Lamps"]
+      pairs[1].topics.push("bulbs")
+    }
+  }
+
+  OldBooking.pair_up.answer_next(pairs)
+  expect Baseline.of(stand) fails WrongAnswer.pairs
+}
+
+test "a guess at an unclear request is refused" {
+  request = each("cables", "tea")
+  var pairs = pair_up(stand_where_bo_wants("pumps"))
+  pairs[2] = Pair { buyer: 1, specialist: each(0, 1), topics: [request] }
+  OldBooking.pair_up.answer_next(pairs)
+  expect Baseline.of(stand_where_bo_wants(request)) fails WrongAnswer.pairs
+}
+
+type Complainer { complaint: UnclearRequest }
+
+Complainer is OldBooking {
+  fn pair_up(self, _requests: [List<Text>], _subjects: [List<Text>]) -> List<Pair> {
+    fail @complaint
+  }
+
+  forward earliest_free_slots
+}
+
+test "a false complaint about a request isn't blamed on the input" {
+  complaint = each(
+    UnclearRequest { buyer: 0, request: "Lamps", specialists: [] },
+    UnclearRequest { buyer: 0, request: "Lamps", specialists: [0] },
+    UnclearRequest { buyer: 0, request: "cables", specialists: [0, 1] },
+    UnclearRequest { buyer: 1, request: "cables", specialists: [0, 2] },
+    UnclearRequest { buyer: 2, request: "cables", specialists: [0, 1] },
+  )
+  with OldBooking = Complainer { complaint } {
+    expect Baseline.of(stand_where_bo_wants("cables")) fails WrongAnswer.pairs
+  }
+}
+
 test "slots that clash, are missing, or fall in an absence or after closing are refused" {
   answers: List<List<Slot?>> = [[0, 0, none], [1, 0, 0], [0, 1], [0, 1, 2], [3, 1, 0]]
   OldBooking.earliest_free_slots.answer_next(each(answers))

@@ -1,0 +1,37 @@
+#!/usr/bin/env python3
+"""Checks that the built program, $PROGRAM, ignores the same differences in spelling as the old
+module, for every character that Python knows. If it didn't, it would refuse that module's pairs."""
+
+import json
+import os
+import subprocess
+import sys
+import unicodedata
+from collections import defaultdict
+from pathlib import Path
+
+sys.dont_write_bytecode = True
+sys.path.insert(0, str(Path(__file__).resolve().parent.parent / "legacy"))
+
+from booking import _key
+
+spellings = defaultdict(list)
+for char in map(chr, range(sys.maxunicode + 1)):
+    if unicodedata.category(char) not in ("Cn", "Co", "Cs"):
+        spellings[_key(f"a{char}b")].append(f"a{char}b")
+products = list(spellings.values())
+
+# Each product is listed in one spelling, and asked for in all of them. Products are shared out
+# among the specialists, so that mixing two up would nearly always make a request unclear.
+SPECIALISTS = 31
+day = {
+    "hours": ["09:00-12:00"],
+    "slot_minutes": 5,
+    "specialists": [
+        {"name": f"S{at}", "products": [product[0] for product in products[at::SPECIALISTS]]}
+        for at in range(SPECIALISTS)
+    ],
+    "buyers": [{"name": "Bo", "wants": [spelling for product in products for spelling in product]}],
+}
+output = subprocess.check_output(os.environ["PROGRAM"], input=json.dumps(day), encoding="utf-8")
+assert output.endswith(f"The busiest person has {SPECIALISTS} meetings.\n")
