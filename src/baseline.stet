@@ -25,10 +25,12 @@ pub BadRequest is Shown {
 
 pub table WrongAnswer | message: Str {
   pairs               | "the Python module's pairs don't match the requests"
-  slots               | "the Python module's slots can't all be booked"
+  slots               | "the Python module's slots aren't the earliest free ones"
 }
 
 pub fn Baseline.of(stand: Stand) -> Baseline {
+  claim if succeeds { is_earliest_first(result.timetable) }
+
   pairs = pair_up(stand)
   buyer_count = stand.buyers.size
   meetings =
@@ -75,15 +77,56 @@ fn available_slots(availability: [Bool]) -> List<Slot> {
   slots
 }
 
+// The old rule: a meeting is booked by the first slot when both people are there, and neither is
+// taken by a meeting that's listed before it.
+spec fn is_earliest_first(timetable: Timetable) -> Bool {
+  every at in 0..timetable.day.meetings.size { had_its_turn(timetable, at) }
+}
+
+spec fn had_its_turn(timetable: Timetable, at: Int) -> Bool {
+  meeting = timetable.day.meetings[at]
+  every slot in 0..timetable.day.slot_count {
+    not timetable.day.allows(meeting, slot)
+      or (any sooner in 0..=slot { is_booked_in(timetable, meeting, sooner) })
+      or any earlier in timetable.day.meetings[..at] {
+        (earlier.buyer == meeting.buyer or earlier.specialist == meeting.specialist)
+          and is_booked_in(timetable, earlier, slot)
+      }
+  }
+}
+
+spec fn is_booked_in(timetable: Timetable, meeting: Meeting, slot: Int) -> Bool {
+  timetable.diaries[meeting.buyer][slot] == meeting.specialist
+}
+
+// Each slot has to be the earliest that's free, and may only be none if none is.
 fn book_all(day: Day, slots: [Slot?]) -> Timetable {
+  claim if succeeds { is_earliest_first(result) }
+
   if slots.size != day.meetings.size { fail WrongAnswer.slots }
 
   var timetable = Timetable.empty(day)
   for at, meeting in day.meetings {
-    slot = slots[at] else continue
-    if not timetable.can_book(meeting, slot) { fail WrongAnswer.slots }
-    timetable.book(meeting, slot)
+    invariant timetable.day.meetings == day.meetings
+    invariant every later in day.meetings[at..] { not timetable.has(later) }
+    invariant every done in 0..at { had_its_turn(timetable, done) }
+
+    if slots[at] != earliest_free_slot(timetable, meeting) { fail WrongAnswer.slots }
+    if slots[at] is some(slot) { timetable.book(meeting, slot) }
   }
 
   timetable
+}
+
+fn earliest_free_slot(timetable: Timetable, meeting: Meeting) -> Slot? {
+  claim if result is some(slot) { timetable.can_book(meeting, slot) }
+  claim every slot in 0..(result else timetable.day.slot_count) {
+    not timetable.can_book(meeting, slot)
+  }
+
+  for slot in 0..timetable.day.slot_count {
+    if timetable.can_book(meeting, slot) { return slot }
+  }
+
+  none
 }

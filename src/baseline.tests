@@ -111,3 +111,16 @@ test "slots that clash, are missing, or fall in an absence or after closing are 
   OldBooking.earliest_free_slots.answer_next(each(answers))
   expect Baseline.of(stand_where_bo_wants("pumps")) fails WrongAnswer.slots
 }
+
+test "of all the slots that Python could give, only the earliest free ones are accepted" {
+  choices: List<Slot?> = [none, 0, 1, 2, 3]
+  cases: List<(Text, List<Slot?>)> = [("pumps", [0, 1, 0]), ("lamps", [0, 1, none])]
+  (request, earliest) = each(cases)
+  answer: List<Slot?> = [each(choices), each(choices), each(choices)]
+  OldBooking.earliest_free_slots.answer_next(answer)
+  if answer == earliest {
+    expect Baseline.of(stand_where_bo_wants(request)) succeeds
+  } else {
+    expect Baseline.of(stand_where_bo_wants(request)) fails WrongAnswer.slots
+  }
+}

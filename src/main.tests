@@ -83,6 +83,14 @@ test "a wrong answer from Python prints no cards" with scenarios {
   })
 }
 
+test "late slots from Python print no comparison" with scenarios {
+  old_booking.OldBooking.earliest_free_slots.answer_next([0, 0, 1, 8])
+  with_tool(() => {
+    expect run_command("day.json")
+      == refusal(4, "the Python module's slots aren't the earliest free ones")
+  })
+}
+
 test "lost output is reported" with scenarios {
   with_tool(() => {
     process = start_command("day.json")
