@@ -1,5 +1,4 @@
-// Two counting arguments about a person's diary, for the proof that a day with no absences takes
-// exactly as many slots as the busiest person has meetings.
+// Counting arguments about a person's diary, for the proofs of how many slots a day takes.
 import ./day { Meeting, Person }
 import ./timetable { Timetable }
 
@@ -38,6 +37,29 @@ pub proof fn fills_slots(timetable: Timetable, person: Person, limit: Size) {
     0,
     limit,
   )
+}
+
+// Each of those slots is one when the other person is there too.
+pub proof fn needs_usable_slots(timetable: Timetable, person: Person, limit: Size) {
+  require person < timetable.diaries.size and limit <= timetable.day.slot_count
+  require timetable.is_complete() and timetable.is_within(limit)
+  claim timetable.day.load(person) <= timetable.day.usable_slots(person, limit)
+
+  prove every meeting in timetable.day.meetings {
+    0 <= slot_of(timetable, meeting) < limit
+      and timetable.day.allows(meeting, slot_of(timetable, meeting))
+  }
+
+  theirs = timetable.day.meetings.filter(meeting => meeting.involves(person))
+  usable = range_list(0, limit).filter(slot => timetable.day.can_use(person, slot))
+  prove theirs.all_distinct(meeting => slot_of(timetable, meeting))
+  prove every meeting in theirs { timetable.day.can_use(person, slot_of(timetable, meeting)) }
+  prove every slot in 0..limit {
+    range_list(0, limit)[slot] == slot and usable.has(slot) == timetable.day.can_use(person, slot)
+  }
+
+  prove every meeting in theirs { usable.has(slot_of(timetable, meeting)) }
+  pigeonhole(theirs, meeting => slot_of(timetable, meeting), usable)
 }
 
 spec fn meeting_at(timetable: Timetable, person: Person, slot: Int) -> Meeting? {

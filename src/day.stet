@@ -62,6 +62,16 @@ pub fn Day.allows(self, meeting: Meeting, slot: Slot) -> Bool {
   @is_available(meeting.buyer, slot) and @is_available(meeting.specialist, slot)
 }
 
+// The person is there in this slot, and so is someone whom they have to meet.
+pub spec fn Day.can_use(self, person: Person, slot: Int) -> Bool {
+  0 <= slot < @slot_count
+    and any meeting in @meetings { meeting.involves(person) and @allows(meeting, slot) }
+}
+
+pub spec fn Day.usable_slots(self, person: Person, limit: Size) -> Int {
+  range_list(0, limit).count(slot => @can_use(person, slot))
+}
+
 // The number of meetings that a person has.
 pub fn Day.load(self, person: Person) -> Size {
   @meetings.count(meeting => meeting.involves(person))

@@ -10,6 +10,7 @@ import ./obstacle { Obstacle }
 import ./plan
 import ./report
 import ./stand { Stand }
+import ./timetable { Timetable }
 
 // Schedules buyers' meetings with specialists, and prints their appointment cards.
 data Options {
@@ -25,7 +26,18 @@ fn read_stand(file: cli.File?) -> Stand {
   Stand.read(input.read_all())
 }
 
+spec fn is_sure_to_fit(before: Timetable) -> Bool {
+  before.is_complete()
+    or (before.day.has_no_absences() and before.day.heaviest_load() <= before.day.slot_count)
+}
+
 fn run(options: Options) {
+  // A day is never said not to fit if the old rule booked all of it, or if nobody is away and there
+  // are enough slots for the busiest person.
+  claim if fails Failure.no_fit(_) {
+    every Baseline.of(_) returned baseline { not is_sure_to_fit(baseline.timetable) }
+  }
+
   stand = read_stand(options.file) catch e { fail Failure.bad_input("{e}") }
   before = Baseline.of(stand) catch e {
     fail match e {
@@ -35,6 +47,10 @@ fn run(options: Options) {
   }
 
   day = before.timetable.day
+  prove if before.timetable.is_complete() { Obstacle.find(day, day.slot_count) is none } by {
+    obstacle.never_refuses_what_fits(before.timetable, day.slot_count)
+  }
+
   if Obstacle.find(day, day.slot_count) is some(reason) {
     fail Failure.no_fit(reason.describe(stand.names()))
   }

@@ -75,6 +75,13 @@ test "meetings that don't fit print no cards" with scenarios {
   })
 }
 
+test "a day that only just fits around an absence isn't refused" with scenarios {
+  with_tool(() => {
+    ran = run_changed(`"Cy"`, `"Cy", "available": ["11:20-12:00"]`)
+    expect ran.exit_code == 0 and ran.stdout.contains("Finish            12:00   12:00\n")
+  })
+}
+
 test "a wrong answer from Python prints no cards" with scenarios {
   old_booking.OldBooking.pair_up.answer_next([])
   with_tool(() => {

@@ -1,15 +1,43 @@
 // Simple reasons why a day's meetings can't fit. They spare a hopeless search, and tell the staff
 // what to change. A day that has none may still not fit.
+import ./counting
 import ./day { Day, Meeting, Person }
+import ./timetable { Timetable }
 
 pub type Obstacle =
   | never_together(Meeting)
   | overbooked(person: Person, meetings: Size, slots: Size)
 
+// What the staff are told is true of the first `limit` slots.
+spec fn Obstacle.is_true_of(self, day: Day, limit: Size) -> Bool {
+  match self {
+    :never_together(meeting) => day.meetings.has(meeting)
+      and every slot in 0..limit { not day.allows(meeting, slot) }
+    :overbooked(person, meetings, slots) => person < day.person_count()
+      and meetings == day.load(person)
+      and slots == day.usable_slots(person, limit)
+      and slots < meetings
+  }
+}
+
+// Nobody could have fitted a day that's refused for an obstacle, by any method.
+pub proof fn never_refuses_what_fits(timetable: Timetable, limit: Size) {
+  require limit <= timetable.day.slot_count
+  require timetable.is_complete() and timetable.is_within(limit)
+  claim Obstacle.find(timetable.day, limit) is none
+
+  prove every person in 0..timetable.diaries.size {
+    timetable.day.load(person) <= timetable.day.usable_slots(person, limit)
+  } by {
+    counting.needs_usable_slots(timetable, person, limit)
+  }
+}
+
 // Looks for a reason why the first `limit` slots aren't enough.
 pub fn Obstacle.find(day: Day, limit: Size) -> Obstacle? {
   require limit <= day.slot_count
   claim if day.has_no_absences() and day.heaviest_load() <= limit { result is none }
+  claim if result is some(obstacle) { obstacle.is_true_of(day, limit) }
 
   // For each person, the slots in which they're there with someone whom they have to meet.
   var usable = List.filled(day.person_count(), List.filled(limit, false))
@@ -21,9 +49,26 @@ pub fn Obstacle.find(day: Day, limit: Size) -> Obstacle? {
       }
     }
 
+    invariant every person in 0..usable.size {
+      every slot in 0..limit {
+        usable[person][slot]
+          == any done in day.meetings[..at] { done.involves(person) and day.allows(done, slot) }
+      }
+    }
+
     prove day.load(meeting.buyer) >= 1
+    spec before = usable
     var can_meet = false
     for slot in 0..limit {
+      invariant usable.size == before.size and every row in usable { row.size == limit }
+      invariant every person in 0..usable.size {
+        every other in 0..limit {
+          usable[person][other]
+            == (before[person][other]
+              or (other < slot and meeting.involves(person) and day.allows(meeting, other)))
+        }
+      }
+
       if not day.allows(meeting, slot) { continue }
       can_meet = true
       usable[meeting.buyer][slot] = true
@@ -35,6 +80,8 @@ pub fn Obstacle.find(day: Day, limit: Size) -> Obstacle? {
 
   for person, row in usable {
     slots = row.count(is_usable => is_usable)
+    prove row == range_list(0, limit).map(slot => day.can_use(person, slot))
+    prove slots == day.usable_slots(person, limit)
     if day.load(person) > slots { return :overbooked(person, day.load(person), slots) }
   }
 
