@@ -34,12 +34,58 @@ fn read_time(text: Str) -> Time? {
   Time.of(hour * 60 + minute)
 }
 
+// A period includes the minute that begins at its start, but not the one that begins at its end.
+pub spec fn Period.includes(self, minute: Int) -> Bool { @start <= minute < @end }
+
+pub spec fn Period.is_inside(self, outer: Period) -> Bool {
+  outer.start <= @start and @end <= outer.end
+}
+
+// Each period is over by the time that the next one starts.
+pub spec fn are_in_order(periods: [Period]) -> Bool {
+  every at in 1..periods.size { periods[at - 1].end <= periods[at].start }
+}
+
+pub proof fn never_overlap(periods: [Period], earlier: Int, later: Int) {
+  require are_in_order(periods) and 0 <= earlier < later < periods.size
+  claim periods[earlier].end <= periods[later].start
+
+  if earlier + 1 < later { never_overlap(periods, earlier, later - 1) }
+}
+
+spec fn is_cut_from(periods: [Period], minutes: SlotMinutes, slot: Period) -> Bool {
+  slot.end - slot.start == minutes and any period in periods {
+    slot.is_inside(period) and (slot.start - period.start) % minutes == 0
+  }
+}
+
 // Cuts each period into slots from its start. A remainder that's too short for a slot is unused.
 pub fn cut_into_slots(periods: [Period], minutes: SlotMinutes) -> List<Period> {
+  claim terminates
+  claim if are_in_order(periods) { are_in_order(result) }
+  claim every slot in result { is_cut_from(periods, minutes, slot) }
+
+  // No slot that would fit is left out.
+  claim result.size == periods.sum(period => (period.end - period.start) / minutes)
+
   var slots = List<Period>()
-  for period in periods {
+  for at, period in periods {
+    invariant every slot in slots { is_cut_from(periods, minutes, slot) }
+    invariant slots.size == periods[..at].sum(done => (done.end - done.start) / minutes)
+    invariant if are_in_order(periods) {
+      are_in_order(slots) and every slot in slots { at > 0 and slot.end <= periods[at - 1].end }
+    }
+
+    spec first = slots.size
     var start = period.start
     while start + minutes <= period.end {
+      invariant every slot in slots { is_cut_from(periods, minutes, slot) }
+      invariant start == period.start + (slots.size - first) * minutes
+        and period.start <= start <= period.end
+      invariant if are_in_order(periods) {
+        are_in_order(slots) and every slot in slots { slot.end <= start }
+      }
+
       slots.push(Period { start, end: start + minutes })
       start += minutes
     }
@@ -50,6 +96,10 @@ pub fn cut_into_slots(periods: [Period], minutes: SlotMinutes) -> List<Period> {
 
 // The periods may touch, overlap or be in any order.
 pub fn cover(periods: [Period], slot: Period) -> Bool {
+  claim result == every minute in slot.start..slot.end {
+    any period in periods { period.includes(minute) }
+  }
+
   for minute in slot.start..slot.end {
     if not periods.any(period => period.start <= minute < period.end) { return false }
   }

@@ -64,10 +64,45 @@ pub fn Stand.names(self) -> List<Text> {
   @buyers.map(buyer => buyer.name) + @specialists.map(specialist => specialist.name)
 }
 
-pub fn Stand.slots(self) -> List<Period> { hours.cut_into_slots(@hours, @slot_minutes) }
+pub fn Stand.slots(self) -> List<Period> {
+  claim every slot in result {
+    slot.end - slot.start == @slot_minutes and any period in @hours { slot.is_inside(period) }
+  }
+
+  claim every later in 0..result.size {
+    every earlier in 0..later { result[earlier].end <= result[later].start }
+  } by {
+    hours.never_overlap(result, earlier, later)
+  }
+
+  hours.cut_into_slots(@hours, @slot_minutes)
+}
+
+pub spec fn Stand.person_count(self) -> Int { @buyers.size + @specialists.size }
+
+// What the file says about a person in the minute that begins at this time.
+pub spec fn Stand.is_there(self, person: Int, minute: Int) -> Bool {
+  available = if person < @buyers.size {
+    @buyers[person].available
+  } else {
+    @specialists[person - @buyers.size].available
+  }
+
+  periods = available else return true
+  any period in periods { period.includes(minute) }
+}
+
+pub spec fn Stand.is_there_throughout(self, person: Int, period: Period) -> Bool {
+  every minute in period.start..period.end { @is_there(person, minute) }
+}
 
 // Says for each person, and then each slot, whether they're there for the whole of it.
 pub fn Stand.availability(self) -> List<List<Bool>> {
+  claim result.size == @person_count() and every row in result { row.size == @slots().size }
+  claim every person in 0..result.size {
+    every at, slot in @slots() { result[person][at] == @is_there_throughout(person, slot) }
+  }
+
   slots = @slots()
   everyone =
     @buyers.map(buyer => buyer.available) + @specialists.map(specialist => specialist.available)
