@@ -3,6 +3,7 @@
 import ./day { Day, Meeting, Slot }
 import ./old_booking { OldBooking, Pair, UnclearRequest }
 import ./requests
+import ./rules
 import ./stand { Stand }
 import ./timetable { Timetable }
 
@@ -30,11 +31,20 @@ pub table WrongAnswer | message: Str {
 
 pub fn Baseline.of(stand: Stand) -> Baseline {
   claim if succeeds { is_earliest_first(result.timetable) }
+  claim if succeeds { rules.are_as_requested(result.timetable.day.meetings, stand) }
+  claim if succeeds {
+    result.timetable.day.buyer_count == stand.buyers.size
+      and result.timetable.day.slot_count == stand.slots().size
+      and result.timetable.day.availability == stand.availability()
+  }
+
+  claim if succeeds and rules.everyone_stays_all_day(stand) {
+    result.timetable.day.has_no_absences()
+  }
 
   pairs = pair_up(stand)
+  meetings = meetings_of(pairs, stand)
   buyer_count = stand.buyers.size
-  meetings =
-    pairs.map(pair => Meeting { buyer: pair.buyer, specialist: buyer_count + pair.specialist })
   day = Day.of(buyer_count, stand.slots().size, stand.availability(), meetings)
     else fail WrongAnswer.pairs
 
@@ -68,6 +78,13 @@ fn with_names(unclear: UnclearRequest, stand: Stand) -> BadRequest {
   }
 }
 
+fn meetings_of(pairs: [Pair], stand: Stand) -> List<Meeting> {
+  proved require requests.are_right_pairs(pairs, stand)
+  claim rules.are_as_requested(result, stand)
+
+  pairs.map(pair => Meeting { buyer: pair.buyer, specialist: stand.buyers.size + pair.specialist })
+}
+
 fn available_slots(availability: [Bool]) -> List<Slot> {
   var slots = List<Slot>()
   for slot, is_available in availability {
@@ -79,7 +96,7 @@ fn available_slots(availability: [Bool]) -> List<Slot> {
 
 // The old rule: a meeting is booked by the first slot when both people are there, and neither is
 // taken by a meeting that's listed before it.
-spec fn is_earliest_first(timetable: Timetable) -> Bool {
+pub spec fn is_earliest_first(timetable: Timetable) -> Bool {
   every at in 0..timetable.day.meetings.size { had_its_turn(timetable, at) }
 }
 
@@ -101,7 +118,9 @@ spec fn is_booked_in(timetable: Timetable, meeting: Meeting, slot: Int) -> Bool 
 
 // Each slot has to be the earliest that's free, and may only be none if none is.
 fn book_all(day: Day, slots: [Slot?]) -> Timetable {
-  claim if succeeds { is_earliest_first(result) }
+  claim if succeeds {
+    identical(result.day, Frozen.of(day)) and is_earliest_first(result)
+  }
 
   if slots.size != day.meetings.size { fail WrongAnswer.slots }
 

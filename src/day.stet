@@ -34,7 +34,10 @@ pub fn Day.of(
   require buyer_count <= availability.size
   require every row in availability { row.size == slot_count }
   claim if result is some(day) {
-    day.meetings == meetings and day.availability == availability
+    day.buyer_count == buyer_count
+      and day.slot_count == slot_count
+      and day.meetings == meetings
+      and day.availability == availability
   }
 
   var seen = Set<Meeting>()

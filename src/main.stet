@@ -9,6 +9,7 @@ import ./baseline { BadRequest, Baseline, WrongAnswer }
 import ./obstacle { Obstacle }
 import ./plan
 import ./report
+import ./rules
 import ./stand { Stand }
 import ./timetable { Timetable }
 
@@ -32,10 +33,30 @@ spec fn is_sure_to_fit(before: Timetable) -> Bool {
 }
 
 fn run(options: Options) {
+  claim before report.cards(stand, shown, _) {
+    rules.every_request_is_met_once(shown, stand) and rules.nobody_meets_unasked(shown, stand)
+  }
+
+  claim before report.cards(stand, shown, _) {
+    rules.nobodys_meetings_overlap(shown, stand.slots())
+      and rules.everyone_can_attend(shown, stand, stand.slots())
+  }
+
+  claim before report.cards(stand, shown, _) {
+    if rules.everyone_stays_all_day(stand) { shown.length() == shown.day.heaviest_load() }
+  }
+
+  // The comparison is with the old rule's timetable for the same day.
+  claim before report.comparison(_, before, after) {
+    baseline.is_earliest_first(before)
+      and identical(before.day, after.day)
+      and if before.is_complete() { after.length() <= before.length() }
+  }
+
   // A day is never said not to fit if the old rule booked all of it, or if nobody is away and there
   // are enough slots for the busiest person.
   claim if fails Failure.no_fit(_) {
-    every Baseline.of(_) returned baseline { not is_sure_to_fit(baseline.timetable) }
+    every Baseline.of(_) returned before { not is_sure_to_fit(before.timetable) }
   }
 
   stand = read_stand(options.file) catch e { fail Failure.bad_input("{e}") }
@@ -58,6 +79,7 @@ fn run(options: Options) {
   after = plan.improve(before.timetable) else fail Failure.no_fit(
     "found no way to fit every meeting into the hours when people are there"
   )
+  proof rules.follow_from_the_day(after, stand)
   cards = report.cards(stand, after, before.topics)
   comparison = report.comparison(stand, before.timetable, after)
   io.write_stdout("{cards}\n{comparison}") catch e {

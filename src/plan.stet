@@ -26,6 +26,10 @@ pub fn improve(start: Timetable) -> Timetable? {
     }
   }
 
+  claim if start.day.has_no_absences() and result is some(plan) {
+    plan.length() == start.day.heaviest_load()
+  }
+
   // If the old rule booked everything, so does this, and it finishes no later.
   claim if start.is_complete() { result is some(plan) and plan.length() <= start.length() }
 
@@ -33,6 +37,13 @@ pub fn improve(start: Timetable) -> Timetable? {
   gaps.reduce(edit timetable)
 
   spec busiest = timetable.day.heaviest_load()
+  prove every person in 0..timetable.diaries.size {
+    timetable.day.load(person) <= timetable.length()
+  } by {
+    counting.fills_slots(timetable, person, timetable.length())
+  }
+
+  prove busiest <= timetable.length()
   prove every person in 0..timetable.diaries.size {
     if timetable.is_within(busiest)
         and timetable.day.load(person) == busiest

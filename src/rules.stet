@@ -1,0 +1,107 @@
+// The rules as the people at the stand would put them: in terms of the file's requests and of clock
+// times. main claims them of the timetable that it prints.
+import ./day { Day, Meeting, Person }
+import ./hours { Period }
+import ./requests
+import ./stand { Stand }
+import ./timetable { Timetable }
+
+// The meetings are just those that the file asks for.
+pub spec fn are_as_requested(meetings: [Meeting], stand: Stand) -> Bool {
+  (every meeting in meetings { asked_for(stand, meeting.buyer, meeting.specialist) })
+    and every at, buyer in stand.buyers {
+      every request in buyer.wants {
+        any meeting in meetings {
+          meeting.buyer == at and means_person(stand, request, meeting.specialist)
+        }
+      }
+    }
+}
+
+spec fn means_person(stand: Stand, request: Str, person: Person) -> Bool {
+  requests.means(stand, request, person - stand.buyers.size)
+}
+
+spec fn asked_for(stand: Stand, buyer: Person, specialist: Person) -> Bool {
+  buyer < stand.buyers.size
+    and any request in stand.buyers[buyer].wants { means_person(stand, request, specialist) }
+}
+
+spec fn meets_once(timetable: Timetable, person: Person, other: Person) -> Bool {
+  person < timetable.diaries.size and timetable.diaries[person].count(entry => entry == other) == 1
+}
+
+pub spec fn every_request_is_met_once(timetable: Timetable, stand: Stand) -> Bool {
+  every at, buyer in stand.buyers {
+    every request in buyer.wants {
+      any specialist in 0..timetable.diaries.size {
+        means_person(stand, request, specialist)
+          and meets_once(timetable, at, specialist)
+          and meets_once(timetable, specialist, at)
+      }
+    }
+  }
+}
+
+pub spec fn nobody_meets_unasked(timetable: Timetable, stand: Stand) -> Bool {
+  every person, diary in timetable.diaries {
+    every entry in diary {
+      if entry is some(other) {
+        asked_for(stand, person, other) or asked_for(stand, other, person)
+      }
+    }
+  }
+}
+
+// `times` has each slot's clock times.
+pub spec fn nobodys_meetings_overlap(timetable: Timetable, times: [Period]) -> Bool {
+  times.size == timetable.day.slot_count and every diary in timetable.diaries {
+    every later in 0..times.size {
+      every earlier in 0..later {
+        diary[earlier] is none or diary[later] is none or times[earlier].end <= times[later].start
+      }
+    }
+  }
+}
+
+// For the whole of each meeting, the stand is open and both people are there.
+pub spec fn everyone_can_attend(timetable: Timetable, stand: Stand, times: [Period]) -> Bool {
+  times.size == timetable.day.slot_count
+    and timetable.diaries.size == stand.person_count()
+    and every person, diary in timetable.diaries {
+      every slot, time in times {
+        if diary[slot] is not none {
+          stand.is_there_throughout(person, time)
+            and any open in stand.hours { time.is_inside(open) }
+        }
+      }
+    }
+}
+
+pub spec fn everyone_stays_all_day(stand: Stand) -> Bool {
+  every person in 0..stand.person_count() {
+    every open in stand.hours { stand.is_there_throughout(person, open) }
+  }
+}
+
+pub proof fn follow_from_the_day(timetable: Timetable, stand: Stand) {
+  require are_as_requested(timetable.day.meetings, stand) and timetable.is_complete()
+  claim every_request_is_met_once(timetable, stand) and nobody_meets_unasked(timetable, stand)
+
+  prove every meeting in timetable.day.meetings {
+    meets_once(timetable, meeting.buyer, meeting.specialist)
+      and meets_once(timetable, meeting.specialist, meeting.buyer)
+  }
+
+  prove every person in 0..timetable.diaries.size {
+    every slot in 0..timetable.day.slot_count {
+      if timetable.diaries[person][slot] is some(other) {
+        asked_for(
+          stand,
+          Meeting.between(person, other).buyer,
+          Meeting.between(person, other).specialist,
+        )
+      }
+    }
+  }
+}
