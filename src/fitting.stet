@@ -20,10 +20,18 @@ pub fn tighten(start: Timetable) -> Timetable? {
     result is some(tight) and tight.length() <= start.day.heaviest_load()
   }
 
+  // It only moves meetings in order to fit more of them, or to finish earlier.
+  claim if start.is_complete() and result is some(tight) and tight.length() == start.length() {
+    tight.diaries == start.diaries
+  }
+
   var best = try fit_within(start, start.day.slot_count)
   fewest = start.day.heaviest_load()
   while best.length() > fewest {
     decreases best.length()
+    invariant if start.is_complete() {
+      best.length() < start.length() or best.diaries == start.diaries
+    }
 
     limit = best.length() - 1
     if Obstacle.find(best.day, limit) is not none { break }

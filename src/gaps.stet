@@ -7,14 +7,28 @@ import ./timetable { Timetable }
 // How long to search while anyone still waits.
 const tries_per_meeting = 1_000
 
-// The empty slots between a diary's first and last meetings, apart from those when its owner is
-// away.
+// The diary's owner is there with nothing to do, after one meeting and before another.
+spec fn is_idle(diary: [Person?], availability: [Bool], slot: Int) -> Bool {
+  0 <= slot < min(diary.size, availability.size)
+    and diary[slot] is none
+    and availability[slot]
+    and (any earlier in 0..slot { diary[earlier] is not none })
+    and any later in slot + 1..diary.size { diary[later] is not none }
+}
+
 pub fn idle_slots(diary: [Person?], availability: [Bool]) -> Size {
   require diary.size == availability.size
   claim never panics
+  claim result == range_list(0, diary.size).count(slot => is_idle(diary, availability, slot))
 
   var idle: Size = 0, gap: Size = 0, has_started = false
   for slot, entry in diary {
+    invariant has_started == any earlier in 0..slot { diary[earlier] is not none }
+
+    // The open gap only counts if a meeting is still to come.
+    invariant range_list(0, slot).count(done => is_idle(diary, availability, done))
+      == idle + if (any later in slot..diary.size { diary[later] is not none }) { gap } else { 0 }
+
     if entry is not none {
       idle += gap
       gap = 0
@@ -29,11 +43,19 @@ pub fn idle_slots(diary: [Person?], availability: [Bool]) -> Size {
 
 // Specialists are at the stand anyway, so only buyers count as waiting.
 pub fn waiting(timetable: Timetable, person: Person) -> Size {
+  claim result
+    == if person < timetable.day.buyer_count {
+      range_list(0, timetable.day.slot_count)
+        .count(slot => is_idle(timetable.diaries[person], timetable.day.availability[person], slot))
+    } else {
+      0
+    }
+
   if not timetable.day.is_buyer(person) { return 0 }
   idle_slots(timetable.diaries[person], timetable.day.availability[person])
 }
 
-spec fn waiting_of_all(timetable: Timetable) -> Int {
+pub spec fn waiting_of_all(timetable: Timetable) -> Int {
   range_list(0, timetable.diaries.size).sum(person => waiting(timetable, person))
 }
 

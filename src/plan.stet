@@ -33,6 +33,19 @@ pub fn improve(start: Timetable) -> Timetable? {
   // If the old rule booked everything, so does this, and it finishes no later.
   claim if start.is_complete() { result is some(plan) and plan.length() <= start.length() }
 
+  // In total, buyers wait no longer than they would in the tightened day.
+  claim if result is some(plan) {
+    fitting.tighten(start) is some(tight)
+      and plan.length() <= tight.length()
+      and gaps.waiting_of_all(plan) <= gaps.waiting_of_all(tight)
+  }
+
+  // They only wait longer than under the old rule in return for more meetings, or an earlier
+  // finish.
+  claim if start.is_complete() and result is some(plan) and plan.length() == start.length() {
+    gaps.waiting_of_all(plan) <= gaps.waiting_of_all(start)
+  }
+
   var timetable = try fitting.tighten(start)
   gaps.reduce(edit timetable)
 
