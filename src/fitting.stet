@@ -152,6 +152,7 @@ fn move_aside(edit timetable: Timetable, person: Person, slot: Slot, limit: Size
 // Prefers a slot where just one meeting is in the way, so that the pending ones don't multiply. But
 // now and then it picks any, since some timetables can't be reached otherwise.
 fn slot_to_take(timetable: Timetable, meeting: Meeting, limit: Size, edit rng: Rng) -> Slot? {
+  proved require timetable.day.meetings.has(meeting) and limit <= timetable.day.slot_count
   claim if result is some(slot) { slot < limit and timetable.day.allows(meeting, slot) }
 
   var allowed = List<Slot>()

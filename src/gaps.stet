@@ -56,6 +56,8 @@ pub fn waiting(timetable: Timetable, person: Person) -> Size {
 }
 
 pub spec fn waiting_of_all(timetable: Timetable) -> Int {
+  claim result >= 0
+
   range_list(0, timetable.diaries.size).sum(person => waiting(timetable, person))
 }
 
@@ -78,6 +80,7 @@ pub fn reduce(edit timetable: Timetable) {
   var rng = random.new(1), remaining = total_waiting(timetable)
   for _ in 0..tries_per_meeting * timetable.day.meetings.size {
     invariant timetable.rearranges(old timetable) and timetable.is_within(length)
+    invariant remaining == waiting_of_all(timetable)
 
     if remaining == 0 { return }
     meeting = timetable.day.meetings[rng.below(timetable.day.meetings.size)]
@@ -90,6 +93,7 @@ pub fn reduce(edit timetable: Timetable) {
 // Swaps a buyer's chain unless that adds waiting, and returns the slots that it saved. A swap that
 // saves nothing is kept too, since it often opens the way for one that does.
 fn try_swap(edit timetable: Timetable, buyer: Person, one: Slot, other: Slot) -> Int {
+  proved require buyer < timetable.diaries.size and max(one, other) < timetable.day.slot_count
   claim timetable.rearranges(old timetable)
   claim result >= 0 and waiting_of_all(timetable) == waiting_of_all(old timetable) - result
   claim every limit: Int {

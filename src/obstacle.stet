@@ -36,6 +36,7 @@ pub proof fn never_refuses_what_fits(timetable: Timetable, limit: Size) {
 // Looks for a reason why the first `limit` slots aren't enough.
 pub fn Obstacle.find(day: Day, limit: Size) -> Obstacle? {
   require limit <= day.slot_count
+  claim never panics
   claim if day.has_no_absences() and day.heaviest_load() <= limit { result is none }
   claim if result is some(obstacle) { obstacle.is_true_of(day, limit) }
 

@@ -9,6 +9,9 @@ import ./timetable { Timetable }
 pub fn improve(start: Timetable) -> Timetable? {
   claim terminates
 
+  // These two add up the slots that buyers wait, which would only overflow past 2^63 of them.
+  claim never panics except [gaps.total_waiting, prelude.Slice.sum]
+
   // Every requested meeting is in both people's diaries exactly once.
   claim if result is some(plan) {
     identical(plan.day, start.day) and every meeting in start.day.meetings {

@@ -107,6 +107,7 @@ pub fn Timetable.book(edit self, meeting: Meeting, slot: Slot) {
 
 // Frees a person's slot, and returns the meeting that was in it.
 pub fn Timetable.cancel(edit self, person: Person, slot: Slot) -> Meeting? {
+  proved require person < @diaries.size and slot < @day.slot_count
   claim identical(@day, old @day) and @is_free(person, slot)
   claim if result is some(meeting) { @day.meetings.has(meeting) and (old self).has(meeting) }
   claim every meeting in @day.meetings {
