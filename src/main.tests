@@ -1,4 +1,5 @@
 // These tests run the real main, and the real Python module, on a simulated machine.
+import random
 import server/scenarios { CommandResult, run_command, start_command }
 import ./old_booking
 
@@ -103,5 +104,75 @@ test "lost output is reported" with scenarios {
     process = start_command("day.json")
     process.close_output()
     expect process.wait_for_exit(1m) == 3
+  })
+}
+
+// From one minute of the day up to another. These helpers share no code with the program's.
+data Span { from: Int, to: Int }
+
+fn Span.overlaps(self, other: Span) -> Bool { @from < other.to and other.from < @to }
+
+fn hh_mm(minute: Int) -> Text { "{(minute / 60).zero_pad(2)}:{(minute % 60).zero_pad(2)}" }
+
+fn as_json(spans: [Span]) -> Text {
+  "[{spans.map(span => "\"{hh_mm(span.from)}-{hh_mm(span.to)}\"").join(", ")}]"
+}
+
+fn minute_of(time: Str) -> Int {
+  digits = time.replace(":", "").to_int() else panic("not a time")
+  digits / 100 * 60 + digits % 100
+}
+
+data Appointment { time: Span, other: Text }
+
+fn read_card(output: Str, name: Str) -> List<Appointment> {
+  rest = output.cut_text(": {name}\n").1 else panic("no card")
+  rest.cut_text("\n\n").0.lines().map(line => {
+    words = line.words().list()
+    time = Span { from: minute_of(words[0][..5]), to: minute_of(words[0][6..]) }
+    Appointment { time, other: words[1] }
+  })
+}
+
+test "the printed times keep to odd hours and to everyone's breaks" (seed: u64) with scenarios {
+  var rng = random.new(seed)
+  minutes = rng.between(7, 25)
+  morning = Span { from: rng.between(530, 550), to: rng.between(560, 620) }
+  afternoon = Span { from: morning.to + rng.below(30), to: 900 }
+
+  // Everyone takes one break, which needn't begin or end with a slot.
+  var input = sample
+    .replace(`["09:00-12:00"]`, as_json([morning, afternoon]))
+    .replace(`"slot_minutes": 20`, "\"slot_minutes\": {minutes}")
+  var breaks = Map<Text, Span>()
+  for name in ["Amara", "Bo", "Cy", "Li", "Wu"] {
+    leaves = rng.between(530, 620)
+    away = Span { from: leaves, to: leaves + rng.between(1, 45) }
+    breaks[name] = away
+    available = as_json([Span { from: away.to, to: 1440 }, Span { from: 0, to: away.from }])
+    field = "\"name\": \"{name}\""
+    input = input.replace(field, "{field}, \"available\": {available}")
+  }
+
+  with_tool(() => {
+    output = run_command("", input: input).stdout
+    for (name, others) in [
+      ("Amara", "Li"),
+      ("Bo", "Wu"),
+      ("Cy", "Li Wu"),
+      ("Li", "Amara Cy"),
+      ("Wu", "Bo Cy"),
+    ] {
+      card = read_card(output, name)
+      away = breaks.get(name) else panic("everyone has a break")
+      expect card.map(line => line.other).sorted().join(" ") == others
+      for line in card {
+        time = line.time
+        expect time.to - time.from == minutes and not time.overlaps(away)
+        expect [morning, afternoon].any(open => open.from <= time.from and time.to <= open.to)
+        expect card.count(another => another.time.overlaps(time)) == 1
+        expect read_card(output, line.other).has(Appointment { time, other: name })
+      }
+    }
   })
 }
