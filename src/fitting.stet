@@ -157,6 +157,8 @@ fn slot_to_take(timetable: Timetable, meeting: Meeting, limit: Size, edit rng: R
 
   var allowed = List<Slot>()
   for slot in 0..limit {
+    invariant every each in allowed { each < limit and timetable.day.allows(meeting, each) }
+
     if timetable.day.allows(meeting, slot) { allowed.push(slot) }
   }
 
