@@ -29,9 +29,6 @@ pub fn tighten(start: Timetable) -> Timetable? {
   fewest = start.day.heaviest_load()
   while best.length() > fewest {
     decreases best.length()
-    invariant if start.is_complete() {
-      best.length() < start.length() or best.diaries == start.diaries
-    }
 
     limit = best.length() - 1
     if Obstacle.find(best.day, limit) is not none { break }

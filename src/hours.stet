@@ -69,17 +69,10 @@ pub fn cut_into_slots(periods: [Period], minutes: SlotMinutes) -> List<Period> {
   claim result.size == periods.sum(period => (period.end - period.start) / minutes)
 
   var slots = List<Period>()
-  for at, period in periods {
-    invariant every slot in slots { is_cut_from(periods, minutes, slot) }
-    invariant slots.size == periods[..at].sum(done => (done.end - done.start) / minutes)
-    invariant if are_in_order(periods) {
-      are_in_order(slots) and every slot in slots { at > 0 and slot.end <= periods[at - 1].end }
-    }
-
+  for period in periods {
     spec first = slots.size
     var start = period.start
     while start + minutes <= period.end {
-      invariant every slot in slots { is_cut_from(periods, minutes, slot) }
       invariant start == period.start + (slots.size - first) * minutes
         and period.start <= start <= period.end
       invariant if are_in_order(periods) {

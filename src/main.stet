@@ -33,6 +33,7 @@ spec fn is_sure_to_fit(before: Timetable) -> Bool {
 }
 
 fn run(options: Options) {
+  // The cards are printed from a timetable that keeps the rules, whatever Python answered.
   claim before report.cards(stand, shown, _) {
     rules.every_request_is_met_once(shown, stand) and rules.nobody_meets_unasked(shown, stand)
   }

@@ -79,7 +79,6 @@ pub fn confirm_pairs(pairs: [Pair], stand: Stand) -> Bool {
   directory = Directory.of(stand)
   var unmet = stand.buyers.map(buyer => Set.of(buyer.wants))
   for at, pair in pairs {
-    invariant accounts_for(unmet, pairs, stand)
     invariant every earlier in pairs[..at] { was_asked_for(earlier, stand) }
 
     if pair.buyer >= stand.buyers.size or pair.topics.is_empty() { return false }

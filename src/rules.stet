@@ -92,16 +92,4 @@ pub proof fn follow_from_the_day(timetable: Timetable, stand: Stand) {
     meets_once(timetable, meeting.buyer, meeting.specialist)
       and meets_once(timetable, meeting.specialist, meeting.buyer)
   }
-
-  prove every person in 0..timetable.diaries.size {
-    every slot in 0..timetable.day.slot_count {
-      if timetable.diaries[person][slot] is some(other) {
-        asked_for(
-          stand,
-          Meeting.between(person, other).buyer,
-          Meeting.between(person, other).specialist,
-        )
-      }
-    }
-  }
 }

@@ -72,6 +72,7 @@ pub fn Stand.slots(self) -> List<Period> {
   claim every later in 0..result.size {
     every earlier in 0..later { result[earlier].end <= result[later].start }
   } by {
+    // Neighboring slots are in order, so any two are.
     hours.never_overlap(result, earlier, later)
   }
 
