@@ -6,11 +6,12 @@ import cli
 import io
 import system
 import ./baseline { BadRequest, Baseline, WrongAnswer }
+import ./gaps
 import ./obstacle { Obstacle }
 import ./plan
 import ./report
 import ./rules
-import ./stand { Stand }
+import ./stand { Stand, are_different_people }
 import ./timetable { Timetable }
 
 // Schedules buyers' meetings with specialists, and prints their appointment cards.
@@ -32,6 +33,13 @@ spec fn is_sure_to_fit(before: Timetable) -> Bool {
     or (before.day.has_no_absences() and before.day.heaviest_load() <= before.day.slot_count)
 }
 
+// It finishes earlier, or else at the same time with no more waiting.
+spec fn is_no_worse(after: Timetable, before: Timetable) -> Bool {
+  after.length() < before.length()
+    or (after.length() == before.length()
+      and gaps.waiting_of_all(after) <= gaps.waiting_of_all(before))
+}
+
 fn run(options: Options) {
   // The cards are printed from a timetable that keeps the rules, whatever Python answered.
   claim before report.cards(stand, shown, _) {
@@ -39,7 +47,8 @@ fn run(options: Options) {
   }
 
   claim before report.cards(stand, shown, _) {
-    rules.nobodys_meetings_overlap(shown, stand.slots())
+    are_different_people(stand.names())
+      and rules.nobodys_meetings_overlap(shown, stand.slots())
       and rules.everyone_can_attend(shown, stand, stand.slots())
   }
 
@@ -47,11 +56,15 @@ fn run(options: Options) {
     if rules.everyone_stays_all_day(stand) { shown.length() == shown.day.heaviest_load() }
   }
 
-  // The comparison is with the old rule's timetable for the same day.
+  // The comparison sets that timetable beside the old rule's for the same day.
   claim before report.comparison(_, before, after) {
     baseline.is_earliest_first(before)
       and identical(before.day, after.day)
-      and if before.is_complete() { after.length() <= before.length() }
+      and any report.cards(_, shown, _) returned _ { identical(shown, after) }
+  }
+
+  claim before report.comparison(_, before, after) {
+    if before.is_complete() { is_no_worse(after, before) }
   }
 
   // A day is never said not to fit if the old rule booked all of it, or if nobody is away and there

@@ -38,7 +38,7 @@ pub fn Stand.read(source: [u8]) -> Stand {
 }
 
 // A request can tell any two of these names apart.
-spec fn are_different_people(names: [Text]) -> Bool {
+pub spec fn are_different_people(names: [Text]) -> Bool {
   every at, name in names {
     every earlier in names[..at] { spelling.key(earlier) != spelling.key(name) }
   }
