@@ -6,15 +6,21 @@
   meeting or runs past closing time.
 - An earlier finish and less waiting can conflict. SPEC.md tightens the day first, so the finish
   wins, and buyers can wait longer than under the old rule. The comparison shows it when they do.
+- Names that differ only by an invisible character, such as a zero-width space, count as two people,
+  since the old module tells them apart. Should they be refused as one?
 
 ## Rules that must always hold
 1. Every meeting that a buyer asked for happens exactly once, and no other meeting does.
-2. Nobody is in two meetings at a time.
+2. Nobody is in two meetings at a time, even under two spellings of their name.
 3. When everyone is available all day, the day takes as many slots as the busiest person has
    meetings.
-4. Nobody is booked for a time when they're away.
+4. Nobody is booked for a time when they're away, or the stand is closed.
 5. The day never finishes later than the old rule would have finished the same meetings.
 6. Closing the buyers' gaps never makes the day longer, or adds to their total waiting.
+7. Buyers only wait longer in total than under the old rule if more meetings are booked, or the day
+   finishes earlier.
+8. A day that the old rule could fit is never said not to fit.
+9. The "Old" figures are those of giving each pair in turn its earliest free slot.
 
 ## Other rules
 - Each meeting takes one slot. Slots are cut from the start of each opening period, and a remainder
@@ -27,6 +33,8 @@
   cover just the meetings that it did book.
 - Requests are matched ignoring case, extra spaces and full-width letters. One that fits no
   specialist, or several, is refused, and the buyer can ask by name instead.
+- If matching a request depends on the case or form of a letter that's newer than Python's Unicode
+  tables, the command and the old module can disagree, and it exits with 4.
 - No two people may have the same name, even in different roles. Case, extra spaces and full-width
   letters are ignored here too.
 - An unknown field in the file is refused, so that a misspelled `available` can't be ignored.

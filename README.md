@@ -63,22 +63,45 @@ It exits with 1 if it can't fit every meeting, 2 for a mistake in the input, 3 i
 4 if the Python module's answer fails its checks.
 
 ## What's proved
-For the pairs that the Python module returns, and whatever slots it gives them:
-- Each pair meets exactly once in the new timetable, and nobody else meets.
-- Nobody is in two meetings at a time, or is booked in a slot when they're away.
+Of the timetable that the cards are printed from, once the file has been read and Python's answers
+have passed the checks below:
+- Each request gets exactly one meeting, with the specialist whose name or product it is, and nobody
+  else meets.
+- Nobody's meetings overlap by the clock. Each lasts `slot_minutes` and lies within the opening hours,
+  and both people are there for every minute of it.
+- No two people have names that a request would treat as one.
+- Each opening period is cut into as many slots as it holds, and anyone who is there for the whole of
+  a slot counts as available in it.
 - If everyone is available all day, and the day has as many slots as the busiest person has meetings,
-  a timetable is found. It uses exactly that many slots, from the start of the day.
-- If the old rule booked every meeting, so does the new one, and the day finishes no later.
-- Closing gaps never lengthens the tightened day, or adds to the buyers' total waiting.
-- The search always ends.
+  the command finds a timetable. It uses exactly that many slots, from the start of the day.
+- If the old rule booked every meeting, so does the command, and the day finishes no later.
+- If the command says that two people have no slot in common, or that someone has too few slots, that's
+  true, and no timetable could fit the day.
+- A buyer's waiting counts exactly the slots between their first and last meetings in which they're
+  there and free. Closing gaps never lengthens the tightened day, or adds to the buyers' total waiting.
+- That total is only more than the old rule's if more meetings are booked, or the day finishes earlier.
+- The search always ends. It can't panic, unless a total of waiting overflows 64 bits.
 
-The proofs don't rule out a panic, which would print no cards. The main claims are in src/plan.stet,
-src/timetable.stet and src/gaps.stet.
+The proofs start after the file is parsed, and stop before the timetable is turned into text. Outside
+the search they don't rule out a panic, which would print no cards. The main claims are in
+src/main.stet, which uses the terms in src/rules.stet, and in src/plan.stet.
 
-## What's only checked or tested
-- **Checked on every run:** Python's pairs cover each request exactly once, and its slots can be booked.
-- **Only tested:** which specialist a request means, reading the file, turning hours into slots,
-  counting a buyer's waiting, and printing the cards and the comparison.
-- **When people are away,** the search has a fixed budget, so it can miss a shorter day, or give up on
-  a very crowded one that could fit. In tests it matches an exhaustive search on 2,000 small days.
-- Waiting is reduced, but may not be the least possible. A day of 5,000 meetings takes a few seconds.
+## What's checked on every run
+Nothing is proved about the Python module. The command exits with 4 unless:
+- its pairs cover each request exactly once, and each names the specialist whom its requests mean
+- any request that it calls unclear really fits no specialist, or several
+- it gives each pair in turn the earliest free slot, and leaves a pair out only if there's none
+
+It's proved that these checks let through no missing or unrequested meeting, and no slot but the
+earliest. That right answers pass them is only tested.
+
+## What's only tested
+- Reading the file, and printing the cards, the comparison and the messages.
+- Which spellings count as the same. The proofs take that from src/spelling.stet, which is tested
+  against the Python module on every character that Python knows.
+- That Python lists its pairs in the order of the requests. The "Old" figures depend on that order.
+- When people are away, the search has a fixed budget, so it can miss a shorter day, or say that it
+  "found no way" to fit a very crowded one that could fit. In tests it matches an exhaustive search on
+  2,000 small days.
+- That waiting is actually reduced. It may not be the least possible.
+- A day of 5,000 meetings, which takes a few seconds.
