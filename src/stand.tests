@@ -45,3 +45,7 @@ test "one name can't be listed in two spellings" {
   source = sample.replace("Amara", one).replace(each("Bo", "李伟"), other)
   expect Stand.read(source) fails ListedTwice { .. }
 }
+
+test "a name that was pasted with a zero-width space is still the same name" {
+  expect Stand.read(sample.replace("Bo", "Amara\u{200b}")) fails ListedTwice { .. }
+}
