@@ -6,8 +6,6 @@
   meeting or runs past closing time.
 - An earlier finish and less waiting can conflict. SPEC.md tightens the day first, so the finish
   wins, and buyers can wait longer than under the old rule. The comparison shows it when they do.
-- Names that differ only by an invisible character, such as a zero-width space, count as two people,
-  since the old module tells them apart. Should they be refused as one?
 
 ## Rules that must always hold
 1. Every meeting that a buyer asked for happens exactly once, and no other meeting does.
@@ -36,6 +34,6 @@
 - If matching a request depends on the case or form of a letter that's newer than Python's Unicode
   tables, the command and the old module can disagree, and it exits with 4.
 - No two people may have the same name, even in different roles. Case, extra spaces and full-width
-  letters are ignored here too.
+  letters are ignored here too, and so are invisible characters, such as a zero-width space.
 - An unknown field in the file is refused, so that a misspelled `available` can't be ignored.
 - The same file always gives the same cards, but any change to it may move anyone's meetings.

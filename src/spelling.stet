@@ -10,3 +10,10 @@ pub fn key(text: Str) -> Text {
 
 // Python also counts ASCII's four separators as spaces.
 fn is_space(char: Char) -> Bool { char.is_space() or char is '\u{1c}'..='\u{1f}' }
+
+// Leaves out zero-width spaces, soft hyphens, control characters and the like.
+pub fn without_invisible(text: Str) -> Text { unicode.split_where(text, is_invisible).join("") }
+
+fn is_invisible(char: Char) -> Bool {
+  unicode.is_default_ignorable(char) or char.is_unsafe_to_print()
+}

@@ -49,15 +49,18 @@ fn refuse_repeats(names: [Text]) {
 
   var seen = Set<Text>()
   for at, name in names {
-    invariant every earlier in names[..at] { seen.has(person_key(earlier)) }
+    invariant every earlier in names[..at] { seen.has(person_key(spelling.key(earlier))) }
     invariant are_different_people(names[..at])
 
-    if not seen.add(person_key(name)) { fail ListedTwice { name } }
+    if not seen.add(person_key(spelling.key(name))) { fail ListedTwice { name } }
   }
 }
 
-// `name_key` also matches a few accented Greek letters with their capitals, which requests don't.
-fn person_key(name: Str) -> Text { unicode.name_key(spelling.key(name)) }
+// This ignores more than a request does: invisible characters, which often come with a pasted name,
+// and the case of a few accented Greek letters.
+fn person_key(request_key: Str) -> Text {
+  unicode.name_key(spelling.key(spelling.without_invisible(request_key)))
+}
 
 // Lists everyone, with the buyers first. A position here is that person's number everywhere else.
 pub fn Stand.names(self) -> List<Text> {
