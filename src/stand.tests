@@ -70,3 +70,8 @@ test "no character without a shape tells two names apart, wherever it is" {
     expect refuse_repeats(["Zoe Li", "{start}{char}{end}"]) succeeds
   }
 }
+
+test "an invisible name and an empty request are refused" {
+  expect refusal("Bo", "\u{200b}") == `"buyers[1].name": can't be blank`
+  expect refusal("lamps", "") == `"buyers[0].wants[0]": can't be blank`
+}
