@@ -75,3 +75,16 @@ test "an invisible name and an empty request are refused" {
   expect refusal("Bo", "\u{200b}") == `"buyers[1].name": can't be blank`
   expect refusal("lamps", "") == `"buyers[0].wants[0]": can't be blank`
 }
+
+test "every name and request needs something to read" {
+  (field, place) = each(
+    (`"name": "Bo`, "buyers[1].name"),
+    (`"name": "李伟`, "specialists[0].name"),
+    (`"wants": ["lamps`, "buyers[0].wants[0]"),
+  )
+  for char in shapeless_chars() + " \t\n\u{a0}\u{3000}".char_list() {
+    blank = field.cut_last('"').0 + json.encode(" {char} ").trim_suffix(`"`)
+    expect refusal(field, blank) == "\"{place}\": can't be blank"
+    expect refusal(field, "{blank}x") == "accepted"
+  }
+}
