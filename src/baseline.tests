@@ -95,6 +95,7 @@ Complainer is OldBooking {
 
 test "a false complaint about a request isn't blamed on the input" {
   complaint = each(
+    UnclearRequest { buyer: 0, request: "", specialists: [] },
     UnclearRequest { buyer: 0, request: "Lamps", specialists: [] },
     UnclearRequest { buyer: 0, request: "Lamps", specialists: [0] },
     UnclearRequest { buyer: 0, request: "cables", specialists: [0, 1] },

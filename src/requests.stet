@@ -57,7 +57,7 @@ fn Directory.look_up(self, request: Str) -> List<Size> {
 
 spec fn was_asked_for(pair: Pair, stand: Stand) -> Bool {
   pair.buyer < stand.buyers.size and pair.topics.size > 0 and every topic in pair.topics {
-    stand.buyers[pair.buyer].wants.has(topic) and means(stand, topic, pair.specialist)
+    stand.buyers[pair.buyer].asks_for(topic) and means(stand, topic, pair.specialist)
   }
 }
 
@@ -77,7 +77,7 @@ pub fn confirm_pairs(pairs: [Pair], stand: Stand) -> Bool {
   claim if result { are_right_pairs(pairs, stand) }
 
   directory = Directory.of(stand)
-  var unmet = stand.buyers.map(buyer => Set.of(buyer.wants))
+  var unmet: List<Set<Text>> = stand.buyers.map(buyer => Set.of(buyer.wants))
   for at, pair in pairs {
     invariant every earlier in pairs[..at] { was_asked_for(earlier, stand) }
 
@@ -85,7 +85,7 @@ pub fn confirm_pairs(pairs: [Pair], stand: Stand) -> Bool {
     for topic_at, topic in pair.topics {
       invariant accounts_for(unmet, pairs, stand)
       invariant every earlier in pair.topics[..topic_at] {
-        stand.buyers[pair.buyer].wants.has(earlier) and means(stand, earlier, pair.specialist)
+        stand.buyers[pair.buyer].asks_for(earlier) and means(stand, earlier, pair.specialist)
       }
 
       if directory.look_up(topic) != [pair.specialist] { return false }
@@ -99,7 +99,7 @@ pub fn confirm_pairs(pairs: [Pair], stand: Stand) -> Bool {
 // Each buyer's set has only their own requests, and any that has left it is met.
 spec fn accounts_for(unmet: [Set<Text>], pairs: [Pair], stand: Stand) -> Bool {
   unmet.size == stand.buyers.size and every at, buyer in stand.buyers {
-    (every request in unmet[at] { buyer.wants.has(request) })
+    (every request in unmet[at] { buyer.asks_for(request) })
       and every request in buyer.wants { unmet[at].has(request) or is_met(pairs, at, request) }
   }
 }
@@ -114,5 +114,5 @@ pub fn confirm_unclear(unclear: UnclearRequest, stand: Stand) -> Bool {
   found = Directory.of(stand).look_up(unclear.request)
   prove if found.size > 1 { found[0] != found[1] }
   prove every at in found { answers_to(stand.specialists[at], unclear.request) }
-  buyer.wants.has(unclear.request) and found.size != 1 and found == unclear.specialists
+  buyer.asks_for(unclear.request) and found.size != 1 and found == unclear.specialists
 }

@@ -4,11 +4,16 @@ import unicode
 import ./hours { Period, SlotMinutes }
 import ./spelling
 
-pub type Name = Text where not unicode.trim(it).is_empty(), "can't be blank"
+// A person's name, or what a buyer asks for.
+pub type Name = Text
+  where not unicode.trim(spelling.without_invisible(it)).is_empty(), "can't be blank"
 
 // A person with no `available` is there all day.
 pub data Specialist { name: Name, products: List<Text> = [], available: List<Period>? = none }
-pub data Buyer { name: Name, wants: List<Text>, available: List<Period>? = none }
+pub data Buyer { name: Name, wants: List<Name>, available: List<Period>? = none }
+
+// Unlike `wants.has`, this can be asked about a text that's blank.
+pub fn Buyer.asks_for(self, request: Str) -> Bool { @wants.any(wanted => wanted == request) }
 
 pub type OpeningHours = List<Period>
   where every i in 1..it.size { it[i - 1].end <= it[i].start }, "must be in order, and not overlap"
