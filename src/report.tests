@@ -64,3 +64,13 @@ test "the comparison shows what the old rule left out, and lunch isn't waiting" 
 test "a specialist's name isn't shown as a product, however it's spelled" {
   expect products(["lamps", each("wang fang", "Wang  Fang", "Ｗang Fang")], "Wang Fang") == "lamps"
 }
+
+fn printed(source: Str) -> Text {
+  stand = Stand.read(source)
+  Baseline { timetable, topics } = Baseline.of(stand)
+  cards(stand, timetable, topics) + comparison(stand, timetable, timetable)
+}
+
+test "an Arabic name that ends with a direction mark is printed as it reads" {
+  expect printed(sample.replace("Amara", "عمر\u{200f}")).lines()[0] == "Buyer: عمر"
+}
