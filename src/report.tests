@@ -74,3 +74,14 @@ fn printed(source: Str) -> Text {
 test "an Arabic name that ends with a direction mark is printed as it reads" {
   expect printed(sample.replace("Amara", "عمر\u{200f}")).lines()[0] == "Buyer: عمر"
 }
+
+test "no direction mark changes what's printed, in a name or a product" {
+  marks = unicode.property_ranges("Bidi_Control") else panic("no such property")
+  word = each("Amara", "李伟", "bulbs", "ang")
+  for range in marks.chunks(2) {
+    for code in range[0]..=range[1] {
+      mark = try Char.of(u32(code))
+      expect printed(sample.replace(word, "{mark}{word}{mark}")) == printed(sample)
+    }
+  }
+}
