@@ -36,5 +36,6 @@
 - No two people may have the same name, even in different roles. Case, extra spaces and full-width
   letters are ignored here too, and so are invisible characters, such as a zero-width space.
 - A name or a request is refused as blank if it has only spaces and invisible characters.
+- Printed names and products leave out marks of text direction, and show control characters as �.
 - An unknown field in the file is refused, so that a misspelled `available` can't be ignored.
 - The same file always gives the same cards, but any change to it may move anyone's meetings.

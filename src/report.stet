@@ -19,15 +19,26 @@ pub fn cards(stand: Stand, timetable: Timetable, topics: Map<Meeting, List<Text>
       other = entry else continue
       meeting = Meeting.between(person, other)
       asked = topics.get(meeting) else panic("every meeting has topics")
-      rows.push(["  {slots[slot]}", names[other], products(asked, names[meeting.specialist])])
+      subjects = products(asked, names[meeting.specialist])
+      rows.push(["  {slots[slot]}", printable(names[other]), printable(subjects)])
     }
 
     role = if timetable.day.is_buyer(person) { "Buyer" } else { "Specialist" }
     body = if rows.is_empty() { "  No meetings\n" } else { unicode.format_table(rows, []) }
-    all.push("{role}: {printf.replace_control_chars(names[person])}\n{body}")
+    all.push("{role}: {printable(names[person])}\n{body}")
   }
 
   all.join("\n")
+}
+
+// Text from the file mustn't add a line or reorder one. Direction marks are left out, since they
+// were never meant to be seen, and control characters become U+FFFD.
+fn printable(text: Str) -> Text {
+  printf.replace_control_chars(unicode.split_where(text, is_direction_mark).join(""))
+}
+
+fn is_direction_mark(char: Char) -> Bool {
+  char.is_unsafe_to_print() and unicode.is_default_ignorable(char)
 }
 
 // Leaves out a request for the specialist by name, which the card already shows.
@@ -44,7 +55,7 @@ fn by_buyer(stand: Stand, before: Timetable, after: Timetable) -> Text {
   var rows: List<List<Text>> = [["Buyer", "Old finish", "New finish", "Old wait", "New wait"]]
   for person, buyer in stand.buyers {
     rows.push([
-      buyer.name,
+      printable(buyer.name),
       buyer_finish(stand, before, person),
       buyer_finish(stand, after, person),
       minutes(stand, gaps.waiting(before, person)),
