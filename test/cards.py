@@ -90,9 +90,17 @@ def check_figures(day, meetings, by_buyer, totals, column):
     assert [row[column] for row in rows(totals)] == expected, totals
 
 
+def run(day):
+    """No day here should take more than a few seconds. The limit allows for a slow machine."""
+    return subprocess.run(
+        os.environ["PROGRAM"], input=day.as_json(), capture_output=True, encoding="utf-8", timeout=60
+    )
+
+
 def check(day):
-    output = subprocess.check_output(os.environ["PROGRAM"], input=day.as_json(), encoding="utf-8")
-    *cards, by_buyer, totals, _ = output.split("\n\n")
+    ran = run(day)
+    assert ran.returncode == 0, ran.stderr
+    *cards, by_buyer, totals, _ = ran.stdout.split("\n\n")
     meetings = read_cards(day, cards, "Buyer: ")
     mirrored = read_cards(day, cards, "Specialist: ")
 
