@@ -1,11 +1,12 @@
 #!/usr/bin/env python3
 """Checks that the built program, $PROGRAM, soon ends a hopeless search on a day of 5,000 meetings."""
 
+import random
 import sys
 
 sys.dont_write_bytecode = True
 
-from cards import Day, check
+from cards import Day, check, run
 
 SLOTS = 120
 
@@ -24,3 +25,13 @@ day = large_day()
 late = crowd(day, 0)
 day.visits.update({buyer: range(SLOTS - len(late), SLOTS) for buyer in late})
 check(day)
+
+# Any specialist's crowd comes at any time. It has a slot too few, so the day can't fit.
+for seed in range(3):
+    rng = random.Random(seed)
+    day = large_day()
+    buyers = crowd(day, rng.randrange(len(day.specialists)))
+    first = rng.randint(0, SLOTS - len(buyers))
+    day.visits.update({buyer: range(first + 1, first + len(buyers)) for buyer in buyers})
+    ran = run(day)
+    assert (ran.returncode, ran.stdout) == (1, "") and "found no way" in ran.stderr, ran.stderr
