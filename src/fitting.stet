@@ -5,12 +5,34 @@
 // slot and they look for new ones.
 import random { Rng }
 import ./counting
-import ./day { Meeting, Person, Slot }
+import ./day { Day, Meeting, Person, Slot }
 import ./obstacle { Obstacle }
 import ./timetable { Timetable }
 
 // How long to search before giving up on a number of slots.
 const bumps_per_meeting = 500
+
+// A bump costs far more in a long day, so a search's steps are limited too. A step is a pair of
+// slots that a chain might swap, and this many take a few seconds.
+const max_steps = 1_000_000_000
+
+type Budget { bumps: Int, steps: Size = max_steps }
+
+// Pays for a bump, and for the chains that were tried before it. Returns false if it can't.
+fn Budget.spend(edit self, day: Day, meeting: Meeting, limit: Size) -> Bool {
+  proved require day.meetings.has(meeting) and limit <= day.slot_count
+  claim never panics
+  claim if result { 0 <= @bumps < old @bumps }
+
+  for slot in 0..limit {
+    if not day.allows(meeting, slot) { continue }
+    @steps = Size.of(@steps - limit) else return false
+  }
+
+  if @bumps <= 0 { return false }
+  @bumps -= 1
+  true
+}
 
 // Returns none if it finds no way to book every meeting.
 pub fn tighten(start: Timetable) -> Timetable? {
@@ -56,9 +78,9 @@ fn fit_within(start: Timetable, limit: Size) -> Timetable? {
 
   // The seed is fixed, so that the same requests always give the same cards.
   var pending = timetable.unbooked(), rng = random.new(1)
-  var bumps_left = bumps_per_meeting * start.day.meetings.size
+  var budget = Budget { bumps: bumps_per_meeting * start.day.meetings.size }
   while pending.pop() is some(meeting) {
-    decreases (bumps_left, pending.size)
+    decreases (budget.bumps, pending.size)
     invariant identical(timetable.day, start.day) and timetable.is_within(limit)
     invariant pending.all_distinct(each => each)
     invariant every each in pending { timetable.day.meetings.has(each) }
@@ -72,8 +94,7 @@ fn fit_within(start: Timetable, limit: Size) -> Timetable? {
       continue
     }
 
-    if bumps_left == 0 { return none }
-    bumps_left -= 1
+    if not budget.spend(timetable.day, meeting, limit) { return none }
     slot = try slot_to_take(timetable, meeting, limit, edit rng)
     if timetable.cancel(meeting.buyer, slot) is some(bumped) { pending.push(bumped) }
     if timetable.cancel(meeting.specialist, slot) is some(bumped) { pending.push(bumped) }

@@ -1,4 +1,3 @@
-import ./day { Day }
 import ./samples { day_of, earliest_first, expect_valid, random_day }
 
 test "three slots become two" {
