@@ -113,6 +113,6 @@ fn day_without_slack(seed: u64) -> Day {
 }
 
 test "a day is fitted though nobody has a slot to spare" {
-  day = day_without_slack(3)
+  day = day_without_slack(u64(each(0..40)))
   expect_valid(try tighten(earliest_first(day)), day)
 }
