@@ -9,8 +9,12 @@ import ./day { Day, Meeting, Person, Slot }
 import ./obstacle { Obstacle }
 import ./timetable { Timetable }
 
-// How long to search before giving up on a number of slots.
-const bumps_per_meeting = 500
+// How long to search before giving up on a number of slots. It tries harder to fit the day at all,
+// since otherwise nobody gets a card.
+table Goal    | bumps_per_meeting: Int {
+  any_fit     | 50_000
+  shorter_day | 500
+}
 
 // A bump costs far more in a long day, so a search's steps are limited too. A step is a pair of
 // slots that a chain might swap, and this many take a few seconds.
@@ -47,21 +51,27 @@ pub fn tighten(start: Timetable) -> Timetable? {
     tight.diaries == start.diaries
   }
 
-  var best = try fit_within(start, start.day.slot_count)
+  prove if start.is_complete() { Obstacle.find(start.day, start.day.slot_count) is none } by {
+    obstacle.never_refuses_what_fits(start, start.day.slot_count)
+  }
+
+  if Obstacle.find(start.day, start.day.slot_count) is not none { return none }
+
+  var best = try fit_within(start, start.day.slot_count, :any_fit)
   fewest = start.day.heaviest_load()
   while best.length() > fewest {
     decreases best.length()
 
     limit = best.length() - 1
     if Obstacle.find(best.day, limit) is not none { break }
-    best = fit_within(best, limit) else break
+    best = fit_within(best, limit, :shorter_day) else break
   }
 
   best
 }
 
 // Books every meeting in the first `limit` slots, or returns none.
-fn fit_within(start: Timetable, limit: Size) -> Timetable? {
+fn fit_within(start: Timetable, limit: Size, goal: Goal) -> Timetable? {
   require limit <= start.day.slot_count
   claim if result is some(fitted) {
     identical(fitted.day, start.day) and fitted.is_complete() and fitted.is_within(limit)
@@ -78,7 +88,7 @@ fn fit_within(start: Timetable, limit: Size) -> Timetable? {
 
   // The seed is fixed, so that the same requests always give the same cards.
   var pending = timetable.unbooked(), rng = random.new(1)
-  var budget = Budget { bumps: bumps_per_meeting * start.day.meetings.size }
+  var budget = Budget { bumps: goal.bumps_per_meeting.saturating_mul(start.day.meetings.size) }
   while pending.pop() is some(meeting) {
     decreases (budget.bumps, pending.size)
     invariant identical(timetable.day, start.day) and timetable.is_within(limit)

@@ -6,6 +6,7 @@ import cli
 import io
 import system
 import ./baseline { BadRequest, Baseline, WrongAnswer }
+import ./day { Day }
 import ./gaps
 import ./obstacle { Obstacle }
 import ./plan
@@ -26,6 +27,14 @@ type Failure = no_fit(Text) | bad_input(Text) | output_lost(Text) | wrong_answer
 fn read_stand(file: cli.File?) -> Stand {
   input = io.reader_or_stdin(file?.path())
   Stand.read(input.read_all())
+}
+
+fn explain_no_fit(day: Day, names: [Text]) -> Text {
+  // Any obstacle that's named is true of the whole day.
+  claim before Obstacle.describe(reason, _) { reason.is_true_of(day, day.slot_count) }
+
+  if Obstacle.find(day, day.slot_count) is some(reason) { return reason.describe(names) }
+  "found no way to fit every meeting into the hours when people are there"
 }
 
 spec fn is_sure_to_fit(before: Timetable) -> Bool {
@@ -81,18 +90,8 @@ fn run(options: Options) {
     }
   }
 
-  day = before.timetable.day
-  prove if before.timetable.is_complete() { Obstacle.find(day, day.slot_count) is none } by {
-    obstacle.never_refuses_what_fits(before.timetable, day.slot_count)
-  }
-
-  if Obstacle.find(day, day.slot_count) is some(reason) {
-    fail Failure.no_fit(reason.describe(stand.names()))
-  }
-
-  after = plan.improve(before.timetable) else fail Failure.no_fit(
-    "found no way to fit every meeting into the hours when people are there"
-  )
+  after = plan.improve(before.timetable)
+    else fail Failure.no_fit(explain_no_fit(before.timetable.day, stand.names()))
   proof rules.follow_from_the_day(after, stand)
   cards = report.cards(stand, after, before.topics)
   comparison = report.comparison(stand, before.timetable, after)

@@ -9,7 +9,7 @@ pub type Obstacle =
   | overbooked(person: Person, meetings: Size, slots: Size)
 
 // What the staff are told is true of the first `limit` slots.
-spec fn Obstacle.is_true_of(self, day: Day, limit: Size) -> Bool {
+pub spec fn Obstacle.is_true_of(self, day: Day, limit: Size) -> Bool {
   match self {
     :never_together(meeting) => day.meetings.has(meeting)
       and every slot in 0..limit { not day.allows(meeting, slot) }
