@@ -82,6 +82,22 @@ fn run(options: Options) {
     every Baseline.of(_) returned before { not is_sure_to_fit(before.timetable) }
   }
 
+  // The file is only blamed if it couldn't be read, or has a request that's unclear.
+  claim if fails Failure.bad_input(_) { read_stand failed or Baseline.of failed BadRequest { .. } }
+  claim if fails Failure.wrong_answer(_) { Baseline.of failed WrongAnswer(_) }
+
+  // The reports are about the file that was read, and success means that both were written whole.
+  claim before report.cards(stand, _, _) { read_stand(options.file) returned stand }
+  claim before report.comparison(stand, _, _) { read_stand(options.file) returned stand }
+  claim before io.write_stdout(output) {
+    any report.cards returned cards {
+      any report.comparison returned comparison { output == "{cards}\n{comparison}".bytes }
+    }
+  }
+
+  claim if succeeds { io.write_stdout returned _ }
+  claim if fails Failure.output_lost(_) { io.write_stdout failed }
+
   stand = read_stand(options.file) catch e { fail Failure.bad_input("{e}") }
   before = Baseline.of(stand) catch e {
     fail match e {

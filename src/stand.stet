@@ -77,6 +77,9 @@ pub fn Stand.slots(self) -> List<Period> {
     slot.end - slot.start == @slot_minutes and any period in @hours { slot.is_inside(period) }
   }
 
+  // No slot that would fit is left out.
+  claim result.size == @hours.sum(period => (period.end - period.start) / @slot_minutes)
+
   claim every later in 0..result.size {
     every earlier in 0..later { result[earlier].end <= result[later].start }
   } by {
