@@ -30,6 +30,7 @@ pub table WrongAnswer | message: Str {
 }
 
 pub fn Baseline.of(stand: Stand) -> Baseline {
+  claim if fails BadRequest { .. } { requests.has_unclear_request(stand) }
   claim if succeeds { is_earliest_first(result.timetable) }
   claim if succeeds { rules.are_as_requested(result.timetable.day.meetings, stand) }
   claim if succeeds {

@@ -104,11 +104,21 @@ spec fn accounts_for(unmet: [Set<Text>], pairs: [Pair], stand: Stand) -> Bool {
   }
 }
 
+pub spec fn has_unclear_request(stand: Stand) -> Bool {
+  any buyer in stand.buyers {
+    any request in buyer.wants {
+      every at in 0..stand.specialists.size { not means(stand, request, at) }
+    }
+  }
+}
+
 // Checks that the buyer made this request, and that it really fits nobody, or those several.
 pub fn confirm_unclear(unclear: UnclearRequest, stand: Stand) -> Bool {
   claim if result {
     every at in 0..stand.specialists.size { not means(stand, unclear.request, at) }
   }
+
+  claim if result { has_unclear_request(stand) }
 
   buyer = stand.buyers.get(unclear.buyer) else return false
   found = Directory.of(stand).look_up(unclear.request)
