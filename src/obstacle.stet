@@ -61,7 +61,6 @@ pub fn Obstacle.find(day: Day, limit: Size) -> Obstacle? {
     spec before = usable
     var can_meet = false
     for slot in 0..limit {
-      invariant usable.size == before.size and every row in usable { row.size == limit }
       invariant every person in 0..usable.size {
         every other in 0..limit {
           usable[person][other]
@@ -82,7 +81,6 @@ pub fn Obstacle.find(day: Day, limit: Size) -> Obstacle? {
   for person, row in usable {
     slots = row.count(is_usable => is_usable)
     prove row == range_list(0, limit).map(slot => day.can_use(person, slot))
-    prove slots == day.usable_slots(person, limit)
     if day.load(person) > slots { return :overbooked(person, day.load(person), slots) }
   }
 

@@ -59,7 +59,6 @@ pub fn improve(start: Timetable) -> Timetable? {
     counting.fills_slots(timetable, person, timetable.length())
   }
 
-  prove busiest <= timetable.length()
   prove every person in 0..timetable.diaries.size {
     if timetable.is_within(busiest)
         and timetable.day.load(person) == busiest

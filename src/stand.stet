@@ -55,6 +55,8 @@ fn refuse_repeats(names: [Text]) {
   var seen = Set<Text>()
   for at, name in names {
     invariant every earlier in names[..at] { seen.has(person_key(spelling.key(earlier))) }
+
+    // Names with one request key have one person key, so `seen` would have caught a repeat.
     invariant are_different_people(names[..at])
 
     if not seen.add(person_key(spelling.key(name))) { fail ListedTwice { name } }
