@@ -6,6 +6,15 @@
   meeting or runs past closing time.
 - An earlier finish and less waiting can conflict. SPEC.md tightens the day first, so the finish
   wins, and buyers can wait longer than under the old rule. The comparison shows it when they do.
+- When people are away, the search stops after a few seconds, so it can refuse a day that would fit,
+  such as forty buyers with scattered hours and no slot to spare. Should an option let it go on?
+- Closing gaps never tries a step that adds waiting, so it can leave a slot or two that could be
+  saved. SPEC.md only says "reduces". Is the least possible wanted?
+- A request that only matches by the case or form of a letter that's newer than Python's Unicode
+  tables exits with 4, and one that has a stray invisible character is refused as unknown. Should
+  the command tidy requests before the old module sees them?
+- A specialist whose name is another's product, such as Jade, can't be asked for by name. Should the
+  name win?
 
 ## Rules that must always hold
 1. Every meeting that a buyer asked for happens exactly once, and no other meeting does.
@@ -30,9 +39,7 @@
 - If the old rule finds no slot for a meeting, its buyer shows as "1 unbooked", and the old figures
   cover just the meetings that it did book.
 - Requests are matched ignoring case, extra spaces and full-width letters. One that fits no
-  specialist, or several, is refused, and the buyer can ask by name instead.
-- If matching a request depends on the case or form of a letter that's newer than Python's Unicode
-  tables, the command and the old module can disagree, and it exits with 4.
+  specialist, or several, is refused.
 - No two people may have the same name, even in different roles. Case, extra spaces and full-width
   letters are ignored here too, and so are invisible characters, such as a zero-width space.
 - A name or a request is refused as blank if it has only spaces and invisible characters.

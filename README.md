@@ -60,7 +60,7 @@ The busiest person has 4 meetings.
 ```
 
 It exits with 1 if it can't fit every meeting, 2 for a mistake in the input, 3 if output was lost, and
-4 if the Python module's answer fails its checks.
+4 if the Python module's answer fails its checks. If that module crashes, it exits with 101.
 
 ## What's proved
 Of the timetable that the cards are printed from, once the file has been read and Python's answers
@@ -82,7 +82,10 @@ have passed the checks below:
 - That total is only more than the old rule's if more meetings are booked, or the day finishes earlier.
 - The search always ends. It can't panic, unless a total of waiting overflows 64 bits.
 
-The proofs start after the file is parsed, and stop before the timetable is turned into text. Outside
+A run only succeeds once it has written the cards and the comparison for the file that it read. It
+only blames a request if the file really has one that's unclear.
+
+The proofs don't cover how the file is parsed, or how the timetable is turned into text. Outside
 the search they don't rule out a panic, which would print no cards. The main claims are in
 src/main.stet, which uses the terms in src/rules.stet, and in src/plan.stet.
 
@@ -99,9 +102,11 @@ earliest. That right answers pass them is only tested.
 - Reading the file, and printing the cards, the comparison and the messages.
 - Which spellings count as the same. The proofs take that from src/spelling.stet, which is tested
   against the Python module on every character that Python knows.
+- That blank names and requests are refused, and so are names that differ only invisibly.
 - That Python lists its pairs in the order of the requests. The "Old" figures depend on that order.
 - When people are away, the search has a fixed budget, so it can miss a shorter day, or say that it
   "found no way" to fit a very crowded one that could fit. In tests it matches an exhaustive search on
-  2,000 small days.
+  2,000 small days, and fits 40 days in which thirty buyers have no slot to spare.
 - That waiting is actually reduced. It may not be the least possible.
-- A day of 5,000 meetings, which takes a few seconds.
+- Speed. A thousand buyers with five meetings each take a few seconds, even if they can't all fit.
+  Closing gaps takes longer if each buyer has dozens.
