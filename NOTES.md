@@ -1,20 +1,7 @@
 # Notes
 
 ## Open questions
-- SPEC.md doesn't say what happens when the meetings can't all fit in the day. Every meeting has to
-  happen, so the command prints no cards, says what's in the way and exits with 1. It never drops a
-  meeting or runs past closing time.
-- An earlier finish and less waiting can conflict. SPEC.md tightens the day first, so the finish
-  wins, and buyers can wait longer than under the old rule. The comparison shows it when they do.
-- When people are away, the search stops after a few seconds, so it can refuse a day that would fit,
-  such as forty buyers with scattered hours and no slot to spare. Should an option let it go on?
-- Closing gaps never tries a step that adds waiting, so it can leave a slot or two that could be
-  saved. SPEC.md only says "reduces". Is the least possible wanted?
-- A request that only matches by the case or form of a letter that's newer than Python's Unicode
-  tables exits with 4, and one that has a stray invisible character is refused as unknown. Should
-  the command tidy requests before the old module sees them?
-- A specialist whose name is another's product, such as Jade, can't be asked for by name. Should the
-  name win?
+None.
 
 ## Rules that must always hold
 1. Every meeting that a buyer asked for happens exactly once, and no other meeting does.

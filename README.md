@@ -62,6 +62,18 @@ The busiest person has 4 meetings.
 It exits with 1 if it can't fit every meeting, 2 for a mistake in the input, 3 if output was lost, and
 4 if the Python module's answer fails its checks. If that module crashes, it exits with 101.
 
+## Limits
+- If the meetings can't all fit, there are no cards, and the command exits with 1. It never drops a
+  meeting or runs past closing time.
+- An earlier finish wins over less waiting, so buyers can wait longer than under the old rule. The
+  comparison shows it when they do.
+- When people are away, the search has a fixed limit of a few seconds, and there's no option to
+  lengthen it. So it can miss a shorter day, or say that it "found no way" to fit a very crowded one
+  that could fit, such as forty buyers with scattered hours and no slot to spare.
+- Waiting is reduced, but it may not be the least possible.
+- A name doesn't win over a product. If Jade is one specialist's name and another's product, a request
+  for "Jade" is refused, since a guess could send the buyer to the wrong person. Give her a fuller name.
+
 ## What's proved
 Of the timetable that the cards are printed from, once the file has been read and Python's answers
 have passed the checks below:
@@ -104,9 +116,8 @@ earliest. That right answers pass them is only tested.
   against the Python module on every character that Python knows.
 - That blank names and requests are refused, and so are names that differ only invisibly.
 - That Python lists its pairs in the order of the requests. The "Old" figures depend on that order.
-- When people are away, the search has a fixed budget, so it can miss a shorter day, or say that it
-  "found no way" to fit a very crowded one that could fit. In tests it matches an exhaustive search on
-  2,000 small days, and fits 40 days in which thirty buyers have no slot to spare.
-- That waiting is actually reduced. It may not be the least possible.
+- How well the search does when people are away. It matches an exhaustive search on 2,000 small days,
+  and fits 40 days in which thirty buyers have no slot to spare.
+- That waiting is actually reduced.
 - Speed. A thousand buyers with five meetings each take a few seconds, even if they can't all fit.
   Closing gaps takes longer if each buyer has dozens.

@@ -107,6 +107,20 @@ test "lost output is reported" with scenarios {
   })
 }
 
+// Runs a day of one hour. The arguments are the items of its two lists of people, as JSON.
+fn run_with(specialists: Str, buyers: Str) -> CommandResult {
+  people = "\"specialists\": [{specialists}], \"buyers\": [{buyers}]"
+  run_command("", input: `{"hours": ["09:00-10:00"], "slot_minutes": 20, ` + people + "}")
+}
+
+test "a name doesn't win over another specialist's product" with scenarios {
+  with_tool(() => {
+    specialists = `{"name": "Jade", "products": ["lamps"]}, {"name": "Wu", "products": ["jade"]}`
+    expect run_with(specialists, `{"name": "Bo", "wants": ["Jade"]}`)
+      == refusal(2, `Bo asks for "Jade", which could mean Jade or Wu`)
+  })
+}
+
 // From one minute of the day up to another. These helpers share no code with the program's.
 data Span { from: Int, to: Int }
 
