@@ -121,6 +121,39 @@ test "a name doesn't win over another specialist's product" with scenarios {
   })
 }
 
+// All that's printed if Bo and Li have the day's only meeting.
+fn bo_meets_li(topics: Str) -> CommandResult {
+  stdout = """
+    Buyer: Bo
+      09:00-09:20  Li  {topics}
+
+    Specialist: Li
+      09:00-09:20  Bo  {topics}
+
+    Buyer  Old finish  New finish  Old wait  New wait
+    Bo          09:20       09:20     0 min     0 min
+
+    Whole day           Old     New
+    Meetings booked  1 of 1  1 of 1
+    Slots                 1       1
+    Finish            09:20   09:20
+    Buyers' waiting   0 min   0 min
+
+    The busiest person has 1 meeting.
+
+    """
+  CommandResult { stdout }
+}
+
+test "a topic that's asked for in two spellings is shown once" with scenarios {
+  with_tool(() => {
+    li = `{"name": "Li", "products": ["lamps", "bulbs"]}`
+    expect run_with(li, `{"name": "Bo", "wants": ["lamps", "Lamps"]}`) == bo_meets_li("lamps")
+    expect run_with(li, `{"name": "Bo", "wants": ["Lamps", "bulbs", "lamps", "ＢＵＬＢＳ"]}`)
+      == bo_meets_li("Lamps, bulbs")
+  })
+}
+
 // From one minute of the day up to another. These helpers share no code with the program's.
 data Span { from: Int, to: Int }
 
