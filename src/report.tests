@@ -1,5 +1,8 @@
+import json
+import random
 import ./baseline { Baseline }
 import ./fitting
+import ./stand { Buyer, Name, Specialist }
 
 const sample = `
   {
@@ -83,5 +86,61 @@ test "no direction mark changes what's printed, in a name or a product" {
       mark = try Char.of(u32(code))
       expect printed(sample.replace(word, "{mark}{word}{mark}")) == printed(sample)
     }
+  }
+}
+
+// The topics on each line of a person's card, by the other person's name.
+fn topics_on_card(output: Str, name: Str) -> Map<Text, Text> {
+  rest = output.cut_text(": {name}\n").1 else panic("no card")
+  var topics = Map<Text, Text>()
+  for line in rest.cut_text("\n\n").0.lines() {
+    (other, shown) = line["  09:00-09:20  ".size..].cut_text("  ")
+    topics[other] = shown else ""
+  }
+
+  topics
+}
+
+// One of a specialist's products or their name, in spellings that all count as the same.
+data Subject { specialist: Text, is_product: Bool = true, spellings: List<Text> }
+
+const subjects: List<Subject> = [
+  Subject { specialist: "Li", is_product: false, spellings: ["Li", "LI", "Ｌｉ"] },
+  Subject { specialist: "Li", spellings: ["LED lamps", "led  Lamps", "ＬＥＤ\u{3000}lamps"] },
+  Subject { specialist: "Li", spellings: ["LEDlamps", "ledlamps"] },
+  Subject { specialist: "Li", spellings: ["caf\u{e9}", "cafe\u{301}", "CAF\u{c9}"] },
+  Subject { specialist: "Li", spellings: ["cafe", "Cafe"] },
+  Subject { specialist: "Wu", is_product: false, spellings: ["Wu", "wu"] },
+  Subject { specialist: "Wu", spellings: ["Füße", "FÜSSE", "füsse"] },
+  Subject { specialist: "Wu", spellings: ["ﬁlters", "filters", "Filters"] },
+]
+
+test "cards show each buyer's products once, as and when they first asked for them" (seed: u64) {
+  var rng = random.new(seed)
+  var stand =
+    Stand.read(`{"hours": ["09:00-12:00"], "slot_minutes": 20, "specialists": [], "buyers": []}`)
+  for name in ["Li", "Wu"] {
+    sold = subjects.filter(subject => subject.specialist == name and subject.is_product)
+    stand.specialists.push(Specialist { name, products: sold.map(subject => subject.spellings[0]) })
+  }
+
+  var expected = Map<(Text, Text), List<Text>>()
+  for name in ["Bo", "Cy"] {
+    var wants = List<Name>(), asked = Set<Int>()
+    for _ in 0..rng.between(1, 12) {
+      at = rng.below(subjects.size)
+      request = try rng.choice(subjects[at].spellings)
+      wants.push(request)
+      edit topics = expected.get_or_insert((name, subjects[at].specialist), [])
+      if asked.add(at) and subjects[at].is_product { topics.push(request) }
+    }
+
+    stand.buyers.push(Buyer { name, wants })
+  }
+
+  output = printed(json.encode(stand))
+  for (buyer, specialist), topics in expected {
+    expect topics_on_card(output, buyer).get(specialist) == topics.join(", ")
+    expect topics_on_card(output, specialist).get(buyer) == topics.join(", ")
   }
 }
