@@ -33,6 +33,8 @@ It reads a file like this one, or standard input. Times are local.
 
 - `hours` are the stand's. For a lunch break, write `["09:00-12:00", "13:00-17:00"]`.
 - `wants` names products or specialists. A buyer's requests for one specialist share one meeting.
+  Those that count as the same are shown once, in the buyer's first spelling. A card lists them in the
+  order in which they were first asked for.
 - `available` lists when a buyer or a specialist is there. Without it, they're there all day.
 
 The output begins with the cards, and ends with the comparison:

@@ -60,7 +60,7 @@ pub fn Baseline.of(stand: Stand) -> Baseline {
 fn pair_up(stand: Stand) -> List<Pair> {
   claim if succeeds { requests.are_right_pairs(result, stand) }
 
-  wants: List<List<Text>> = stand.buyers.map(buyer => buyer.wants)
+  wants = stand.buyers.map(buyer => buyer.distinct_wants())
   subjects = stand.specialists.map(specialist => specialist.products + [specialist.name])
   pairs = OldBooking.pair_up(wants, subjects) catch unclear {
     if not requests.confirm_unclear(unclear, stand) { fail WrongAnswer.pairs }

@@ -67,17 +67,19 @@ spec fn is_met(pairs: [Pair], buyer: Int, request: Text) -> Bool {
 
 pub spec fn are_right_pairs(pairs: [Pair], stand: Stand) -> Bool {
   (every pair in pairs { was_asked_for(pair, stand) }) and every at, buyer in stand.buyers {
-    every request in buyer.wants { is_met(pairs, at, request) }
+    every request in buyer.wants {
+      any pair in pairs { pair.buyer == at and means(stand, request, pair.specialist) }
+    }
   }
 }
 
-// Checks that each request is a topic of exactly one of its buyer's pairs, which names the
+// Checks that each distinct request is a topic of exactly one of its buyer's pairs, which names the
 // specialist whom it means, and that every pair was asked for.
 pub fn confirm_pairs(pairs: [Pair], stand: Stand) -> Bool {
   claim if result { are_right_pairs(pairs, stand) }
 
   directory = Directory.of(stand)
-  var unmet: List<Set<Text>> = stand.buyers.map(buyer => Set.of(buyer.wants))
+  var unmet: List<Set<Text>> = stand.buyers.map(buyer => Set.of(buyer.distinct_wants()))
   for at, pair in pairs {
     invariant every earlier in pairs[..at] { was_asked_for(earlier, stand) }
 
@@ -93,6 +95,13 @@ pub fn confirm_pairs(pairs: [Pair], stand: Stand) -> Bool {
     }
   }
 
+  prove every at, buyer in stand.buyers {
+    every request in buyer.distinct_wants() {
+      unmet[at].has(request)
+        or any pair in pairs { pair.buyer == at and means(stand, request, pair.specialist) }
+    }
+  }
+
   unmet.all(requests => requests.is_empty())
 }
 
@@ -100,7 +109,9 @@ pub fn confirm_pairs(pairs: [Pair], stand: Stand) -> Bool {
 spec fn accounts_for(unmet: [Set<Text>], pairs: [Pair], stand: Stand) -> Bool {
   unmet.size == stand.buyers.size and every at, buyer in stand.buyers {
     (every request in unmet[at] { buyer.asks_for(request) })
-      and every request in buyer.wants { unmet[at].has(request) or is_met(pairs, at, request) }
+      and every request in buyer.distinct_wants() {
+        unmet[at].has(request) or is_met(pairs, at, request)
+      }
   }
 }
 

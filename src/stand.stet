@@ -15,6 +15,27 @@ pub data Buyer { name: Name, wants: List<Name>, available: List<Period>? = none 
 // Unlike `wants.has`, this can be asked about a text that's blank.
 pub fn Buyer.asks_for(self, request: Str) -> Bool { @wants.any(wanted => wanted == request) }
 
+// The buyer's requests in order, without any that counts as the same as an earlier one.
+pub fn Buyer.distinct_wants(self) -> List<Text> {
+  claim every kept in result { @asks_for(kept) }
+  claim every request in @wants {
+    any kept in result { spelling.key(kept) == spelling.key(request) }
+  }
+
+  var seen = Set<Text>(), distinct = List<Text>()
+  for at, request in @wants {
+    invariant every key in seen {
+      any kept in distinct { spelling.key(kept) == key }
+    }
+
+    invariant every earlier in @wants[..at] { seen.has(spelling.key(earlier)) }
+
+    if seen.add(spelling.key(request)) { distinct.push(request) }
+  }
+
+  distinct
+}
+
 pub type OpeningHours = List<Period>
   where every i in 1..it.size { it[i - 1].end <= it[i].start }, "must be in order, and not overlap"
 
