@@ -154,6 +154,13 @@ test "a topic that's asked for in two spellings is shown once" with scenarios {
   })
 }
 
+test "a letter that's newer than Python's tables is matched in either case" with scenarios {
+  with_tool(() => {
+    expect run_with(`{"name": "Li", "products": ["\ua7cc"]}`, `{"name": "Bo", "wants": ["\ua7cd"]}`)
+      == bo_meets_li("\u{a7cd}")
+  })
+}
+
 // From one minute of the day up to another. These helpers share no code with the program's.
 data Span { from: Int, to: Int }
 
