@@ -1,3 +1,8 @@
+import random
+import unicode
+import ./spelling
+import ./stand { Buyer, Name, Specialist }
+
 fn stand_where_bo_wants(request: Str) -> Stand {
   Stand.read(
     `
@@ -123,5 +128,67 @@ test "of all the slots that Python could give, only the earliest free ones are a
     expect Baseline.of(stand_where_bo_wants(request)) succeeds
   } else {
     expect Baseline.of(stand_where_bo_wants(request)) fails WrongAnswer.slots
+  }
+}
+
+// Each product has a specialist of its own, and Bo is the only buyer.
+fn stand_selling(products: [Text], wants: [Text]) -> Stand {
+  Stand {
+    hours: [],
+    slot_minutes: 20,
+    specialists: List.filled_by(products.size, at => Specialist {
+      name: "S{at}",
+      products: [products[at]],
+    }),
+    buyers: [Buyer { name: "Bo", wants: wants.map(request => Name(request)) }],
+  }
+}
+
+fn char_at(code: Int) -> Char { Char.of(u32(code)) else panic("not a character") }
+
+test "every character is matched by its other case and its plain form, however new it is" {
+  var alike =
+    unicode.case_pairs().chunks(2).map(pair => ("{char_at(pair[0])}", "{char_at(pair[1])}"))
+  for code in 0..=0x10ffff {
+    char = Char.of(u32(code)) else continue
+    plain = unicode.nfkd("{char}")
+    if plain != "{char}" { alike.push(("{char}", plain)) }
+  }
+
+  for (one, other) in alike {
+    for (product, request) in [("x{one}", "x{other}"), ("x{other}", "x{one}")] {
+      expect pair_up(stand_selling(["tea", product], [request]))
+        == [Pair { buyer: 0, specialist: 1, topics: [request] }]
+    }
+  }
+}
+
+// Each of these has characters that fold, combine or reorder when they meet.
+const awkward_alphabets: List<Text> = [
+  "\u{a7cc}\u{a7cd}\u{a7cb}\u{264}\u{1ccd6}a",  // new cases and forms
+  "a\u{e1}\u{301}\u{897}\u{10efd}\u{323}",  // new accents
+  "\u{105c9}\u{105d2}\u{307}\u{16d63}\u{16d67}\u{16d69}",  // new letters with two parts
+  "\u{390}\u{3aa}\u{3b9}\u{308}\u{301}\u{345}",  // Greek, whose key can change if it's keyed again
+  "s\u{df}\u{1e9e}\u{15b}\u{301}\u{34f}",
+  "a \t\u{0}\u{1f}\u{200b}",
+]
+
+test "however requests are spelled, the old module pairs just those whose keys match" (seed: u64) {
+  var rng = random.new(seed)
+  for alphabet in awkward_alphabets {
+    chars = alphabet.char_list()
+    wants = List.filled_by(40, _ => {
+      var request = "x"
+      for _ in 0..rng.between(1, 3) { request.push_char(chars[rng.below(chars.size)]) }
+      request
+    })
+
+    products = wants.group_by(request => spelling.key(request)).values().map(same => same[0])
+    expect pair_up(stand_selling(products, wants.reversed())).size == products.size
+    expect pair_up(stand_selling(products[1..], wants)) fails BadRequest { specialists: [], .. }
+    expect pair_up(stand_selling(wants + products, wants)) fails BadRequest {
+      specialists: ["S0", _, ..],
+      ..,
+    }
   }
 }
