@@ -15,6 +15,7 @@ None.
    finishes earlier.
 8. A day that the old rule could fit is never said not to fit.
 9. The "Old" figures are those of giving each pair in turn its earliest free slot.
+10. No spelling in the file makes the command exit with 4.
 
 ## Other rules
 - Each meeting takes one slot. Slots are cut from the start of each opening period, and a remainder
@@ -26,7 +27,7 @@ None.
 - If the old rule finds no slot for a meeting, its buyer shows as "1 unbooked", and the old figures
   cover just the meetings that it did book.
 - Requests are matched ignoring case, extra spaces and full-width letters. One that fits no
-  specialist, or several, is refused.
+  specialist, or several, is refused. Letters that are newer than Python's tables follow the same rules.
 - No two people may have the same name, even in different roles. Case, extra spaces and full-width
   letters are ignored here too, and so are invisible characters, such as a zero-width space.
 - A name or a request is refused as blank if it has only spaces and invisible characters.

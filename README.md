@@ -115,7 +115,10 @@ earliest. That right answers pass them is only tested.
 ## What's only tested
 - Reading the file, and printing the cards, the comparison and the messages.
 - Which spellings count as the same. The proofs take that from src/spelling.stet, which is tested
-  against the Python module on every character that Python knows.
+  against the Python module on every character that Python knows, and on every case and form of
+  newer ones.
+- That no spelling leads to exit 4. The module is given a code for each text, which is the same for
+  spellings that match, so its version of Unicode plays no part.
 - That blank names and requests are refused, and so are names that differ only invisibly.
 - That Python lists its pairs in the order of the requests. The "Old" figures depend on that order.
 - How well the search does when people are away. It matches an exhaustive search on 2,000 small days,

@@ -4,6 +4,7 @@ import ./day { Day, Meeting, Slot }
 import ./old_booking { OldBooking, Pair, UnclearRequest }
 import ./requests
 import ./rules
+import ./spelling
 import ./stand { Stand }
 import ./timetable { Timetable }
 
@@ -60,15 +61,32 @@ pub fn Baseline.of(stand: Stand) -> Baseline {
 fn pair_up(stand: Stand) -> List<Pair> {
   claim if succeeds { requests.are_right_pairs(result, stand) }
 
-  wants = stand.buyers.map(buyer => buyer.distinct_wants())
-  subjects = stand.specialists.map(specialist => specialist.products + [specialist.name])
-  pairs = OldBooking.pair_up(wants, subjects) catch unclear {
+  wants = stand.buyers.map(buyer => {
+    Map.of(buyer.distinct_wants(), request => (spelling.code(request), request))
+  })
+
+  subjects = stand.specialists.map(specialist => {
+    (specialist.products + [specialist.name]).map(spelling.code)
+  })
+
+  var pairs = OldBooking.pair_up(wants.map(by_code => by_code.keys()), subjects) catch coded {
+    unclear = UnclearRequest { ..coded, request: as_written(wants, coded.buyer, coded.request) }
     if not requests.confirm_unclear(unclear, stand) { fail WrongAnswer.pairs }
     fail with_names(unclear, stand)
   }
 
+  for edit pair in pairs {
+    pair.topics = pair.topics.map(code => as_written(wants, pair.buyer, code))
+  }
+
   if not requests.confirm_pairs(pairs, stand) { fail WrongAnswer.pairs }
   pairs
+}
+
+// Turns a code in Python's answer back into the request. `wants` has each buyer's, by their codes.
+fn as_written(wants: [Map<Text, Text>], buyer: Size, code: Str) -> Text {
+  by_code = wants.get(buyer) else fail WrongAnswer.pairs
+  by_code.get(code) else fail WrongAnswer.pairs
 }
 
 fn with_names(unclear: UnclearRequest, stand: Stand) -> BadRequest {

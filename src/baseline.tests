@@ -47,6 +47,18 @@ test "a request has to mean exactly one specialist" {
   }
 }
 
+fn have_python_answer(pairs: [Pair]) {
+  coded = pairs.map(pair => Pair { ..pair, topics: pair.topics.map(spelling.code) })
+  OldBooking.pair_up.answer_next(coded)
+}
+
+// This shows that the tests below are refused for what they change.
+test "right pairs are accepted from a stand-in for Python" {
+  stand = stand_where_bo_wants("pumps")
+  have_python_answer(pair_up(stand))
+  expect Baseline.of(stand) succeeds
+}
+
 test "pairs that lose, repeat or invent a meeting are refused" {
   stand = stand_where_bo_wants("pumps")
   var pairs = pair_up(stand)
@@ -60,7 +72,7 @@ test "pairs that lose, repeat or invent a meeting are refused" {
     else => pairs[1].buyer = 2
   }
 
-  OldBooking.pair_up.answer_next(pairs)
+  have_python_answer(pairs)
   expect Baseline.of(stand) fails WrongAnswer.pairs
 }
 
@@ -76,7 +88,7 @@ test "a pair that names the wrong specialist is refused" {
     }
   }
 
-  OldBooking.pair_up.answer_next(pairs)
+  have_python_answer(pairs)
   expect Baseline.of(stand) fails WrongAnswer.pairs
 }
 
@@ -84,7 +96,7 @@ test "a guess at an unclear request is refused" {
   request = each("cables", "tea")
   var pairs = pair_up(stand_where_bo_wants("pumps"))
   pairs[2] = Pair { buyer: 1, specialist: each(0, 1), topics: [request] }
-  OldBooking.pair_up.answer_next(pairs)
+  have_python_answer(pairs)
   expect Baseline.of(stand_where_bo_wants(request)) fails WrongAnswer.pairs
 }
 
@@ -92,7 +104,7 @@ type Complainer { complaint: UnclearRequest }
 
 Complainer is OldBooking {
   fn pair_up(self, _requests: [List<Text>], _subjects: [List<Text>]) -> List<Pair> {
-    fail @complaint
+    fail UnclearRequest { ..@complaint, request: spelling.code(@complaint.request) }
   }
 
   forward earliest_free_slots

@@ -1,5 +1,6 @@
 // The way in to the old Python module, legacy/booking.py. old_booking.py answers the port.
-// Here buyers and specialists are each numbered from 0, as that module has them.
+// Here buyers and specialists are each numbered from 0, as that module has them, and every text is
+// a `spelling.code`.
 
 pub data Pair { buyer: Size, specialist: Size, topics: List<Text> }
 

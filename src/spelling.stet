@@ -1,14 +1,18 @@
 // When two spellings are one name or product.
+import codec
 import unicode
 
-// Ignores case, extra spaces and full-width letters. This has to match `_key` in legacy/booking.py,
-// which decides what a request means.
+// Ignores case, extra spaces and full-width letters.
 pub fn key(text: Str) -> Text {
   folded = unicode.fold_full(unicode.nfkc(text))
   unicode.split_where(folded, is_space).filter(word => not word.is_empty()).join(" ")
 }
 
-// Python also counts ASCII's four separators as spaces.
+// What the old module is given in place of a text. It would fold even a key again, by its own
+// version of Unicode, and could come to another answer. It can't mistake hex digits.
+pub fn code(text: Str) -> Text { codec.hex(key(text)) }
+
+// ASCII's four separators count as spaces, as they do in Python.
 fn is_space(char: Char) -> Bool { char.is_space() or char is '\u{1c}'..='\u{1f}' }
 
 // Leaves out zero-width spaces, soft hyphens, control characters and the like.

@@ -1,6 +1,6 @@
 #!/usr/bin/env python3
 """Checks that the built program, $PROGRAM, ignores the same differences in spelling as the old
-module, for every character that Python knows. If it didn't, it would refuse that module's pairs."""
+module, for every character that Python knows."""
 
 import json
 import os
