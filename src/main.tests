@@ -149,8 +149,8 @@ test "a topic that's asked for in two spellings is shown once" with scenarios {
   with_tool(() => {
     li = `{"name": "Li", "products": ["lamps", "bulbs"]}`
     expect run_with(li, `{"name": "Bo", "wants": ["lamps", "Lamps"]}`) == bo_meets_li("lamps")
-    expect run_with(li, `{"name": "Bo", "wants": ["Lamps", "bulbs", "lamps", "ＢＵＬＢＳ"]}`)
-      == bo_meets_li("Lamps, bulbs")
+    wants = `["Lamps", "bulbs", "lamps", "ＢＵＬＢＳ", "lam\u00adps"]`
+    expect run_with(li, `{"name": "Bo", "wants": ` + wants + "}") == bo_meets_li("Lamps, bulbs")
   })
 }
 
@@ -158,6 +158,76 @@ test "a letter that's newer than Python's tables is matched in either case" with
   with_tool(() => {
     expect run_with(`{"name": "Li", "products": ["\ua7cc"]}`, `{"name": "Bo", "wants": ["\ua7cd"]}`)
       == bo_meets_li("\u{a7cd}")
+  })
+}
+
+test "a request that reads like a product is matched, and a tab is still a space" with scenarios {
+  with_tool(() => {
+    expect run_with(
+      `{"name": "Li", "products": ["lamps\u200b", "solar\tpanels"]}`,
+      `{"name": "Bo", "wants": ["lamps", "solar panels"]}`,
+    ) == bo_meets_li("lamps, solar panels")
+    expect run_with(
+      `{"name": "Li", "products": ["LED lamps"]}`,
+      `{"name": "Bo", "wants": ["\u202aLED lamps\u202c"]}`,
+    ) == bo_meets_li("LED lamps")
+  })
+}
+
+test "a name is matched, and adds no topic, whatever invisible characters it has" with scenarios {
+  with_tool(() => {
+    specialists =
+      `{"name": "عمر\u200f", "products": ["dates"]}, {"name": "Li", "products": ["lamps"]}`
+    buyers = `
+      {"name": "Bo", "wants": ["عمر"], "available": ["09:00-09:20"]},
+      {"name": "Ana", "wants": ["L\u200bi\ufeff"], "available": ["09:20-09:40"]}
+      `
+    stdout = """
+      Buyer: Bo
+        09:00-09:20  عمر
+
+      Buyer: Ana
+        09:20-09:40  Li
+
+      Specialist: عمر
+        09:00-09:20  Bo
+
+      Specialist: Li
+        09:20-09:40  Ana
+
+      Buyer  Old finish  New finish  Old wait  New wait
+      Bo          09:20       09:20     0 min     0 min
+      Ana         09:40       09:40     0 min     0 min
+
+      Whole day           Old     New
+      Meetings booked  2 of 2  2 of 2
+      Slots                 2       2
+      Finish            09:40   09:40
+      Buyers' waiting   0 min   0 min
+
+      The busiest person has 1 meeting.
+
+      """
+    expect run_with(specialists, buyers) == CommandResult { stdout }
+  })
+}
+
+test "an invisible character doesn't choose between two specialists" with scenarios {
+  with_tool(() => {
+    specialists =
+      `{"name": "Li", "products": ["lamps\u200b"]}, {"name": "Wu", "products": ["lamps"]}`
+    expect run_with(specialists, `{"name": "Bo", "wants": ["lamps"]}`)
+      == refusal(2, `Bo asks for "lamps", which could mean Li or Wu`)
+  })
+}
+
+test "a zero-width space isn't a space, and a refusal quotes the request as written"
+    with scenarios {
+  with_tool(() => {
+    expect run_with(
+      `{"name": "Li", "products": ["solar panels"]}`,
+      `{"name": "Bo", "wants": ["solar\u200bpanels"]}`,
+    ) == refusal(2, "Bo asks for \"solar\u{200b}panels\", which isn't a specialist or a product")
   })
 }
 
