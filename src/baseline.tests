@@ -1,5 +1,6 @@
-import random
+import random { Rng }
 import unicode
+import ./samples { shapeless_chars }
 import ./spelling
 import ./stand { Buyer, Name, Specialist }
 
@@ -202,5 +203,41 @@ test "however requests are spelled, the old module pairs just those whose keys m
       specialists: ["S0", _, ..],
       ..,
     }
+  }
+}
+
+// Puts some of `strays` anywhere in the text.
+fn litter(text: Str, strays: [Char], edit rng: Rng) -> Text {
+  var chars = text.char_list()
+  for _ in 0..rng.below(3) {
+    chars.insert(rng.below(chars.size + 1), strays[rng.below(strays.size)])
+  }
+
+  chars.map(char => "{char}").join("")
+}
+
+// The new rule starts from this timetable, and never sees a text.
+test "invisible characters never change who meets whom, or when" (seed: u64) {
+  var rng = random.new(seed)
+
+  // Thousands more are reserved above U+FFFF, and would crowd out the ones that people paste.
+  strays = shapeless_chars().filter(char => Int(char) <= 0xffff)
+  request = each("pumps", "lamps", "李伟", "cables", "tea")
+  clean = stand_where_bo_wants(request)
+  var pasted = copy clean
+  for edit specialist in pasted.specialists {
+    specialist.name = litter(specialist.name, strays, edit rng)
+    for edit product in specialist.products { product = litter(product, strays, edit rng) }
+  }
+
+  for edit buyer in pasted.buyers {
+    buyer.name = litter(buyer.name, strays, edit rng)
+    for edit wanted in buyer.wants { wanted = litter(wanted, strays, edit rng) }
+  }
+
+  match request {
+    "tea" => expect Baseline.of(pasted) fails BadRequest { specialists: [], .. }
+    "cables" => expect Baseline.of(pasted) fails BadRequest { specialists: [_, _], .. }
+    else => expect Baseline.of(pasted).timetable == Baseline.of(clean).timetable
   }
 }

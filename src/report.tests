@@ -105,12 +105,12 @@ fn topics_on_card(output: Str, name: Str) -> Map<Text, Text> {
 data Subject { specialist: Text, is_product: Bool = true, spellings: List<Text> }
 
 const subjects: List<Subject> = [
-  Subject { specialist: "Li", is_product: false, spellings: ["Li", "LI", "Ｌｉ"] },
+  Subject { specialist: "Li", is_product: false, spellings: ["Li", "LI", "Ｌｉ", "L\u{200b}i"] },
   Subject { specialist: "Li", spellings: ["LED lamps", "led  Lamps", "ＬＥＤ\u{3000}lamps"] },
   Subject { specialist: "Li", spellings: ["LEDlamps", "ledlamps"] },
   Subject { specialist: "Li", spellings: ["caf\u{e9}", "cafe\u{301}", "CAF\u{c9}"] },
-  Subject { specialist: "Li", spellings: ["cafe", "Cafe"] },
-  Subject { specialist: "Wu", is_product: false, spellings: ["Wu", "wu"] },
+  Subject { specialist: "Li", spellings: ["cafe", "Cafe", "ca\u{ad}fe"] },
+  Subject { specialist: "Wu", is_product: false, spellings: ["Wu", "wu", "\u{feff}Wu\u{200f}"] },
   Subject { specialist: "Wu", spellings: ["Füße", "FÜSSE", "füsse"] },
   Subject { specialist: "Wu", spellings: ["ﬁlters", "filters", "Filters"] },
 ]

@@ -1,5 +1,6 @@
-// Days for the other tests to share.
+// Days and characters for the other tests to share.
 import random
+import unicode
 import ./day { Day, Meeting }
 import ./timetable { Timetable }
 
@@ -68,4 +69,19 @@ pub fn expect_valid(timetable: Timetable, day: Day) {
 
   entries = timetable.diaries.sum(diary => diary.count(entry => entry is not none))
   expect entries == 2 * day.meetings.size
+}
+
+// The control characters that count as spaces.
+pub const blank_controls = "\t\n\u{b}\u{c}\r\u{1c}\u{1d}\u{1e}\u{1f}\u{85}"
+
+// The characters that Unicode says have no shape, other than spaces.
+pub fn shapeless_chars() -> List<Char> {
+  ignorable = unicode.property_ranges("Default_Ignorable_Code_Point") else panic("no such property")
+  controls = unicode.category_ranges("Cc") else panic("no such category")
+  var chars = List<Char>()
+  for range in (ignorable + controls).chunks(2) {
+    for code in range[0]..=range[1] { chars.push(Char.of(u32(code)) else panic("not a character")) }
+  }
+
+  chars.filter(char => not blank_controls.char_list().has(char))
 }

@@ -1,3 +1,5 @@
+import ./samples { shapeless_chars }
+
 const sample = `
   {
     "hours": ["09:00-10:00", "13:00-13:30"],
@@ -48,18 +50,6 @@ test "one name can't be listed in two spellings" {
 
 test "a name that was pasted with a zero-width space is still the same name" {
   expect Stand.read(sample.replace("Bo", "Amara\u{200b}")) fails ListedTwice { .. }
-}
-
-// The characters that Unicode says have no shape, other than spaces.
-fn shapeless_chars() -> List<Char> {
-  ignorable = unicode.property_ranges("Default_Ignorable_Code_Point") else panic("no such property")
-  controls = unicode.category_ranges("Cc") else panic("no such category")
-  var chars = List<Char>()
-  for range in (ignorable + controls).chunks(2) {
-    for code in range[0]..=range[1] { chars.push(Char.of(u32(code)) else panic("not a character")) }
-  }
-
-  chars.filter(char => spelling.key("a{char}b") != "a b")
 }
 
 test "no character without a shape tells two names apart, wherever it is" {
