@@ -4,7 +4,8 @@
 None.
 
 ## Rules that must always hold
-1. Every meeting that a buyer asked for happens exactly once, and no other meeting does.
+1. Every meeting that a buyer asked for happens exactly once, with the one specialist whom the
+   request means, and no other meeting does.
 2. Nobody is in two meetings at a time, even under two spellings of their name.
 3. When everyone is available all day, the day takes as many slots as the busiest person has
    meetings.
@@ -16,6 +17,8 @@ None.
 8. A day that the old rule could fit is never said not to fit.
 9. The "Old" figures are those of giving each pair in turn its earliest free slot.
 10. No spelling in the file makes the command exit with 4.
+11. Adding or removing invisible characters in a name, a product or a request never changes who
+    meets whom, or when, unless they count as spaces.
 
 ## Other rules
 - Each meeting takes one slot. Slots are cut from the start of each opening period, and a remainder
@@ -26,11 +29,13 @@ None.
 - Only the whole day's finish and total waiting are improved. One buyer may finish later than before.
 - If the old rule finds no slot for a meeting, its buyer shows as "1 unbooked", and the old figures
   cover just the meetings that it did book.
-- Requests are matched ignoring case, extra spaces and full-width letters. One that fits no
-  specialist, or several, is refused. Letters that are newer than Python's tables follow the same rules.
-- No two people may have the same name, even in different roles. Case, extra spaces and full-width
-  letters are ignored here too, and so are invisible characters, such as a zero-width space.
+- Requests are matched ignoring case, extra spaces, full-width letters and invisible characters,
+  however recently a letter was added to Unicode. A tab or a line break counts as a space, and a
+  zero-width space doesn't. A request that fits no specialist, or several, is refused.
+- A request for a specialist by name adds no topic to a card.
+- No two people may have the same name, even in different roles. The same differences are ignored.
 - A name or a request is refused as blank if it has only spaces and invisible characters.
 - Printed names and products leave out marks of text direction, and show control characters as �.
 - An unknown field in the file is refused, so that a misspelled `available` can't be ignored.
-- The same file always gives the same cards, but any change to it may move anyone's meetings.
+- The same file always gives the same cards, but a change to its people, requests or times may move
+  anyone's meetings.

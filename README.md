@@ -119,7 +119,8 @@ earliest. That right answers pass them is only tested.
   newer ones.
 - That no spelling leads to exit 4. The module is given a code for each text, which is the same for
   spellings that match, so its version of Unicode plays no part.
-- That blank names and requests are refused, and so are names that differ only invisibly.
+- That invisible characters never change who meets whom, or when, and that blank names and requests
+  are refused.
 - That Python lists its pairs in the order of the requests. The "Old" figures depend on that order.
 - How well the search does when people are away. It matches an exhaustive search on 2,000 small days,
   and fits 40 days in which thirty buyers have no slot to spare.

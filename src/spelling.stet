@@ -2,9 +2,10 @@
 import codec
 import unicode
 
-// Ignores case, extra spaces and full-width letters.
+// Ignores case, extra spaces, full-width letters and invisible characters. Those go first, since
+// one could keep an accent from joining its letter.
 pub fn key(text: Str) -> Text {
-  folded = unicode.fold_full(unicode.nfkc(text))
+  folded = unicode.fold_full(unicode.nfkc(without_invisible(text)))
   unicode.split_where(folded, is_space).filter(word => not word.is_empty()).join(" ")
 }
 
@@ -16,8 +17,8 @@ pub fn code(text: Str) -> Text { codec.hex(key(text)) }
 fn is_space(char: Char) -> Bool { char.is_space() or char is '\u{1c}'..='\u{1f}' }
 
 // Leaves out zero-width spaces, soft hyphens, control characters and the like.
-pub fn without_invisible(text: Str) -> Text { unicode.split_where(text, is_invisible).join("") }
+fn without_invisible(text: Str) -> Text { unicode.split_where(text, is_invisible).join("") }
 
 fn is_invisible(char: Char) -> Bool {
-  unicode.is_default_ignorable(char) or char.is_unsafe_to_print()
+  (unicode.is_default_ignorable(char) or char.is_unsafe_to_print()) and not is_space(char)
 }

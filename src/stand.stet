@@ -5,8 +5,7 @@ import ./hours { Period, SlotMinutes }
 import ./spelling
 
 // A person's name, or what a buyer asks for.
-pub type Name = Text
-  where not unicode.trim(spelling.without_invisible(it)).is_empty(), "can't be blank"
+pub type Name = Text where not spelling.key(it).is_empty(), "can't be blank"
 
 // A person with no `available` is there all day.
 pub data Specialist { name: Name, products: List<Text> = [], available: List<Period>? = none }
@@ -84,11 +83,8 @@ fn refuse_repeats(names: [Text]) {
   }
 }
 
-// This ignores more than a request does: invisible characters, which often come with a pasted name,
-// and the case of a few accented Greek letters.
-fn person_key(request_key: Str) -> Text {
-  unicode.name_key(spelling.key(spelling.without_invisible(request_key)))
-}
+// This ignores more than a request does: the case of a few accented Greek letters.
+fn person_key(request_key: Str) -> Text { unicode.name_key(request_key) }
 
 // Lists everyone, with the buyers first. A position here is that person's number everywhere else.
 pub fn Stand.names(self) -> List<Text> {

@@ -1,9 +1,10 @@
 #!/usr/bin/env python3
 """Checks that the built program, $PROGRAM, ignores the same differences in spelling as the old
-module, for every character that Python knows."""
+module, and invisible characters too, for every character that Python knows."""
 
 import json
 import os
+import re
 import subprocess
 import sys
 import unicodedata
@@ -15,10 +16,17 @@ sys.path.insert(0, str(Path(__file__).resolve().parent.parent / "legacy"))
 
 from booking import _key
 
+# Unicode's control characters and its default ignorable ones, other than spaces.
+INVISIBLE = re.compile(
+    r"(?!\s)[\x00-\x1f\x7f-\x9f\xad\u034f\u061c\u115f\u1160\u17b4\u17b5\u180b-\u180f\u200b-\u200f"
+    r"\u202a-\u202e\u2060-\u206f\u3164\ufe00-\ufe0f\ufeff\uffa0\U0001bca0-\U0001bca3"
+    r"\U0001d173-\U0001d17a\U000e0000-\U000e0fff]"
+)
+
 spellings = defaultdict(list)
 for char in map(chr, range(sys.maxunicode + 1)):
     if unicodedata.category(char) not in ("Cn", "Co", "Cs"):
-        spellings[_key(f"a{char}b")].append(f"a{char}b")
+        spellings[_key(INVISIBLE.sub("", f"a{char}b"))].append(f"a{char}b")
 products = list(spellings.values())
 
 # Each product is listed in one spelling, and asked for in all of them. Products are shared out
