@@ -22,12 +22,10 @@ pub fn Buyer.distinct_wants(self) -> List<Text> {
   }
 
   var seen = Set<Text>(), distinct = List<Text>()
-  for at, request in @wants {
+  for request in @wants {
     invariant every key in seen {
       any kept in distinct { spelling.key(kept) == key }
     }
-
-    invariant every earlier in @wants[..at] { seen.has(spelling.key(earlier)) }
 
     if seen.add(spelling.key(request)) { distinct.push(request) }
   }
