@@ -1,7 +1,11 @@
 # Notes
 
 ## Open questions
-None.
+- A few Greek letters with two accents don't match their capitals in a request, such as ΐ (U+0390) and
+  Ϊ́ (U+03AA U+0301). That's the old module's rule, and such a request is refused as unknown, though
+  two people's names that differ this way count as one. Should requests ignore it too?
+- An invisible character in a time, such as "09:00-12:00", gets the file refused with exit 2, naming
+  the field. Only names, products and requests ignore them. Are times pasted too?
 
 ## Rules that must always hold
 1. Every meeting that a buyer asked for happens exactly once, with the one specialist whom the

@@ -105,7 +105,8 @@ src/main.stet, which uses the terms in src/rules.stet, and in src/plan.stet.
 
 ## What's checked on every run
 Nothing is proved about the Python module. The command exits with 4 unless:
-- its pairs cover each request exactly once, and each names the specialist whom its requests mean
+- its pairs cover each of a buyer's different requests exactly once, and each names the specialist
+  whom its requests mean
 - any request that it calls unclear really fits no specialist, or several
 - it gives each pair in turn the earliest free slot, and leaves a pair out only if there's none
 
@@ -121,6 +122,7 @@ earliest. That right answers pass them is only tested.
   spellings that match, so its version of Unicode plays no part.
 - That invisible characters never change who meets whom, or when, and that blank names and requests
   are refused.
+- That a card shows each topic once, in the buyer's first spelling and in the order of the requests.
 - That Python lists its pairs in the order of the requests. The "Old" figures depend on that order.
 - How well the search does when people are away. It matches an exhaustive search on 2,000 small days,
   and fits 40 days in which thirty buyers have no slot to spare.
