@@ -1,28 +1,34 @@
 # Notes
 
 ## Open questions
-- A few Greek letters with two accents don't match their capitals in a request, such as ΐ (U+0390) and
-  Ϊ́ (U+03AA U+0301). That's the old module's rule, and such a request is refused as unknown, though
-  two people's names that differ this way count as one. Should requests ignore it too?
-- An invisible character in a time, such as "09:00-12:00", gets the file refused with exit 2, naming
-  the field. Only names, products and requests ignore them. Are times pasted too?
+- If the plan is saved and then the cards can't be printed, the command exits with 3 and puts PLAN
+  back as it was. Otherwise a second try would say "No changes.", and nobody would learn which cards
+  to reprint. Is that right even if some of the cards did come out?
 
 ## Rules that must always hold
 1. Every meeting that a buyer asked for happens exactly once, with the one specialist whom the
    request means, and no other meeting does.
 2. Nobody is in two meetings at a time, even under two spellings of their name.
-3. When everyone is available all day, the day takes as many slots as the busiest person has
-   meetings.
+3. When everyone is available all day and no appointment stands, the day takes as many slots as the
+   busiest person has meetings.
 4. Nobody is booked for a time when they're away, or the stand is closed.
 5. The day never finishes later than the old rule would have finished the same meetings.
 6. Closing the buyers' gaps never makes the day longer, or adds to their total waiting.
 7. Buyers only wait longer in total than under the old rule if more meetings are booked, or the day
    finishes earlier.
 8. A day that the old rule could fit is never said not to fit.
-9. The "Old" figures are those of giving each pair in turn its earliest free slot.
+9. The "Old" figures are those of starting from the standing appointments, and giving each other
+   pair in turn its earliest free slot. That's the old rule that 5, 7 and 8 mean.
 10. No spelling in the file makes the command exit with 4.
 11. Adding or removing invisible characters in a name, a product or a request never changes who
     meets whom, or when, unless they count as spaces.
+12. A standing appointment never moves, unless `--may-move` is given and the run would otherwise be
+    refused. Rules 1, 2 and 4 hold whatever the plan says.
+13. With `--may-move`, a day that fits without `--keep` always fits.
+14. The listed changes are exactly the differences between the plan and the new cards.
+15. Keeping a plan just saved, for the same day, gives the same cards.
+16. A refused run leaves the file that `--save` names untouched. It's never left half written, and
+    is only replaced if it's empty or holds a plan. If it can't be written, no cards are printed.
 
 ## Other rules
 - Each meeting takes one slot. Slots are cut from the start of each opening period, and a remainder
@@ -41,5 +47,18 @@
 - A name or a request is refused as blank if it has only spaces and invisible characters.
 - Printed names and products leave out marks of text direction, and show control characters as �.
 - An unknown field in the file is refused, so that a misspelled `available` can't be ignored.
-- The same file always gives the same cards, but a change to its people, requests or times may move
-  anyone's meetings.
+- The same files always give the same cards. Without `--keep`, a change to the day's people, requests
+  or times may move anyone's meetings.
+- A name in a plan matches a person if the two couldn't both be listed in the day's file. A saved
+  plan spells names as that file does, with any invisible characters.
+- A plan's times are read like the day's, so "9:00-9:20" is the slot 09:00-09:20, and is printed so.
+  A blank name, or a time that isn't a period, makes the plan malformed.
+- A pair that's listed twice is refused even if it would be cancelled.
+- An appointment whose buyer is now a specialist, or the other way round, is cancelled, and that
+  person's card is listed for reprinting.
+- `--save` counts a file as a plan if it has just a plan's fields, even if `--keep` would refuse its
+  appointments. Only a file of no bytes is empty. A folder or a pipe can't be written, so it exits
+  with 3.
+- Runs that save to one file at the same time don't take turns. The last to finish wins.
+- Among ways to move equally few appointments, `--may-move` looks for the earliest finish, and then
+  less waiting.

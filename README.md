@@ -75,6 +75,10 @@ It exits with 1 if it can't fit every meeting, 2 for a mistake in the input, 3 i
 - Waiting is reduced, but it may not be the least possible.
 - A name doesn't win over a product. If Jade is one specialist's name and another's product, a request
   for "Jade" is refused, since a guess could send the buyer to the wrong person. Give her a fuller name.
+- A few Greek letters with two accents don't match their capitals in a request, such as ΐ (U+0390) and
+  Ϊ́ (U+03AA U+0301). Such a request is refused as unknown.
+- A time with an invisible character in it is refused with exit 2, naming the field. Only names,
+  products and requests ignore those.
 
 ## What's proved
 Of the timetable that the cards are printed from, once the file has been read and Python's answers
