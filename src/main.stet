@@ -1,4 +1,4 @@
-// fair [FILE]
+// fair [--save PLAN] [FILE]
 //
 // Exits with 1 if the meetings don't fit, 2 for a mistake in the input, 3 if output was lost, and 4
 // if the Python module gave a wrong answer.
@@ -10,6 +10,7 @@ import ./day { Day }
 import ./gaps
 import ./obstacle { Obstacle }
 import ./plan
+import ./plan_file { Plan }
 import ./report
 import ./rules
 import ./stand { Stand, are_different_people }
@@ -18,15 +19,63 @@ import ./timetable { Timetable }
 // Schedules buyers' meetings with specialists, and prints their appointment cards.
 data Options {
   file: cli.File?,  // the day's requests, as JSON (standard input if it's left out)
+  save: cli.File?,  // also write the timetable to this file, as a plan
 }
 
-Options is cli.Cli { file as "FILE" }
+Options is cli.Cli { file as "FILE", save as "--save PLAN" }
 
 type Failure = no_fit(Text) | bad_input(Text) | output_lost(Text) | wrong_answer(Text)
 
 fn read_stand(file: cli.File?) -> Stand {
   input = io.reader_or_stdin(file?.path())
   Stand.read(input.read_all())
+}
+
+// The file that a plan is to be saved in, and what it holds until then.
+data Destination { path: Path, contents: List<u8>? }
+
+// Fails unless the file is missing, is empty or holds a plan.
+fn Destination.check(file: cli.File) -> Destination {
+  path = file.path()
+  contents = read_if_there(path) catch e { fail cannot_save(e) }
+  if contents is some(held) and not held.is_empty() {
+    _ = Plan.read(held) catch e {
+      fail Failure.bad_input("{file} isn't a plan, so it won't be replaced: {e}")
+    }
+  }
+
+  Destination { path, contents }
+}
+
+// A pipe or a device holds nothing to lose, and reading it might never end.
+fn read_if_there(path: Path) -> List<u8>? {
+  found = try io.stat(path)
+  if found.kind is :file { io.read(path) } else { List<u8>() }
+}
+
+fn cannot_save(error: io.Error) -> Failure { :output_lost("the plan can't be saved: {error}") }
+
+fn Destination.put_back(self) {
+  if @contents is some(held) { io.save(@path, held) } else { io.remove(@path) }
+}
+
+// The plan is saved first, so that there are no cards without it. If they're then lost, it's put
+// back, so that a second try starts from the cards that people really have.
+fn deliver(output: Str, timetable: Plan, destination: Destination?) {
+  if destination is some(file) {
+    io.save(file.path, timetable.written()) catch e { fail cannot_save(e) }
+  }
+
+  io.write_stdout(output) catch lost {
+    message = "the output is incomplete: {lost}"
+    if destination is some(file) {
+      file.put_back() catch e {
+        fail Failure.output_lost("{message}, and the new plan couldn't be taken back: {e}")
+      }
+    }
+
+    fail Failure.output_lost(message)
+  }
 }
 
 fn explain_no_fit(day: Day, names: [Text]) -> Text {
@@ -99,6 +148,12 @@ fn run(options: Options) {
   claim if fails Failure.output_lost(_) { io.write_stdout failed }
 
   stand = read_stand(options.file) catch e { fail Failure.bad_input("{e}") }
+  destination: Destination? = if options.save is some(file) {
+    Destination.check(file)
+  } else {
+    none
+  }
+
   before = Baseline.of(stand) catch e {
     fail match e {
       BadRequest(request) => Failure.bad_input("{request}")
@@ -111,9 +166,7 @@ fn run(options: Options) {
   proof rules.follow_from_the_day(after, stand)
   cards = report.cards(stand, after, before.topics)
   comparison = report.comparison(stand, before.timetable, after)
-  io.write_stdout("{cards}\n{comparison}") catch e {
-    fail Failure.output_lost("the output is incomplete: {e}")
-  }
+  deliver("{cards}\n{comparison}", Plan.of(stand, after), destination)
 }
 
 fn report_error(exit_code: u8, message: Str) -> u8 {

@@ -1,6 +1,6 @@
 // These tests run the real main, and the real Python module, on a simulated machine.
 import random
-import server/scenarios { CommandResult, run_command, start_command }
+import server/scenarios { CommandResult, read_file, run_command, start_command, write_file }
 import ./old_booking
 
 const sample = `
@@ -298,5 +298,144 @@ test "the printed times keep to odd hours and to everyone's breaks" (seed: u64) 
         expect read_card(output, line.other).has(Appointment { time, other: name })
       }
     }
+  })
+}
+
+// A day with Li, who sells lamps, and Wu, who sells fans. `buyers` has that list's items, as JSON.
+fn day_with(buyers: Str) -> Text {
+  specialists = `[{"name": "Li", "products": ["lamps"]}, {"name": "Wu", "products": ["fans"]}]`
+  `{"hours": ["09:00-11:00"], "slot_minutes": 20, `
+    + "\"specialists\": {specialists}, \"buyers\": [{buyers}]}"
+}
+
+const bo_and_ana = `
+  {"name": "Bo", "wants": ["lamps", "fans"]},
+  {"name": "Ana", "wants": ["lamps"], "available": ["09:20-09:40"]}
+  `
+
+// Each line is a buyer, a specialist and a time, with spaces between them.
+fn plan_with(lines: [Str]) -> Text {
+  meetings = lines.map(line => {
+    [buyer, specialist, time] = line.split(' ').list() else panic("not an appointment")
+    "\{\"buyer\":\"{buyer}\",\"specialist\":\"{specialist}\",\"time\":\"{time}\"}"
+  })
+
+  "\{\"meetings\":[{meetings.join(",")}]}"
+}
+
+fn saved_plan() -> Text? {
+  read_file("plan.json").map(text => text.words().list().join(""))
+}
+
+const first_plan = plan_with(["Bo Li 09:00-09:20", "Bo Wu 09:20-09:40", "Ana Li 09:20-09:40"])
+
+test "a saved plan has the meetings in the order of the buyers' cards" with scenarios {
+  with_tool(() => {
+    write_file("day.json", day_with(bo_and_ana))
+    stdout = """
+      Buyer: Bo
+        09:00-09:20  Li  lamps
+        09:20-09:40  Wu  fans
+
+      Buyer: Ana
+        09:20-09:40  Li  lamps
+
+      Specialist: Li
+        09:00-09:20  Bo   lamps
+        09:20-09:40  Ana  lamps
+
+      Specialist: Wu
+        09:20-09:40  Bo  fans
+
+      Buyer  Old finish  New finish  Old wait  New wait
+      Bo          09:40       09:40     0 min     0 min
+      Ana         09:40       09:40     0 min     0 min
+
+      Whole day           Old     New
+      Meetings booked  3 of 3  3 of 3
+      Slots                 2       2
+      Finish            09:40   09:40
+      Buyers' waiting   0 min   0 min
+
+      The busiest person has 2 meetings.
+
+      """
+    expect run_command("--save plan.json day.json") == CommandResult { stdout }
+    expect saved_plan() == first_plan
+  })
+}
+
+test "an empty file or a plan is replaced" with scenarios {
+  held: Text = each("", plan_with([]), plan_with(["Dee Li 08:00-08:05"]))
+  with_tool(() => {
+    write_file("plan.json", held)
+    expect run_command("--save plan.json", input: day_with(bo_and_ana)).exit_code == 0
+    expect saved_plan() == first_plan
+  })
+}
+
+fn expect_refusal(ran: CommandResult, exit_code: Int, mention: Str) {
+  expect (ran.exit_code, ran.stdout) == (exit_code, "") and ran.stderr.contains(mention)
+}
+
+test "a file that holds anything else isn't replaced" with scenarios {
+  held: Text =
+    each(sample, "\n", "\{}", "[]", `{"meetings": [], "note": "call Bo"}`, first_plan[..30])
+  with_tool(() => {
+    write_file("plan.json", held)
+    expect_refusal(run_command("--save plan.json day.json"), 2, "plan.json")
+    expect read_file("plan.json") == held
+  })
+}
+
+test "the day's file isn't replaced by its own plan" with scenarios {
+  with_tool(() => {
+    write_file("day.json", day_with(bo_and_ana))
+    expect_refusal(run_command("--save day.json day.json"), 2, "day.json")
+    expect read_file("day.json") == day_with(bo_and_ana)
+  })
+}
+
+test "a refused run leaves the plan untouched" with scenarios {
+  (from, to, exit_code) = each(("12:00", "09:20", 1), (`"Wu"]`, `"tea"]`, 2), ("hours", "days", 2))
+  held: Text? = each(none, some(first_plan))
+  with_tool(() => {
+    if held is some(text) { write_file("plan.json", text) }
+    expect_refusal(run_command("--save plan.json", input: sample.replace(from, to)), exit_code, "")
+    expect read_file("plan.json") == held
+  })
+}
+
+test "no cards are printed if the plan can't be written" with scenarios {
+  with_tool(() => {
+    expect_refusal(run_command("--save nowhere/plan.json day.json"), 3, "nowhere/plan.json")
+    write_file("plan.json", first_plan)
+    scenarios.set_disk_fault(:full)
+    expect_refusal(run_command("--save plan.json day.json"), 3, "plan.json")
+    expect read_file("plan.json") == first_plan
+  })
+}
+
+test "the plan is put back if the cards are lost" with scenarios {
+  held: Text? = each(none, some(first_plan))
+  with_tool(() => {
+    if held is some(text) { write_file("plan.json", text) }
+    process = start_command("--save plan.json day.json")
+    process.close_output()
+    expect process.wait_for_exit(1m) == 3 and read_file("plan.json") == held
+  })
+}
+
+test "a plan is never left half written" with scenarios {
+  with_tool(() => {
+    write_file("plan.json", first_plan)
+    scenarios.check_all_or_nothing("--save plan.json day.json")
+  })
+}
+
+test "two runs that save at once leave the plan of one" with scenarios {
+  with_tool(() => {
+    write_file("other.json", day_with(bo_and_ana))
+    scenarios.check_concurrent("--save plan.json day.json", "--save plan.json other.json")
   })
 }
