@@ -1,8 +1,8 @@
 // Fits every meeting into as few slots as it can.
 //
 // If everyone is there all day, a chain can always make room, as in König's edge coloring theorem.
-// With absences the problem is NP-hard, so when no chain helps, a meeting bumps others out of a
-// slot and they look for new ones.
+// With absences or standing appointments the problem is NP-hard, so when no chain helps, a meeting
+// bumps others out of a slot and they look for new ones.
 import random { Rng }
 import ./counting
 import ./day { Day, Meeting, Person, Slot }
@@ -40,9 +40,9 @@ fn Budget.spend(edit self, day: Day, meeting: Meeting, limit: Size) -> Bool {
 
 // Returns none if it finds no way to book every meeting.
 pub fn tighten(start: Timetable) -> Timetable? {
-  claim if result is some(tight) { identical(tight.day, start.day) and tight.is_complete() }
+  claim if result is some(tight) { tight.follows(start) and tight.is_complete() }
   claim if start.is_complete() { result is some(tight) and tight.length() <= start.length() }
-  claim if start.day.has_no_absences() and start.day.heaviest_load() <= start.day.slot_count {
+  claim if start.is_unrestricted() and start.day.heaviest_load() <= start.day.slot_count {
     result is some(tight) and tight.length() <= start.day.heaviest_load()
   }
 
@@ -58,7 +58,7 @@ pub fn tighten(start: Timetable) -> Timetable? {
   if Obstacle.find(start.day, start.day.slot_count) is not none { return none }
 
   var best = try fit_within(start, start.day.slot_count, :any_fit)
-  fewest = start.day.heaviest_load()
+  fewest = max(start.day.heaviest_load(), start.standing_length())
   while best.length() > fewest {
     decreases best.length()
 
@@ -73,25 +73,26 @@ pub fn tighten(start: Timetable) -> Timetable? {
 // Books every meeting in the first `limit` slots, or returns none.
 fn fit_within(start: Timetable, limit: Size, goal: Goal) -> Timetable? {
   require limit <= start.day.slot_count
+  proved require start.stands_within(limit)
   claim if result is some(fitted) {
-    identical(fitted.day, start.day) and fitted.is_complete() and fitted.is_within(limit)
+    fitted.follows(start) and fitted.is_complete() and fitted.is_within(limit)
   }
 
   claim if start.is_complete() and start.is_within(limit) {
     result is some(fitted) and fitted.diaries == start.diaries
   }
 
-  claim if start.day.has_no_absences() and start.day.heaviest_load() <= limit { result is not none }
+  claim if start.is_unrestricted() and start.day.heaviest_load() <= limit { result is not none }
 
   var timetable = copy start
   timetable.cancel_from(limit)
 
   // The seed is fixed, so that the same requests always give the same cards.
   var pending = timetable.unbooked(), rng = random.new(1)
-  var budget = Budget { bumps: goal.bumps_per_meeting.saturating_mul(start.day.meetings.size) }
+  var budget = Budget { bumps: goal.bumps_per_meeting.saturating_mul(start.movable().size) }
   while pending.pop() is some(meeting) {
     decreases (budget.bumps, pending.size)
-    invariant identical(timetable.day, start.day) and timetable.is_within(limit)
+    invariant timetable.follows(start) and timetable.is_within(limit)
     invariant pending.all_distinct(each => each)
     invariant every each in pending { timetable.day.meetings.has(each) }
     invariant every each in timetable.day.meetings { pending.has(each) != timetable.has(each) }
@@ -120,7 +121,7 @@ fn make_room(edit timetable: Timetable, meeting: Meeting, limit: Size) -> Slot? 
   proved require limit <= timetable.day.slot_count and timetable.is_within(limit)
   claim timetable.rearranges(old timetable) and timetable.is_within(limit)
   claim if result is some(slot) { slot < limit and timetable.can_book(meeting, slot) }
-  claim if timetable.day.has_no_absences() and timetable.day.heaviest_load() <= limit {
+  claim if timetable.is_unrestricted() and timetable.day.heaviest_load() <= limit {
     result is not none
   }
 
@@ -138,11 +139,11 @@ fn make_room(edit timetable: Timetable, meeting: Meeting, limit: Size) -> Slot? 
 
   for slot in 0..limit {
     invariant identical(timetable, old timetable)
-    invariant if timetable.day.has_no_absences() and timetable.day.heaviest_load() <= limit {
+    invariant if timetable.is_unrestricted() and timetable.day.heaviest_load() <= limit {
       every earlier in 0..slot { not timetable.is_free(meeting.buyer, earlier) }
     }
 
-    if not timetable.day.allows(meeting, slot) { continue }
+    if not timetable.is_open(meeting, slot) { continue }
     if timetable.is_free(meeting.buyer, slot) {
       if move_aside(edit timetable, meeting.specialist, slot, limit) { return slot }
     } else if timetable.is_free(meeting.specialist, slot) {
@@ -165,7 +166,7 @@ fn move_aside(edit timetable: Timetable, person: Person, slot: Slot, limit: Size
     identical(timetable, old timetable)
   }
 
-  claim if timetable.day.has_no_absences() and not result {
+  claim if timetable.is_unrestricted() and not result {
     every spare in 0..limit { not timetable.is_free(person, spare) }
   }
 
@@ -181,13 +182,13 @@ fn move_aside(edit timetable: Timetable, person: Person, slot: Slot, limit: Size
 // now and then it picks any, since some timetables can't be reached otherwise.
 fn slot_to_take(timetable: Timetable, meeting: Meeting, limit: Size, edit rng: Rng) -> Slot? {
   proved require timetable.day.meetings.has(meeting) and limit <= timetable.day.slot_count
-  claim if result is some(slot) { slot < limit and timetable.day.allows(meeting, slot) }
+  claim if result is some(slot) { slot < limit and timetable.is_open(meeting, slot) }
 
   var allowed = List<Slot>()
   for slot in 0..limit {
-    invariant every each in allowed { each < limit and timetable.day.allows(meeting, each) }
+    invariant every each in allowed { each < limit and timetable.is_open(meeting, each) }
 
-    if timetable.day.allows(meeting, slot) { allowed.push(slot) }
+    if timetable.is_open(meeting, slot) { allowed.push(slot) }
   }
 
   half_free = allowed.filter(

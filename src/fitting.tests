@@ -1,4 +1,6 @@
-import ./samples { day_of, earliest_first, expect_valid, random_day }
+import ./samples {
+  count_moves, day_of, earliest_around, earliest_first, expect_valid, random_day, random_standing,
+}
 
 test "three slots become two" {
   start = earliest_first(day_of(3, 2, 5, [(0, 3), (1, 4), (2, 3), (2, 4)]))
@@ -21,9 +23,11 @@ test "with no absences, a day needs just the busiest person's slots" (seed: u64)
 }
 
 // Tries every slot for every meeting. `slots` has those of the meetings that are placed so far.
-fn can_fit(day: Day, limit: Int, slots: [Int]) -> Bool {
+fn can_fit(standing: Timetable, limit: Int, slots: [Int]) -> Bool {
+  day = standing.day
   next = day.meetings.get(slots.size) else return true
   for slot in 0..limit {
+    if standing.diaries[next.buyer].find(next.specialist) is some(own) and own != slot { continue }
     var is_open = day.availability[next.buyer][slot] and day.availability[next.specialist][slot]
     for at, taken in slots {
       placed = day.meetings[at]
@@ -32,15 +36,15 @@ fn can_fit(day: Day, limit: Int, slots: [Int]) -> Bool {
       }
     }
 
-    if is_open and can_fit(day, limit, slots + [slot]) { return true }
+    if is_open and can_fit(standing, limit, slots + [slot]) { return true }
   }
 
   false
 }
 
-fn shortest_possible(day: Day) -> Size? {
-  for limit in 0..=day.slot_count {
-    if can_fit(day, limit, []) { return limit }
+fn shortest_possible(standing: Timetable) -> Size? {
+  for limit in 0..=standing.day.slot_count {
+    if can_fit(standing, limit, []) { return limit }
   }
 
   none
@@ -51,7 +55,22 @@ test "with absences, small days are as short as an exhaustive search makes them"
     day = random_day(u64(seed), 4, 4, 5, meets: 0.6, away: 0.2)
     tight = tighten(earliest_first(day))
     if tight is some(found) { expect_valid(found, day) }
-    expect tight?.length() == shortest_possible(day)
+    expect tight?.length() == shortest_possible(Timetable.empty(day))
+  }
+}
+
+test "around standing appointments, small days are as short as an exhaustive search makes them" {
+  set_time_limit(120s)
+  for seed in 0..1_000 {
+    day = random_day(u64(seed), 4, 4, 5, meets: 0.6, away: if seed % 2 == 0 { 0.0 } else { 0.1 })
+    standing = random_standing(u64(seed), day, 0.4)
+    tight = tighten(earliest_around(standing))
+    if tight is some(found) {
+      expect_valid(found, day)
+      expect count_moves(standing, found) == 0
+    }
+
+    expect tight?.length() == shortest_possible(standing)
   }
 }
 

@@ -77,13 +77,14 @@ pub fn reduce(edit timetable: Timetable) {
   claim waiting_of_all(timetable) <= waiting_of_all(old timetable)
 
   length = timetable.length()
+  movable = timetable.movable()
   var rng = random.new(1), remaining = total_waiting(timetable)
-  for _ in 0..tries_per_meeting * timetable.day.meetings.size {
+  for _ in 0..tries_per_meeting * movable.size {
     invariant timetable.rearranges(old timetable) and timetable.is_within(length)
     invariant remaining == waiting_of_all(timetable)
 
     if remaining == 0 { return }
-    meeting = timetable.day.meetings[rng.below(timetable.day.meetings.size)]
+    meeting = movable[rng.below(movable.size)]
     slot = timetable.diaries[meeting.buyer].find(meeting.specialist)
       else panic("every meeting is booked")
     remaining -= try_swap(edit timetable, meeting.buyer, slot, rng.below(length))

@@ -5,7 +5,7 @@ import ./gaps
 import ./timetable { Timetable }
 
 // Tightens the old rule's timetable, and then closes its gaps. Returns none if it finds no way to
-// book every meeting.
+// book every meeting around those that stand.
 pub fn improve(start: Timetable) -> Timetable? {
   claim terminates
 
@@ -14,22 +14,22 @@ pub fn improve(start: Timetable) -> Timetable? {
 
   // Every requested meeting is in both people's diaries exactly once.
   claim if result is some(plan) {
-    identical(plan.day, start.day) and every meeting in start.day.meetings {
+    plan.follows(start) and every meeting in start.day.meetings {
       plan.diaries[meeting.buyer].count(entry => entry == meeting.specialist) == 1
         and plan.diaries[meeting.specialist].count(entry => entry == meeting.buyer) == 1
     }
   }
 
-  // With no absences, it uses one slot for each of the busiest person's meetings, from the day's
-  // start.
-  claim if start.day.has_no_absences() and start.day.heaviest_load() <= start.day.slot_count {
+  // With no absences and nothing standing, it uses one slot for each of the busiest person's
+  // meetings, from the day's start.
+  claim if start.is_unrestricted() and start.day.heaviest_load() <= start.day.slot_count {
     result is some(plan) and every slot in 0..start.day.slot_count {
       (any person in 0..plan.diaries.size { not plan.is_free(person, slot) })
         == (slot < start.day.heaviest_load())
     }
   }
 
-  claim if start.day.has_no_absences() and result is some(plan) {
+  claim if start.is_unrestricted() and result is some(plan) {
     plan.length() == start.day.heaviest_load()
   }
 

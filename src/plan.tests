@@ -1,4 +1,7 @@
-import ./samples { day_of, earliest_first, expect_valid, random_day }
+import ./samples {
+  count_moves, day_of, earliest_around, earliest_first, expect_valid, random_day, random_standing,
+  standing_at,
+}
 
 test "a day that can't be shortened still has its gap closed" {
   start = earliest_first(day_of(3, 2, 5, [(0, 3), (1, 3), (2, 3), (2, 4)]))
@@ -12,4 +15,18 @@ test "gaps are closed after the day is tightened, so that tightening can't open 
   plan = try improve(earliest_first(day))
   expect_valid(plan, day)
   expect plan.length() == day.heaviest_load() and gaps.total_waiting(plan) == 0
+}
+
+test "a new meeting is put next to a late one that stands" {
+  start = earliest_around(standing_at(day_of(1, 2, 6, [(0, 1), (0, 2)]), [(0, 1, 4)]))
+  expect start.diaries[0] == [2, none, none, none, 1, none]
+  expect (try improve(start)).diaries[0] == [none, none, none, 2, 1, none]
+}
+
+test "a standing appointment isn't moved to shorten the day or to close a gap" (seed: u64) {
+  day = random_day(seed, 6, 5, 14, meets: 0.6, away: each(0.0, 0.2))
+  standing = random_standing(seed, day, 0.5)
+  plan = improve(earliest_around(standing)) else return
+  expect_valid(plan, day)
+  expect count_moves(standing, plan) == 0
 }

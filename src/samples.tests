@@ -44,11 +44,44 @@ pub fn random_day(
   day_of(buyers, specialists, slots, pairs, absences)
 }
 
-// The old rule, without the trip to Python.
-pub fn earliest_first(day: Day) -> Timetable {
+// Each appointment is a buyer, a specialist and a slot.
+pub fn standing_at(day: Day, appointments: [(Int, Int, Int)]) -> Timetable {
   var timetable = Timetable.empty(day)
+  for (buyer, specialist, slot) in appointments {
+    timetable.book(Meeting { buyer, specialist }, slot)
+  }
+
+  timetable.fix_bookings()
+  timetable
+}
+
+// Each meeting has the given chance of a random slot, and stands there if it can.
+pub fn random_standing(seed: u64, day: Day, chance: F64) -> Timetable {
+  var rng = random.new(~seed), timetable = Timetable.empty(day)
   for meeting in day.meetings {
-    for slot in 0..day.slot_count {
+    slot = rng.below(day.slot_count)
+    if rng.chance(chance) and timetable.can_book(meeting, slot) { timetable.book(meeting, slot) }
+  }
+
+  timetable.fix_bookings()
+  timetable
+}
+
+// The number of meetings that are booked in `before`, and at another time in `after`.
+pub fn count_moves(before: Timetable, after: Timetable) -> Int {
+  before.day.meetings.count(meeting => {
+    before.diaries[meeting.buyer].find(meeting.specialist) is some(slot)
+      and after.diaries[meeting.buyer][slot] != meeting.specialist
+  })
+}
+
+// The old rule, without the trip to Python.
+pub fn earliest_first(day: Day) -> Timetable { earliest_around(Timetable.empty(day)) }
+
+pub fn earliest_around(standing: Timetable) -> Timetable {
+  var timetable = copy standing
+  for meeting in standing.unbooked() {
+    for slot in 0..standing.day.slot_count {
       if timetable.can_book(meeting, slot) {
         timetable.book(meeting, slot)
         break

@@ -2,10 +2,16 @@
 // even one that's only partly filled in.
 import ./day { Day, Meeting, Person, Slot }
 
-// `diaries[person][slot]` is whom that person meets then.
-pub type Timetable { pub readonly day: Frozen<Day>, pub readonly diaries: List<List<Person?>> }
-  claim @diaries.size == @day.person_count()
+// `diaries[person][slot]` is whom that person meets then. `standing` has just the entries that may
+// not move.
+pub type Timetable {
+  pub readonly day: Frozen<Day>,
+  pub readonly diaries: List<List<Person?>>,
+  pub readonly standing: Frozen<List<List<Person?>>>,
+}
+  claim @diaries.size == @day.person_count() and @standing.size == @day.person_count()
   claim every diary in @diaries { diary.size == @day.slot_count }
+  claim every diary in @standing { diary.size == @day.slot_count }
 
   // Both people's diaries agree, they asked to meet, and neither is away.
   claim every person in 0..@diaries.size {
@@ -31,6 +37,17 @@ pub type Timetable { pub readonly day: Frozen<Day>, pub readonly diaries: List<L
     }
   }
 
+  // A standing appointment is always booked at its time, and stands for both people.
+  claim every person in 0..@diaries.size {
+    every slot in 0..@day.slot_count {
+      if @standing[person][slot] is some(other) {
+        @diaries[person][slot] == other
+          and other < @standing.size
+          and @standing[other][slot] == person
+      }
+    }
+  }
+
 // A diary has one entry for each slot, so a clash could only be two people expecting the same
 // third.
 pub proof fn nobody_is_double_booked(timetable: Timetable, one: Person, other: Person, slot: Slot) {
@@ -49,17 +66,59 @@ pub spec fn Timetable.is_within(self, limit: Int) -> Bool {
   }
 }
 
-// The same meetings are booked, though perhaps at other times.
+// Nothing stands after the first `limit` slots.
+pub spec fn Timetable.stands_within(self, limit: Int) -> Bool {
+  every person in 0..@diaries.size {
+    every slot in 0..@day.slot_count { slot < limit or @standing[person][slot] is none }
+  }
+}
+
+// Nobody is away and nothing stands, so any meeting could have any slot.
+pub spec fn Timetable.is_unrestricted(self) -> Bool { @day.has_no_absences() and @stands_within(0) }
+
+// It's for the same day, and the same appointments stand.
+pub spec fn Timetable.follows(self, other: Timetable) -> Bool {
+  identical(@day, other.day) and identical(@standing, other.standing)
+}
+
+// The same meetings are booked, though those that don't stand may be at other times.
 pub spec fn Timetable.rearranges(self, other: Timetable) -> Bool {
-  identical(@day, other.day)
-    and every meeting in @day.meetings { @has(meeting) == other.has(meeting) }
+  @follows(other) and every meeting in @day.meetings { @has(meeting) == other.has(meeting) }
 }
 
 pub fn Timetable.empty(day: Day) -> Timetable {
   claim result.day.meetings == day.meetings and result.is_within(0)
 
   diary = List<Person?>.filled(day.slot_count, none)
-  Timetable { day: Frozen.of(day), diaries: List.filled(day.person_count(), diary) }
+  diaries = List.filled(day.person_count(), diary)
+  Timetable { day: Frozen.of(day), diaries, standing: Frozen.of(diaries) }
+}
+
+// Makes everything that's booked so far stand.
+pub fn Timetable.fix_bookings(edit self) {
+  claim identical(@day, old @day) and @diaries == old @diaries and @standing == @diaries
+
+  @standing = Frozen.of(@diaries)
+}
+
+pub fn Timetable.is_fixed(self, person: Person, slot: Slot) -> Bool {
+  @standing[person][slot] is not none
+}
+
+pub fn Timetable.stands(self, meeting: Meeting) -> Bool {
+  @standing[meeting.buyer].has(meeting.specialist)
+}
+
+// The meetings that don't stand, whether or not they're booked.
+pub fn Timetable.movable(self) -> List<Meeting> {
+  @day.meetings.filter(meeting => not @stands(meeting))
+}
+
+// Both people are there, and whatever they have booked then could make way.
+pub fn Timetable.is_open(self, meeting: Meeting, slot: Slot) -> Bool {
+  @day.allows(meeting, slot)
+    and not @is_fixed(meeting.buyer, slot)
+    and not @is_fixed(meeting.specialist, slot)
 }
 
 pub fn Timetable.is_free(self, person: Person, slot: Slot) -> Bool {
@@ -93,9 +152,21 @@ pub fn Timetable.length(self) -> Size {
   0
 }
 
+// The number of slots from the start of the day to the end of its last standing appointment.
+pub fn Timetable.standing_length(self) -> Size {
+  claim result <= @day.slot_count and @stands_within(result)
+  claim result == 0 or not @stands_within(result - 1)
+
+  for slot in reverse 0..@day.slot_count {
+    if @standing.any(diary => diary[slot] is not none) { return slot + 1 }
+  }
+
+  0
+}
+
 pub fn Timetable.book(edit self, meeting: Meeting, slot: Slot) {
   proved require @day.meetings.has(meeting) and not @has(meeting) and @can_book(meeting, slot)
-  claim identical(@day, old @day)
+  claim @follows(old self)
   claim every other in @day.meetings { @has(other) == (other == meeting or (old self).has(other)) }
   claim every limit: Int {
     if slot < limit and (old self).is_within(limit) { @is_within(limit) }
@@ -107,8 +178,8 @@ pub fn Timetable.book(edit self, meeting: Meeting, slot: Slot) {
 
 // Frees a person's slot, and returns the meeting that was in it.
 pub fn Timetable.cancel(edit self, person: Person, slot: Slot) -> Meeting? {
-  proved require person < @diaries.size and slot < @day.slot_count
-  claim identical(@day, old @day) and @is_free(person, slot)
+  proved require person < @diaries.size and slot < @day.slot_count and not @is_fixed(person, slot)
+  claim @follows(old self) and @is_free(person, slot)
   claim if result is some(meeting) { @day.meetings.has(meeting) and (old self).has(meeting) }
   claim every meeting in @day.meetings {
     @has(meeting) == (result != meeting and (old self).has(meeting))
@@ -122,7 +193,8 @@ pub fn Timetable.cancel(edit self, person: Person, slot: Slot) -> Meeting? {
 
 // Cancels every meeting that isn't in the first `limit` slots.
 pub fn Timetable.cancel_from(edit self, limit: Size) {
-  claim identical(@day, old @day) and @is_within(limit)
+  proved require @stands_within(limit)
+  claim @follows(old self) and @is_within(limit)
   claim if (old self).is_within(limit) { @diaries == old @diaries }
 
   @diaries = @diaries.map(diary => cleared_from(diary, limit))
@@ -189,21 +261,26 @@ pub fn Timetable.chain(self, start: Person, one: Slot, other: Slot) -> List<Pers
   people
 }
 
-pub spec fn Timetable.swap_avoids_absences(self, people: [Person], one: Slot, other: Slot) -> Bool {
+pub spec fn Timetable.swap_is_allowed(self, people: [Person], one: Slot, other: Slot) -> Bool {
   every person in people {
     (@diaries[person][one] is none or @day.availability[person][other])
       and (@diaries[person][other] is none or @day.availability[person][one])
+      and @standing[person][one] is none
+      and @standing[person][other] is none
   }
 }
 
-// False if swapping would move someone's meeting to a time when they're away.
+// False if swapping would move a standing appointment, or move someone's meeting to a time when
+// they're away.
 pub fn Timetable.can_swap(self, chain: [Person], one: Slot, other: Slot) -> Bool {
   proved require @is_closed(chain, one, other)
-  claim result == @swap_avoids_absences(chain, one, other)
+  claim result == @swap_is_allowed(chain, one, other)
 
   chain.all(
     person => (@is_free(person, one) or @day.is_available(person, other))
       and (@is_free(person, other) or @day.is_available(person, one))
+      and not @is_fixed(person, one)
+      and not @is_fixed(person, other)
   )
 }
 
@@ -213,7 +290,7 @@ spec fn swapped(diary: [Person?], one: Slot, other: Slot) -> [Person?] {
 
 // Recolors a chain: its meetings in each of the two slots move to the other.
 pub fn Timetable.swap(edit self, chain: [Person], one: Slot, other: Slot) {
-  proved require @is_closed(chain, one, other) and @swap_avoids_absences(chain, one, other)
+  proved require @is_closed(chain, one, other) and @swap_is_allowed(chain, one, other)
   claim @rearranges(old self)
   claim every person in 0..@diaries.size {
     @diaries[person]
@@ -253,12 +330,12 @@ pub spec fn Timetable.has_made_room(self, before: Timetable, person: Person, slo
 }
 
 // Frees a person's slot, by swapping it along their chain with a slot that they have spare.
-// Returns false if someone's absence prevents that.
+// Returns false if an absence or a standing appointment prevents that.
 pub fn Timetable.vacate(edit self, person: Person, slot: Slot, spare: Slot) -> Bool {
   proved require person < @diaries.size and spare < @day.slot_count and @is_free(person, spare)
   claim @rearranges(old self)
   claim if result { @has_made_room(old self, person, slot) } else { identical(self, old self) }
-  claim if @day.has_no_absences() { result }
+  claim if @is_unrestricted() { result }
   claim every limit: Int {
     if slot < limit and spare < limit and (old self).is_within(limit) { @is_within(limit) }
   }

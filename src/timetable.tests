@@ -57,3 +57,11 @@ test "an absence at the far end of a chain stops the swap" {
   expect not timetable.vacate(0, slot: 0, spare: 1)
   expect timetable == with_a_path([(4, 1)])
 }
+
+test "a standing appointment at the far end of a chain stops the swap" {
+  var timetable = samples.standing_at(with_a_path([]).day, [(1, 4, 0)])
+  timetable.book(Meeting { buyer: 0, specialist: 3 }, 0)
+  timetable.book(Meeting { buyer: 1, specialist: 3 }, 1)
+  before = copy timetable
+  expect not timetable.vacate(0, slot: 0, spare: 1) and timetable == before
+}
