@@ -1,6 +1,6 @@
 // Asks the old module who meets whom, and when. Nothing is proved about Python, so its answers are
 // checked here before anything relies on them.
-import ./day { Day, Meeting, Slot }
+import ./day { Day, Meeting, Person, Slot }
 import ./old_booking { OldBooking, Pair, UnclearRequest }
 import ./requests
 import ./rules
@@ -32,7 +32,10 @@ pub table WrongAnswer | message: Str {
 
 pub fn Baseline.of(stand: Stand) -> Baseline {
   claim if fails BadRequest { .. } { requests.has_unclear_request(stand) }
-  claim if succeeds { is_earliest_first(result.timetable) }
+  claim if succeeds {
+    is_earliest_first(result.timetable) and result.timetable.stands_within(0)
+  }
+
   claim if succeeds { rules.are_as_requested(result.timetable.day.meetings, stand) }
   claim if succeeds {
     result.timetable.day.buyer_count == stand.buyers.size
@@ -46,16 +49,30 @@ pub fn Baseline.of(stand: Stand) -> Baseline {
 
   pairs = pair_up(stand)
   meetings = meetings_of(pairs, stand)
-  buyer_count = stand.buyers.size
-  day = Day.of(buyer_count, stand.slots().size, stand.availability(), meetings)
+  day = Day.of(stand.buyers.size, stand.slots().size, stand.availability(), meetings)
     else fail WrongAnswer.pairs
-
-  open = day.availability.map(row => available_slots(row))
-  slots = OldBooking.earliest_free_slots(pairs, open[..buyer_count], open[buyer_count..])
 
   var topics = Map<Meeting, List<Text>>()
   for at, pair in pairs { topics[meetings[at]] = pair.topics }
-  Baseline { timetable: book_all(day, slots), topics }
+  Baseline { timetable: book_around(Timetable.empty(day)), topics }
+}
+
+// Has the old module book every meeting that doesn't stand, in the slots that are left.
+pub fn book_around(standing: Timetable) -> Timetable {
+  proved require standing.diaries == standing.standing
+  claim if succeeds { result.follows(standing) and is_earliest_first(result) }
+
+  // It doesn't look at topics to choose a slot.
+  buyer_count = standing.day.buyer_count
+  pairs = standing.movable().map(meeting => {
+    Pair { buyer: meeting.buyer, specialist: meeting.specialist - buyer_count, topics: [] }
+  })
+
+  open = List.filled_by(standing.diaries.size, person => free_slots(standing, person))
+  book_all(
+    standing,
+    OldBooking.earliest_free_slots(pairs, open[..buyer_count], open[buyer_count..]),
+  )
 }
 
 fn pair_up(stand: Stand) -> List<Pair> {
@@ -104,25 +121,25 @@ fn meetings_of(pairs: [Pair], stand: Stand) -> List<Meeting> {
   pairs.map(pair => Meeting { buyer: pair.buyer, specialist: stand.buyers.size + pair.specialist })
 }
 
-fn available_slots(availability: [Bool]) -> List<Slot> {
+fn free_slots(timetable: Timetable, person: Person) -> List<Slot> {
   var slots = List<Slot>()
-  for slot, is_available in availability {
-    if is_available { slots.push(slot) }
+  for slot, is_available in timetable.day.availability[person] {
+    if is_available and timetable.is_free(person, slot) { slots.push(slot) }
   }
 
   slots
 }
 
-// The old rule: a meeting is booked by the first slot when both people are there, and neither is
-// taken by a meeting that's listed before it.
+// The old rule: a meeting that doesn't stand is booked by the first slot when both people are
+// there, and neither is taken by a standing appointment or a meeting that's listed before it.
 pub spec fn is_earliest_first(timetable: Timetable) -> Bool {
   every at in 0..timetable.day.meetings.size { had_its_turn(timetable, at) }
 }
 
 spec fn had_its_turn(timetable: Timetable, at: Int) -> Bool {
   meeting = timetable.day.meetings[at]
-  every slot in 0..timetable.day.slot_count {
-    not timetable.day.allows(meeting, slot)
+  timetable.stands(meeting) or every slot in 0..timetable.day.slot_count {
+    not timetable.is_open(meeting, slot)
       or (any sooner in 0..=slot { is_booked_in(timetable, meeting, sooner) })
       or any earlier in timetable.day.meetings[..at] {
         (earlier.buyer == meeting.buyer or earlier.specialist == meeting.specialist)
@@ -135,22 +152,27 @@ spec fn is_booked_in(timetable: Timetable, meeting: Meeting, slot: Int) -> Bool 
   timetable.diaries[meeting.buyer][slot] == meeting.specialist
 }
 
-// Each slot has to be the earliest that's free, and may only be none if none is.
-fn book_all(day: Day, slots: [Slot?]) -> Timetable {
-  claim if succeeds {
-    identical(result.day, Frozen.of(day)) and is_earliest_first(result)
-  }
+// `slots` has one for each meeting that doesn't stand. It has to be the earliest that's free, and
+// may only be none if none is.
+fn book_all(standing: Timetable, slots: [Slot?]) -> Timetable {
+  proved require standing.diaries == standing.standing
+  claim if succeeds { result.follows(standing) and is_earliest_first(result) }
 
-  if slots.size != day.meetings.size { fail WrongAnswer.slots }
+  if slots.size != standing.movable().size { fail WrongAnswer.slots }
 
-  var timetable = Timetable.empty(day)
-  for at, meeting in day.meetings {
-    invariant timetable.day.meetings == day.meetings
-    invariant every later in day.meetings[at..] { not timetable.has(later) }
+  var timetable = copy standing, next = 0
+  for at, meeting in standing.day.meetings {
+    invariant timetable.follows(standing)
+    invariant every later in standing.day.meetings[at..] {
+      timetable.has(later) == standing.stands(later)
+    }
+
     invariant every done in 0..at { had_its_turn(timetable, done) }
 
-    if slots[at] != earliest_free_slot(timetable, meeting) { fail WrongAnswer.slots }
-    if slots[at] is some(slot) { timetable.book(meeting, slot) }
+    if standing.stands(meeting) { continue }
+    if slots[next] != earliest_free_slot(timetable, meeting) { fail WrongAnswer.slots }
+    if slots[next] is some(slot) { timetable.book(meeting, slot) }
+    next += 1
   }
 
   timetable

@@ -1,6 +1,8 @@
 import random { Rng }
 import unicode
-import ./samples { shapeless_chars }
+import ./samples {
+  day_of, earliest_around, random_day, random_standing, shapeless_chars, standing_at,
+}
 import ./spelling
 import ./stand { Buyer, Name, Specialist }
 
@@ -142,6 +144,19 @@ test "of all the slots that Python could give, only the earliest free ones are a
   } else {
     expect Baseline.of(stand_where_bo_wants(request)) fails WrongAnswer.slots
   }
+}
+
+test "the old module gives the other pairs the slots that standing appointments leave" (seed: u64) {
+  standing = random_standing(seed, random_day(seed, 5, 4, 5, meets: 0.6, away: 0.2), 0.5)
+  expect book_around(standing) == earliest_around(standing)
+}
+
+test "around a standing appointment too, only the earliest free slot is accepted" {
+  standing = standing_at(day_of(2, 1, 3, [(0, 2), (1, 2)]), [(1, 2, 0)])
+  wrong: List<List<Slot?>> = [[0], [2], [none], [], [1, 0]]
+  OldBooking.earliest_free_slots.answer_next(each(wrong))
+  expect book_around(standing) fails WrongAnswer.slots
+  expect book_around(standing).diaries[2] == [1, 0, none]
 }
 
 // Each product has a specialist of its own, and Bo is the only buyer.
