@@ -59,7 +59,7 @@ pub fn Baseline.of(stand: Stand) -> Baseline {
 
 // Has the old module book every meeting that doesn't stand, in the slots that are left.
 pub fn book_around(standing: Timetable) -> Timetable {
-  proved require standing.diaries == standing.standing
+  proved require standing.diaries == standing.standing.value
   claim if succeeds { result.follows(standing) and is_earliest_first(result) }
 
   // It doesn't look at topics to choose a slot.
@@ -155,7 +155,7 @@ spec fn is_booked_in(timetable: Timetable, meeting: Meeting, slot: Int) -> Bool 
 // `slots` has one for each meeting that doesn't stand. It has to be the earliest that's free, and
 // may only be none if none is.
 fn book_all(standing: Timetable, slots: [Slot?]) -> Timetable {
-  proved require standing.diaries == standing.standing
+  proved require standing.diaries == standing.standing.value
   claim if succeeds { result.follows(standing) and is_earliest_first(result) }
 
   if slots.size != standing.movable().size { fail WrongAnswer.slots }

@@ -1,4 +1,4 @@
-// fair [--save PLAN] [FILE]
+// fair [--keep PLAN] [--save PLAN] [FILE]
 //
 // Exits with 1 if the meetings don't fit, 2 for a mistake in the input, 3 if output was lost, and 4
 // if the Python module gave a wrong answer.
@@ -8,6 +8,7 @@ import system
 import ./baseline { BadRequest, Baseline, WrongAnswer }
 import ./day { Day }
 import ./gaps
+import ./keeping
 import ./obstacle { Obstacle }
 import ./plan
 import ./plan_file { Plan }
@@ -19,10 +20,11 @@ import ./timetable { Timetable }
 // Schedules buyers' meetings with specialists, and prints their appointment cards.
 data Options {
   file: cli.File?,  // the day's requests, as JSON (standard input if it's left out)
+  keep: cli.File?,  // start from this plan, and leave the appointments that still stand
   save: cli.File?,  // also write the timetable to this file, as a plan
 }
 
-Options is cli.Cli { file as "FILE", save as "--save PLAN" }
+Options is cli.Cli { file as "FILE", keep as "--keep PLAN", save as "--save PLAN" }
 
 type Failure = no_fit(Text) | bad_input(Text) | output_lost(Text) | wrong_answer(Text)
 
@@ -30,6 +32,20 @@ fn read_stand(file: cli.File?) -> Stand {
   input = io.reader_or_stdin(file?.path())
   Stand.read(input.read_all())
 }
+
+// The plan that --keep names, and the old rule's timetable around its standing appointments.
+data Kept { plan: Plan, before: Timetable }
+
+fn Kept.read(file: cli.File, stand: Stand, day: Day) -> Kept {
+  source = io.reader(file.path()).read_all() catch e { fail Failure.bad_input("{e}") }
+  earlier = Plan.read(source) catch e { fail mistake_in(file, "{e}") }
+  earlier.refuse_repeats() catch e { fail mistake_in(file, "{e}") }
+  standing = keeping.standing(earlier, stand, day) catch e { fail mistake_in(file, "{e}") }
+  before = baseline.book_around(standing) catch e { fail Failure.wrong_answer(e.message) }
+  Kept { plan: earlier, before }
+}
+
+fn mistake_in(file: cli.File, message: Str) -> Failure { :bad_input("{file}: {message}") }
 
 // The file that a plan is to be saved in, and what it holds until then.
 data Destination { path: Path, contents: List<u8>? }
@@ -78,11 +94,15 @@ fn deliver(output: Str, timetable: Plan, destination: Destination?) {
   }
 }
 
-fn explain_no_fit(day: Day, names: [Text]) -> Text {
+fn explain_no_fit(day: Day, names: [Text], options: Options) -> Text {
   // Any obstacle that's named is true of the whole day.
   claim before Obstacle.describe(reason, _) { reason.is_true_of(day, day.slot_count) }
 
   if Obstacle.find(day, day.slot_count) is some(reason) { return reason.describe(names) }
+  if options.keep is not none {
+    return "found no way to fit every meeting around the appointments that stand; try --may-move"
+  }
+
   "found no way to fit every meeting into the hours when people are there"
 }
 
@@ -154,18 +174,20 @@ fn run(options: Options) {
     none
   }
 
-  before = Baseline.of(stand) catch e {
+  fresh = Baseline.of(stand) catch e {
     fail match e {
       BadRequest(request) => Failure.bad_input("{request}")
       WrongAnswer(answer) => Failure.wrong_answer(answer.message)
     }
   }
 
-  after = plan.improve(before.timetable)
-    else fail Failure.no_fit(explain_no_fit(before.timetable.day, stand.names()))
+  day = fresh.timetable.day
+  kept: Kept? = if options.keep is some(file) { Kept.read(file, stand, day) } else { none }
+  before = kept?.before else fresh.timetable
+  after = plan.improve(before) else fail Failure.no_fit(explain_no_fit(day, stand.names(), options))
   proof rules.follow_from_the_day(after, stand)
-  cards = report.cards(stand, after, before.topics)
-  comparison = report.comparison(stand, before.timetable, after)
+  cards = report.cards(stand, after, fresh.topics)
+  comparison = report.comparison(stand, before, after)
   deliver("{cards}\n{comparison}", Plan.of(stand, after), destination)
 }
 

@@ -2,6 +2,7 @@
 import random
 import server/scenarios { CommandResult, read_file, run_command, start_command, write_file }
 import ./old_booking
+import ./samples { plan_with }
 
 const sample = `
   {
@@ -313,16 +314,6 @@ const bo_and_ana = `
   {"name": "Ana", "wants": ["lamps"], "available": ["09:20-09:40"]}
   `
 
-// Each line is a buyer, a specialist and a time, with spaces between them.
-fn plan_with(lines: [Str]) -> Text {
-  meetings = lines.map(line => {
-    [buyer, specialist, time] = line.split(' ').list() else panic("not an appointment")
-    "\{\"buyer\":\"{buyer}\",\"specialist\":\"{specialist}\",\"time\":\"{time}\"}"
-  })
-
-  "\{\"meetings\":[{meetings.join(",")}]}"
-}
-
 fn saved_plan() -> Text? {
   read_file("plan.json").map(text => text.words().list().join(""))
 }
@@ -437,5 +428,112 @@ test "two runs that save at once leave the plan of one" with scenarios {
   with_tool(() => {
     write_file("other.json", day_with(bo_and_ana))
     scenarios.check_concurrent("--save plan.json day.json", "--save plan.json other.json")
+  })
+}
+
+const cy_bo_and_ana = `{"name": "Cy", "wants": ["fans", "lamps"]}, ` + bo_and_ana
+
+const cards_with_cy = """
+  Buyer: Cy
+    09:00-09:20  Wu  fans
+    09:40-10:00  Li  lamps
+
+  Buyer: Bo
+    09:00-09:20  Li  lamps
+    09:20-09:40  Wu  fans
+
+  Buyer: Ana
+    09:20-09:40  Li  lamps
+
+  Specialist: Li
+    09:00-09:20  Bo   lamps
+    09:20-09:40  Ana  lamps
+    09:40-10:00  Cy   lamps
+
+  Specialist: Wu
+    09:00-09:20  Cy  fans
+    09:20-09:40  Bo  fans
+
+  Buyer  Old finish  New finish  Old wait  New wait
+  Cy          10:00       10:00    20 min    20 min
+  Bo          09:40       09:40     0 min     0 min
+  Ana         09:40       09:40     0 min     0 min
+
+  Whole day           Old     New
+  Meetings booked  5 of 5  5 of 5
+  Slots                 3       3
+  Finish            10:00   10:00
+  Buyers' waiting  20 min  20 min
+
+  The busiest person has 3 meetings.
+
+  """
+
+test "a late buyer is fitted around the plan, which is saved over" with scenarios {
+  with_tool(() => {
+    write_file("plan.json", first_plan)
+    expect run_command("--keep plan.json --save plan.json", input: day_with(cy_bo_and_ana))
+      == CommandResult { stdout: cards_with_cy }
+    expect run_command("--keep plan.json", input: day_with(cy_bo_and_ana))
+      == CommandResult { stdout: cards_with_cy }
+  })
+}
+
+test "a mistake in the plan names its file" with scenarios {
+  (edited, mention): (Text, Text) = each(
+    ("", ""),
+    (first_plan[..30], ""),
+    ("\{}", "meetings"),
+    (first_plan.replace(`"time"`, `"note":"","time"`), "the name at column 46 isn't allowed here"),
+    (plan_with(["Bo Li 09:00"]), "must be a period"),
+    (plan_with(["\u{200b} Li 09:00-09:20"]), "can't be blank"),
+    (plan_with(["Bo Li 09:00-09:20", "BO li 09:40-10:00"]), "BO with li is listed twice"),
+    (plan_with(["Dee Li 09:00-09:20", "Dee Li 09:00-09:20"]), "Dee with Li is listed twice"),
+    (
+      plan_with(["Bo Li 09:20-09:40", "Ana LI 09:20-09:40"]),
+      "Li has two appointments at 09:20-09:40",
+    ),
+  )
+  with_tool(() => {
+    write_file("edited.json", edited)
+    ran = run_command("--keep edited.json --save plan.json", input: day_with(bo_and_ana))
+    expect_refusal(ran, 2, "edited.json")
+    expect ran.stderr.contains(mention) and read_file("plan.json") is none
+  })
+}
+
+test "a missing plan isn't taken for an empty one" with scenarios {
+  with_tool(() => {
+    expect run_command("--keep plan.json --save plan.json day.json")
+      == refusal(2, `"plan.json": no such file or folder`)
+  })
+}
+
+// Cy can only come when Bo has Li.
+const tight_day = `
+  {
+    "hours": ["09:00-10:20"],
+    "slot_minutes": 20,
+    "specialists": [{"name": "Li", "products": ["lamps"]}],
+    "buyers": [
+      {"name": "Bo", "wants": ["lamps"], "available": ["09:00-09:40", "10:00-10:20"]},
+      {"name": "Ana", "wants": ["lamps"]},
+      {"name": "Cy", "wants": ["lamps"], "available": ["09:00-09:20"]}
+    ]
+  }
+  `
+
+const tight_plan = plan_with(["Bo Li 09:00-09:20", "Ana Li 09:20-09:40"])
+
+test "--may-move is suggested, unless no timetable could fit" with scenarios {
+  with_tool(() => {
+    write_file("plan.json", tight_plan)
+    expect run_command("--keep plan.json --save plan.json", input: tight_day) == refusal(
+      1,
+      "found no way to fit every meeting around the appointments that stand; try --may-move",
+    )
+    expect read_file("plan.json") == tight_plan
+    expect run_command("--keep plan.json", input: tight_day.replace("09:00-09:20", "08:00-08:20"))
+      == refusal(1, "Cy and Li have no slot in common")
   })
 }

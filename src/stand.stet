@@ -84,6 +84,9 @@ fn refuse_repeats(names: [Text]) {
 // This ignores more than a request does: the case of a few accented Greek letters.
 fn person_key(request_key: Str) -> Text { unicode.name_key(request_key) }
 
+// Two names are one person's if their keys are the same.
+pub fn name_key(name: Str) -> Text { person_key(spelling.key(name)) }
+
 // Lists everyone, with the buyers first. A position here is that person's number everywhere else.
 pub fn Stand.names(self) -> List<Text> {
   @buyers.map(buyer => buyer.name) + @specialists.map(specialist => specialist.name)

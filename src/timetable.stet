@@ -96,7 +96,7 @@ pub fn Timetable.empty(day: Day) -> Timetable {
 
 // Makes everything that's booked so far stand.
 pub fn Timetable.fix_bookings(edit self) {
-  claim identical(@day, old @day) and @diaries == old @diaries and @standing == @diaries
+  claim identical(@day, old @day) and @diaries == old @diaries and @standing.value == @diaries
 
   @standing = Frozen.of(@diaries)
 }
