@@ -6,6 +6,7 @@ import cli
 import io
 import system
 import ./baseline { BadRequest, Baseline, WrongAnswer }
+import ./changes { Changes }
 import ./day { Day }
 import ./gaps
 import ./keeping
@@ -188,7 +189,13 @@ fn run(options: Options) {
   proof rules.follow_from_the_day(after, stand)
   cards = report.cards(stand, after, fresh.topics)
   comparison = report.comparison(stand, before, after)
-  deliver("{cards}\n{comparison}", Plan.of(stand, after), destination)
+  later = Plan.of(stand, after)
+  var output = "{cards}\n{comparison}"
+  if kept?.plan is some(earlier) {
+    output.add("\n{report.change_list(Changes.between(earlier, later), stand.names())}")
+  }
+
+  deliver(output, later, destination)
 }
 
 fn report_error(exit_code: u8, message: Str) -> u8 {

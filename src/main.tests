@@ -472,10 +472,11 @@ const cards_with_cy = """
 test "a late buyer is fitted around the plan, which is saved over" with scenarios {
   with_tool(() => {
     write_file("plan.json", first_plan)
+    changes = "New: Cy with Wu, 09:00-09:20\nNew: Cy with Li, 09:40-10:00\nReprint: Cy, Li, Wu\n"
     expect run_command("--keep plan.json --save plan.json", input: day_with(cy_bo_and_ana))
-      == CommandResult { stdout: cards_with_cy }
+      == CommandResult { stdout: "{cards_with_cy}\n{changes}" }
     expect run_command("--keep plan.json", input: day_with(cy_bo_and_ana))
-      == CommandResult { stdout: cards_with_cy }
+      == CommandResult { stdout: "{cards_with_cy}\nNo changes.\n" }
   })
 }
 
@@ -535,5 +536,87 @@ test "--may-move is suggested, unless no timetable could fit" with scenarios {
     expect read_file("plan.json") == tight_plan
     expect run_command("--keep plan.json", input: tight_day.replace("09:00-09:20", "08:00-08:20"))
       == refusal(1, "Cy and Li have no slot in common")
+  })
+}
+
+test "an edited plan's appointments are cancelled, moved or left standing" with scenarios {
+  buyers = `
+    {"name": "Ana", "wants": ["fans"], "available": ["09:00-09:40"]},
+    {"name": "Bo", "wants": ["lamps"]},
+    {"name": "Cy", "wants": ["lamps"], "available": ["09:20-09:50"]},
+    {"name": "Eve", "wants": []}
+    `
+  input = day_with(buyers).replace(`"name": "Wu"`, `"name": "Wu", "available": ["09:20-10:00"]`)
+  edited = plan_with([
+    "Eve Wu 09:40-10:00",
+    "Cy Li 09:30-09:50",
+    "BO li 10:20-10:40",
+    "Dee Li 10:20-10:40",
+    "ana Wu 09:00-09:20",
+  ])
+  with_tool(() => {
+    write_file("plan.json", edited)
+    stdout = """
+      Buyer: Ana
+        09:20-09:40  Wu  fans
+
+      Buyer: Bo
+        10:20-10:40  Li  lamps
+
+      Buyer: Cy
+        09:20-09:40  Li  lamps
+
+      Buyer: Eve
+        No meetings
+
+      Specialist: Li
+        09:20-09:40  Cy  lamps
+        10:20-10:40  Bo  lamps
+
+      Specialist: Wu
+        09:20-09:40  Ana  fans
+
+      Buyer  Old finish  New finish  Old wait  New wait
+      Ana         09:40       09:40     0 min     0 min
+      Bo          10:40       10:40     0 min     0 min
+      Cy          09:40       09:40     0 min     0 min
+      Eve             -           -     0 min     0 min
+
+      Whole day           Old     New
+      Meetings booked  3 of 3  3 of 3
+      Slots                 5       5
+      Finish            10:40   10:40
+      Buyers' waiting   0 min   0 min
+
+      The busiest person has 2 meetings.
+
+      Cancelled: Eve with Wu, 09:40-10:00
+      Cancelled: Dee with Li, 10:20-10:40
+      Moved: Ana with Wu, 09:00-09:20 to 09:20-09:40
+      Moved: Cy with Li, 09:30-09:50 to 09:20-09:40
+      Reprint: Ana, Cy, Eve, Li, Wu
+
+      """
+    expect run_command("--keep plan.json", input: input) == CommandResult { stdout }
+  })
+}
+
+test "a plan that was just saved gives the same cards, however odd the names" with scenarios {
+  name = each(`B\u0007o`, `B\to`, `\u202bعمر\u202c`, `\"B\\o\"`, "Παΐσιος", `B\ufffdo`)
+  with_tool(() => {
+    write_file("day.json", sample.replace("Bo", name))
+    saved = run_command("--save plan.json day.json")
+    kept = run_command("--keep plan.json day.json")
+    expect (saved.exit_code, kept.exit_code) == (0, 0)
+      and kept.stdout.ends_with("\n\nNo changes.\n")
+    expect kept.stdout.cut_text("Old finish").0 == saved.stdout.cut_text("Old finish").0
+  })
+}
+
+test "a change of topics alone isn't listed" with scenarios {
+  with_tool(() => {
+    write_file("plan.json", first_plan)
+    ran = run_command("--keep plan.json", input: day_with(bo_and_ana.replace("fans", "Wu")))
+    expect ran.stdout.ends_with("\n\nNo changes.\n")
   })
 }

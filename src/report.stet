@@ -1,9 +1,11 @@
-// The appointment cards, and the comparison with the old rule.
+// The appointment cards, the comparison with the old rule, and the changes to a plan.
 import printf
 import unicode
+import ./changes { Changes }
 import ./day { Meeting, Person }
 import ./gaps
 import ./hours
+import ./plan_file { Appointment }
 import ./spelling
 import ./stand { Stand }
 import ./timetable { Timetable }
@@ -101,3 +103,19 @@ fn finish(stand: Stand, length: Size) -> Text {
 }
 
 fn minutes(stand: Stand, slots: Int) -> Text { "{slots * stand.slot_minutes} min" }
+
+// `names` has everyone with a card, in the cards' order.
+pub fn change_list(changed: Changes, names: [Text]) -> Text {
+  var lines = changed.cancelled.map(each => "Cancelled: {who(each)}, {each.time}\n")
+    + changed.moved.map(move => "Moved: {who(move.to)}, {move.from} to {move.to.time}\n")
+    + changed.added.map(each => "New: {who(each)}, {each.time}\n")
+  if lines.is_empty() { return "No changes.\n" }
+
+  reprint = changed.affected(names).map(name => printable(name))
+  if not reprint.is_empty() { lines.push("Reprint: {reprint.join(", ")}\n") }
+  lines.join("")
+}
+
+fn who(appointment: Appointment) -> Text {
+  "{printable(appointment.buyer)} with {printable(appointment.specialist)}"
+}

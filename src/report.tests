@@ -2,6 +2,8 @@ import json
 import random
 import ./baseline { Baseline }
 import ./fitting
+import ./plan_file { Plan }
+import ./samples { plan_with }
 import ./stand { Buyer, Name, Specialist }
 
 const sample = `
@@ -143,4 +145,49 @@ test "cards show each buyer's products once, as and when they first asked for th
     expect topics_on_card(output, buyer).get(specialist) == topics.join(", ")
     expect topics_on_card(output, specialist).get(buyer) == topics.join(", ")
   }
+}
+
+fn changes_from(earlier: [Str], later: [Str], names: [Text]) -> Text {
+  change_list(Changes.between(Plan.read(plan_with(earlier)), Plan.read(plan_with(later))), names)
+}
+
+test "changes are listed by kind, each in the order and spelling of its own source" {
+  earlier: List<Str> = [
+    "dee LI 9:00-9:20", "bo wu 09:00-09:20", "ANA Wu 09:20-09:40", "cy Wu 11:00-11:20",
+    "Eve Xu 09:00-09:20",
+  ]
+  later: List<Str> = [
+    "Cy Li 09:40-10:00", "Ana Wu 09:00-09:20", "Ana Li 09:20-09:40", "Bo Wu 09:20-09:40",
+    "Eve Xu 09:00-09:20",
+  ]
+  expect changes_from(earlier, later, ["Cy", "Ana", "Eve", "Bo", "Xu", "Wu", "Li"]) == """
+    Cancelled: dee with LI, 09:00-09:20
+    Cancelled: cy with Wu, 11:00-11:20
+    Moved: Ana with Wu, 09:20-09:40 to 09:00-09:20
+    Moved: Bo with Wu, 09:00-09:20 to 09:20-09:40
+    New: Cy with Li, 09:40-10:00
+    New: Ana with Li, 09:20-09:40
+    Reprint: Cy, Ana, Bo, Wu, Li
+
+    """
+}
+
+test "another spelling or order is no change" {
+  expect changes_from([], [], ["Bo"]) == "No changes.\n"
+  expect changes_from(
+    ["bo WU 9:20-9:40", "Ｂo Li 09:00-09:20"],
+    ["Bo Li 09:00-09:20", "Bo Wu 09:20-09:40"],
+    ["Bo", "Li", "Wu"],
+  ) == "No changes.\n"
+}
+
+test "only those who still have a card are reprinted, whatever their role is now" {
+  cancelled = "Cancelled: Dee with Xu, 09:00-09:20\n"
+  expect changes_from(["Dee Xu 09:00-09:20"], [], ["Bo", "Li"]) == cancelled
+  expect changes_from(["Dee Xu 09:00-09:20"], [], ["xu", "Li"]) == cancelled + "Reprint: xu\n"
+}
+
+test "a name in a plan can't add a line to the changes" {
+  expect changes_from([`C\ny L\u202ei 09:00-09:20`], [], ["C\ny"])
+    == "Cancelled: C�y with Li, 09:00-09:20\nReprint: C�y\n"
 }
