@@ -1,0 +1,234 @@
+// Fits a day that has no room around its standing appointments, by moving as few as it can.
+//
+// Each try gives one meeting another slot, and those that it bumps look for new ones in turn. The
+// try is undone if it leaves the day worse. Nothing is proved about these steps, so the answer is
+// checked as it's booked into a Timetable.
+import random { Rng }
+import ./day { Day, Slot }
+import ./fitting
+import ./gaps
+import ./obstacle { Obstacle }
+import ./timetable { Timetable }
+
+// The search takes these in turn. Each judges a try by the first few measures of `Search.score`, so
+// it wanders freely among timetables that only differ in the later ones.
+table Aim      | measures: Size {
+  all_booked   | 1
+  few_moves    | 2
+  early_finish | 3
+  less_waiting | 4
+}
+
+// How long to search for each aim. A step is a slot that's considered for a meeting, and this many
+// take about a second.
+const tries_per_meeting = 1_000
+const max_steps = 100_000_000
+
+// A try gives up once it has put too many meetings anywhere but in their standing slots. It may
+// match those that are moved already, since it might bring them all back, and add this many more.
+const spare_detours = 12
+
+// A meeting's position in the day's list.
+type Number = Size
+
+type Search {
+  day: Frozen<Day>,
+  homes: List<Slot?>,  // Where each meeting stood, if it did.
+  slots: List<Slot?>,  // Where it is now.
+  diaries: List<List<Number?>>,
+  booked_in: List<Int>,  // How many meetings each slot has.
+  unbooked: Int,
+  moved: Int,
+  waiting: Int = 0,
+  steps: Int = 0,
+  rng: Rng,
+}
+
+// `before` has the standing appointments, and `fresh` is the old rule's timetable without them. In
+// the result, those that didn't have to move still stand.
+pub fn make_fit(before: Timetable, fresh: Timetable) -> Timetable? {
+  if Obstacle.find(before.day, before.day.slot_count) is not none { return none }
+
+  var search = Search.of(before, start: before)
+  search.pursue(:all_booked)
+  if search.unbooked > 0 {
+    search = Search.of(before, start: try fitting.tighten(fresh))
+  }
+
+  for aim in [Aim.few_moves, :early_finish, :less_waiting] { search.pursue(aim) }
+  search.timetable()
+}
+
+fn Search.of(before: Timetable, start: Timetable) -> Search {
+  day = before.day
+  homes: List<Slot?> = day.meetings.map(each => before.standing[each.buyer].find(each.specialist))
+
+  // The seed is fixed, so that the same files always give the same cards.
+  var search = Search {
+    day,
+    homes,
+    slots: List.filled(homes.size, none),
+    diaries: List.filled(day.person_count(), List<Number?>.filled(day.slot_count, none)),
+    booked_in: List.filled(day.slot_count, 0),
+    unbooked: homes.size,
+    moved: homes.count(home => home is not none),
+    rng: random.new(1),
+  }
+
+  for number, meeting in day.meetings {
+    if start.diaries[meeting.buyer].find(meeting.specialist) is some(slot) {
+      search.book(number, slot)
+    }
+  }
+
+  search
+}
+
+// Lower is better, and each measure outranks those after it.
+fn Search.score(self) -> [Int; 4] { [@unbooked, @moved, @length(), @waiting] }
+
+fn Search.length(self) -> Size {
+  @booked_in.find_last_where(count => count > 0).map(last => last + 1) else 0
+}
+
+fn Search.is_home(self, number: Number) -> Bool {
+  @homes[number] is not none and @slots[number] == @homes[number]
+}
+
+fn Search.book(edit self, number: Number, slot: Slot) {
+  @slots[number] = slot
+  @write(number, slot, number)
+  @booked_in[slot] += 1
+  @unbooked -= 1
+  if @homes[number] == slot { @moved -= 1 }
+}
+
+fn Search.unbook(edit self, number: Number) {
+  slot = @slots[number].take() else return
+  @write(number, slot, none)
+  @booked_in[slot] -= 1
+  @unbooked += 1
+  if @homes[number] == slot { @moved += 1 }
+}
+
+fn Search.write(edit self, number: Number, slot: Slot, entry: Number?) {
+  meeting = @day.meetings[number]
+  @waiting -= gaps.idle_slots(@diaries[meeting.buyer], @day.availability[meeting.buyer])
+  @diaries[meeting.buyer][slot] = entry
+  @diaries[meeting.specialist][slot] = entry
+  @waiting += gaps.idle_slots(@diaries[meeting.buyer], @day.availability[meeting.buyer])
+}
+
+fn Search.pursue(edit self, aim: Aim) {
+  @steps = 0
+  for _ in 0..tries_per_meeting {
+    for number in 0..@slots.size {
+      if @steps > max_steps { return }
+      if @is_worth_trying(number, aim) { @try_to_move(number, aim) }
+    }
+  }
+}
+
+fn Search.is_worth_trying(self, number: Number, aim: Aim) -> Bool {
+  match aim {
+    :all_booked => @slots[number] is none
+    :few_moves => @homes[number] is not none and not @is_home(number)
+    :early_finish | :less_waiting => not @is_home(number)
+  }
+}
+
+fn Search.try_to_move(edit self, first: Number, aim: Aim) {
+  before = @score()
+  max_detours = @moved + spare_detours
+  limit = if aim is :all_booked | :few_moves { @day.slot_count } else { @length() }
+
+  // Each meeting that the try has taken out, in order, with the slot that it had.
+  var taken: List<Number> = [first], had = Map.of_pairs([(first, @slots[first])])
+  @unbook(first)
+  var next = 0, detours = 0
+  while next < taken.size and detours < max_detours {
+    number = taken[next]
+    next += 1
+    slot = @choose_slot(number, limit, had) else break
+    for in_the_way in @in_the_way(number, slot) {
+      bumped = in_the_way else continue
+      taken.push(bumped)
+      had[bumped] = slot
+      @unbook(bumped)
+    }
+
+    @book(number, slot)
+    if not @is_home(number) { detours += 1 }
+  }
+
+  if @score()[..aim.measures] <= before[..aim.measures] { return }
+  for number in taken { @unbook(number) }
+  for number, slot in had {
+    if slot is some(earlier) { @book(number, earlier) }
+  }
+}
+
+// The buyer's and the specialist's meetings in a slot.
+fn Search.in_the_way(self, number: Number, slot: Slot) -> [Number?; 2] {
+  meeting = @day.meetings[number]
+  [@diaries[meeting.buyer][slot], @diaries[meeting.specialist][slot]]
+}
+
+// Prefers a slot that disturbs least. But now and then it picks any, since some timetables can't be
+// reached otherwise. No meeting goes back to the slot that it had, or is bumped twice.
+fn Search.choose_slot(edit self, number: Number, limit: Size, had: Map<Number, Slot?>) -> Slot? {
+  @steps += @day.slot_count
+  picks_any = @rng.below(4) == 0
+  own = had[number]
+  var best = List<Slot>(), least = Int.max_value()
+  for slot in 0..limit {
+    if own == slot or not @day.allows(@day.meetings[number], slot) { continue }
+    cost = if picks_any { 0 } else { @disturbance(number, slot) }
+    if cost > least { continue }
+    if @in_the_way(number, slot).any(other => other is some(placed) and had.has(placed)) {
+      continue
+    }
+
+    if cost < least { best.clear() }
+    least = cost
+    best.push(slot)
+  }
+
+  @rng.choice(best)
+}
+
+// Each meeting that's bumped counts for 1, and each standing appointment that's moved for 2 more.
+fn Search.disturbance(self, number: Number, slot: Slot) -> Int {
+  var cost = if @homes[number] == slot { -3 } else { 0 }
+  for other in @in_the_way(number, slot) {
+    if other is some(bumped) {
+      cost += if @homes[bumped] == slot { 3 } else { 1 }
+    }
+  }
+
+  cost
+}
+
+fn Search.timetable(self) -> Timetable {
+  var timetable = Timetable.empty(@day)
+  for number in 0..@slots.size {
+    if @is_home(number) { @copy_to(edit timetable, number) }
+  }
+
+  timetable.fix_bookings()
+  for number in 0..@slots.size {
+    if not @is_home(number) { @copy_to(edit timetable, number) }
+  }
+
+  timetable
+}
+
+fn Search.copy_to(self, edit timetable: Timetable, number: Number) {
+  meeting = @day.meetings[number]
+  slot = @slots[number] else panic("no try leaves more meetings unbooked")
+  if timetable.has(meeting) or not timetable.can_book(meeting, slot) {
+    panic("no try makes a clash")
+  }
+
+  timetable.book(meeting, slot)
+}
