@@ -1,4 +1,4 @@
-// fair [--keep PLAN] [--save PLAN] [FILE]
+// fair [--keep PLAN [--may-move]] [--save PLAN] [FILE]
 //
 // Exits with 1 if the meetings don't fit, 2 for a mistake in the input, 3 if output was lost, and 4
 // if the Python module gave a wrong answer.
@@ -10,6 +10,7 @@ import ./changes { Changes }
 import ./day { Day }
 import ./gaps
 import ./keeping
+import ./moving
 import ./obstacle { Obstacle }
 import ./plan
 import ./plan_file { Plan }
@@ -22,8 +23,9 @@ import ./timetable { Timetable }
 data Options {
   file: cli.File?,  // the day's requests, as JSON (standard input if it's left out)
   keep: cli.File?,  // start from this plan, and leave the appointments that still stand
+  may_move: Bool,   // let standing appointments move if the day doesn't fit otherwise
   save: cli.File?,  // also write the timetable to this file, as a plan
-}
+} where keep is not none or not may_move, "--may-move needs --keep"
 
 Options is cli.Cli { file as "FILE", keep as "--keep PLAN", save as "--save PLAN" }
 
@@ -95,12 +97,20 @@ fn deliver(output: Str, timetable: Plan, destination: Destination?) {
   }
 }
 
+// `before` is the old rule's timetable around the standing appointments, and `fresh` is its
+// timetable without them.
+fn schedule(before: Timetable, fresh: Timetable, may_move: Bool) -> Timetable? {
+  if plan.improve(before) is some(after) { return after }
+  if not may_move { return none }
+  plan.improve(try moving.make_fit(before, fresh))
+}
+
 fn explain_no_fit(day: Day, names: [Text], options: Options) -> Text {
   // Any obstacle that's named is true of the whole day.
   claim before Obstacle.describe(reason, _) { reason.is_true_of(day, day.slot_count) }
 
   if Obstacle.find(day, day.slot_count) is some(reason) { return reason.describe(names) }
-  if options.keep is not none {
+  if options.keep is not none and not options.may_move {
     return "found no way to fit every meeting around the appointments that stand; try --may-move"
   }
 
@@ -185,7 +195,8 @@ fn run(options: Options) {
   day = fresh.timetable.day
   kept: Kept? = if options.keep is some(file) { Kept.read(file, stand, day) } else { none }
   before = kept?.before else fresh.timetable
-  after = plan.improve(before) else fail Failure.no_fit(explain_no_fit(day, stand.names(), options))
+  after = schedule(before, fresh.timetable, options.may_move)
+    else fail Failure.no_fit(explain_no_fit(day, stand.names(), options))
   proof rules.follow_from_the_day(after, stand)
   cards = report.cards(stand, after, fresh.topics)
   comparison = report.comparison(stand, before, after)

@@ -470,17 +470,19 @@ const cards_with_cy = """
   """
 
 test "a late buyer is fitted around the plan, which is saved over" with scenarios {
+  option = each("", "--may-move")
   with_tool(() => {
     write_file("plan.json", first_plan)
     changes = "New: Cy with Wu, 09:00-09:20\nNew: Cy with Li, 09:40-10:00\nReprint: Cy, Li, Wu\n"
     expect run_command("--keep plan.json --save plan.json", input: day_with(cy_bo_and_ana))
       == CommandResult { stdout: "{cards_with_cy}\n{changes}" }
-    expect run_command("--keep plan.json", input: day_with(cy_bo_and_ana))
+    expect run_command("--keep plan.json {option}", input: day_with(cy_bo_and_ana))
       == CommandResult { stdout: "{cards_with_cy}\nNo changes.\n" }
   })
 }
 
 test "a mistake in the plan names its file" with scenarios {
+  option = each("", "--may-move")
   (edited, mention): (Text, Text) = each(
     ("", ""),
     (first_plan[..30], ""),
@@ -497,7 +499,7 @@ test "a mistake in the plan names its file" with scenarios {
   )
   with_tool(() => {
     write_file("edited.json", edited)
-    ran = run_command("--keep edited.json --save plan.json", input: day_with(bo_and_ana))
+    ran = run_command("--keep edited.json --save plan.json {option}", input: day_with(bo_and_ana))
     expect_refusal(ran, 2, "edited.json")
     expect ran.stderr.contains(mention) and read_file("plan.json") is none
   })
@@ -618,5 +620,80 @@ test "a change of topics alone isn't listed" with scenarios {
     write_file("plan.json", first_plan)
     ran = run_command("--keep plan.json", input: day_with(bo_and_ana.replace("fans", "Wu")))
     expect ran.stdout.ends_with("\n\nNo changes.\n")
+  })
+}
+
+test "--may-move moves one appointment, though moving two would finish earlier" with scenarios {
+  with_tool(() => {
+    write_file("plan.json", tight_plan)
+    stdout = """
+      Buyer: Bo
+        10:00-10:20  Li  lamps
+
+      Buyer: Ana
+        09:20-09:40  Li  lamps
+
+      Buyer: Cy
+        09:00-09:20  Li  lamps
+
+      Specialist: Li
+        09:00-09:20  Cy   lamps
+        09:20-09:40  Ana  lamps
+        10:00-10:20  Bo   lamps
+
+      Buyer  Old finish  New finish  Old wait  New wait
+      Bo          09:20       10:20     0 min     0 min
+      Ana         09:40       09:40     0 min     0 min
+      Cy     1 unbooked       09:20     0 min     0 min
+
+      Whole day           Old     New
+      Meetings booked  2 of 3  3 of 3
+      Slots                 2       4
+      Finish            09:40   10:20
+      Buyers' waiting   0 min   0 min
+
+      The busiest person has 3 meetings.
+
+      Moved: Bo with Li, 09:00-09:20 to 10:00-10:20
+      New: Cy with Li, 09:00-09:20
+      Reprint: Bo, Cy, Li
+
+      """
+    expect run_command("--keep plan.json --may-move", input: tight_day) == CommandResult { stdout }
+  })
+}
+
+test "--may-move moves nothing just to shorten the day" with scenarios {
+  with_tool(() => {
+    write_file("plan.json", plan_with(["Amara Li 11:40-12:00"]))
+    ran = run_command("--keep plan.json --may-move day.json")
+    expect ran == run_command("--keep plan.json day.json")
+    expect ran.stdout.starts_with("Buyer: Amara\n  11:40-12:00  Li")
+  })
+}
+
+test "--may-move isn't suggested once it's given" with scenarios {
+  // Bo and Ana take the first slot, which leaves Cy just the second for both specialists.
+  tangled = day_with(`
+    {"name": "Bo", "wants": ["lamps"], "available": ["09:00-09:20"]},
+    {"name": "Ana", "wants": ["fans"], "available": ["09:00-09:20"]},
+    {"name": "Cy", "wants": ["lamps", "fans"], "available": ["09:00-09:40"]}
+    `)
+  with_tool(() => {
+    write_file("plan.json", first_plan)
+    expect_refusal(run_command("--keep plan.json", input: tangled), 1, "--may-move")
+    expect run_command("--keep plan.json --may-move", input: tangled)
+      == refusal(1, "found no way to fit every meeting into the hours when people are there")
+  })
+}
+
+test "--may-move needs --keep" with scenarios {
+  with_tool(() => {
+    expect_refusal(
+      run_command("--may-move --save plan.json day.json"),
+      2,
+      "--may-move needs --keep",
+    )
+    expect read_file("plan.json") is none
   })
 }
