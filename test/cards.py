@@ -47,10 +47,13 @@ class Day:
         })
 
 
-def old_rule(day):
-    """Returns (buyer, specialist, slot) for each meeting that the earliest free slot books."""
-    busy, meetings = set(), []
+def old_rule(day, standing):
+    """Returns (buyer, specialist, slot) for each meeting that stands or gets a free slot in turn."""
+    meetings = [(*pair, slot) for pair, slot in standing.items()]
+    busy = {(name, slot) for pair, slot in standing.items() for name in pair}
     for buyer, specialist in day.pairs:
+        if (buyer, specialist) in standing:
+            continue
         for slot in day.visits[buyer]:
             if busy.isdisjoint([(buyer, slot), (specialist, slot)]):
                 busy.update([(buyer, slot), (specialist, slot)])
@@ -90,17 +93,23 @@ def check_figures(day, meetings, by_buyer, totals, column):
     assert [row[column] for row in rows(totals)] == expected, totals
 
 
-def run(day):
+def run(day, *options):
     """No day here should take more than a few seconds. The limit allows for a slow machine."""
     return subprocess.run(
-        os.environ["PROGRAM"], input=day.as_json(), capture_output=True, encoding="utf-8", timeout=60
+        [os.environ["PROGRAM"], *options],
+        input=day.as_json(), capture_output=True, encoding="utf-8", timeout=60,
     )
 
 
 def check(day):
     ran = run(day)
     assert ran.returncode == 0, ran.stderr
-    *cards, by_buyer, totals, _ = ran.stdout.split("\n\n")
+    check_reports(day, ran.stdout, standing={})
+
+
+def check_reports(day, output, standing):
+    """`standing` has slots by pair. Returns the same for the buyers' cards, in their order."""
+    *cards, by_buyer, totals, _ = output.split("\n\n")
     meetings = read_cards(day, cards, "Buyer: ")
     mirrored = read_cards(day, cards, "Specialist: ")
 
@@ -110,15 +119,16 @@ def check(day):
     assert all(slot in day.visits[buyer] for buyer, _, slot in meetings)
 
     used = {slot for _, _, slot in meetings}
-    if all(visit == day.slots for visit in day.visits.values()):
+    if not standing and all(visit == day.slots for visit in day.visits.values()):
         busiest = max(Counter(name for pair in day.pairs for name in pair).values())
         assert used == set(range(busiest))
 
-    old = old_rule(day)
+    old = old_rule(day, standing)
     if len(old) == len(day.pairs):
         assert max(used) <= max(slot for _, _, slot in old)
     check_figures(day, old, by_buyer, totals, 1)
     check_figures(day, meetings, by_buyer, totals, 2)
+    return {(buyer, specialist): slot for buyer, specialist, slot in meetings}
 
 
 if __name__ == "__main__":
