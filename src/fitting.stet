@@ -58,7 +58,7 @@ pub fn tighten(start: Timetable) -> Timetable? {
   if Obstacle.find(start.day, start.day.slot_count) is not none { return none }
 
   var best = try fit_within(start, start.day.slot_count, :any_fit)
-  fewest = max(start.day.heaviest_load(), start.standing_length())
+  fewest = max(start.day.heaviest_load(), start.standing_length)
   while best.length() > fewest {
     decreases best.length()
 

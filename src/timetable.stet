@@ -8,6 +8,7 @@ pub type Timetable {
   pub readonly day: Frozen<Day>,
   pub readonly diaries: List<List<Person?>>,
   pub readonly standing: Frozen<List<List<Person?>>>,
+  pub readonly standing_length: Size,  // The slots up to the end of the last of those.
 }
   claim @diaries.size == @day.person_count() and @standing.size == @day.person_count()
   claim every diary in @diaries { diary.size == @day.slot_count }
@@ -47,6 +48,9 @@ pub type Timetable {
       }
     }
   }
+
+  claim @stands_within(@standing_length)
+  claim @standing_length == 0 or not @stands_within(@standing_length - 1)
 
 // A diary has one entry for each slot, so a clash could only be two people expecting the same
 // third.
@@ -91,18 +95,20 @@ pub fn Timetable.empty(day: Day) -> Timetable {
 
   diary = List<Person?>.filled(day.slot_count, none)
   diaries = List.filled(day.person_count(), diary)
-  Timetable { day: Frozen.of(day), diaries, standing: Frozen.of(diaries) }
+  Timetable { day: Frozen.of(day), diaries, standing: Frozen.of(diaries), standing_length: 0 }
 }
 
 // Makes everything that's booked so far stand.
 pub fn Timetable.fix_bookings(edit self) {
   claim identical(@day, old @day) and @diaries == old @diaries and @standing.value == @diaries
 
+  @standing_length = @length()
   @standing = Frozen.of(@diaries)
 }
 
 pub fn Timetable.is_fixed(self, person: Person, slot: Slot) -> Bool {
-  @standing[person][slot] is not none
+  // The first test spares the search a lookup, above all when nothing stands.
+  slot < @standing_length and @standing[person][slot] is not none
 }
 
 pub fn Timetable.stands(self, meeting: Meeting) -> Bool {
@@ -147,18 +153,6 @@ pub fn Timetable.length(self) -> Size {
 
   for slot in reverse 0..@day.slot_count {
     if @diaries.any(diary => diary[slot] is not none) { return slot + 1 }
-  }
-
-  0
-}
-
-// The number of slots from the start of the day to the end of its last standing appointment.
-pub fn Timetable.standing_length(self) -> Size {
-  claim result <= @day.slot_count and @stands_within(result)
-  claim result == 0 or not @stands_within(result - 1)
-
-  for slot in reverse 0..@day.slot_count {
-    if @standing.any(diary => diary[slot] is not none) { return slot + 1 }
   }
 
   0
@@ -279,9 +273,11 @@ pub fn Timetable.can_swap(self, chain: [Person], one: Slot, other: Slot) -> Bool
   chain.all(
     person => (@is_free(person, one) or @day.is_available(person, other))
       and (@is_free(person, other) or @day.is_available(person, one))
-      and not @is_fixed(person, one)
-      and not @is_fixed(person, other)
-  )
+  ) and not @has_fixed(chain, one, other)
+}
+
+fn Timetable.has_fixed(self, people: [Person], one: Slot, other: Slot) -> Bool {
+  people.any(person => @is_fixed(person, one) or @is_fixed(person, other))
 }
 
 spec fn swapped(diary: [Person?], one: Slot, other: Slot) -> [Person?] {
