@@ -171,11 +171,60 @@ fn book_all(standing: Timetable, slots: [Slot?]) -> Timetable {
 
     if standing.stands(meeting) { continue }
     if slots[next] != earliest_free_slot(timetable, meeting) { fail WrongAnswer.slots }
+    proof taken_by_earlier(timetable, at)
+    spec before = timetable
     if slots[next] is some(slot) { timetable.book(meeting, slot) }
+    prove every person in 0..timetable.diaries.size {
+      every slot in 0..timetable.day.slot_count {
+        before.diaries[person][slot] is none
+          or timetable.diaries[person][slot] == before.diaries[person][slot]
+      }
+    }
+
+    prove had_its_turn(timetable, at)
     next += 1
   }
 
   timetable
+}
+
+// Until a meeting's turn, only those before it can have taken a slot that's open to it.
+proof fn taken_by_earlier(timetable: Timetable, at: Size) {
+  require at < timetable.day.meetings.size
+  require every later in timetable.day.meetings[at..] {
+    timetable.has(later) == timetable.stands(later)
+  }
+
+  spec meeting = timetable.day.meetings[at]
+  claim every slot in 0..timetable.day.slot_count {
+    if timetable.is_open(meeting, slot) and not timetable.can_book(meeting, slot) {
+      any earlier in timetable.day.meetings[..at] {
+        (earlier.buyer == meeting.buyer or earlier.specialist == meeting.specialist)
+          and is_booked_in(timetable, earlier, slot)
+      }
+    }
+  }
+
+  prove every each in timetable.day.meetings {
+    every slot in 0..timetable.day.slot_count {
+      if is_booked_in(timetable, each, slot) and not timetable.is_fixed(each.buyer, slot) {
+        not timetable.stands(each) and timetable.day.meetings[..at].has(each)
+      }
+    }
+  }
+
+  prove every slot in 0..timetable.day.slot_count {
+    if timetable.diaries[meeting.buyer][slot] is some(other) and timetable.is_open(meeting, slot) {
+      timetable.day.meetings[..at].has(Meeting { buyer: meeting.buyer, specialist: other })
+    }
+  }
+
+  prove every slot in 0..timetable.day.slot_count {
+    if timetable.diaries[meeting.specialist][slot] is some(other)
+        and timetable.is_open(meeting, slot) {
+      timetable.day.meetings[..at].has(Meeting { buyer: other, specialist: meeting.specialist })
+    }
+  }
 }
 
 fn earliest_free_slot(timetable: Timetable, meeting: Meeting) -> Slot? {

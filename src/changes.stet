@@ -9,8 +9,35 @@ pub data Move { from: Period, to: Appointment }
 pub data Changes { cancelled: List<Appointment>, moved: List<Move>, added: List<Appointment> }
 
 pub fn Changes.between(earlier: Plan, later: Plan) -> Changes {
+  proved require earlier.has_no_repeats()
+  claim result.cancelled == earlier.meetings.filter(each => not later.lists(each.pair()))
+  claim result.added == later.meetings.filter(each => not earlier.lists(each.pair()))
+  claim every move in result.moved {
+    earlier.lists_at(move.to.pair(), move.from)
+      and later.meetings.has(move.to)
+      and move.from != move.to.time
+  }
+
+  claim every was in earlier.meetings {
+    every to in later.meetings {
+      if was.pair() == to.pair() and was.time != to.time {
+        result.moved.has(Move { from: was.time, to })
+      }
+    }
+  }
+
   old_times = earlier.times()
   new_times = later.times()
+  proof filter_same(
+    earlier.meetings,
+    each => not new_times.has(each.pair()),
+    each => not later.lists(each.pair()),
+  )
+  proof filter_same(
+    later.meetings,
+    each => not old_times.has(each.pair()),
+    each => not earlier.lists(each.pair()),
+  )
   Changes {
     cancelled: earlier.meetings.filter(appointment => not new_times.has(appointment.pair())),
     moved: later.meetings.filter_map(to => {

@@ -62,6 +62,15 @@ pub proof fn needs_usable_slots(timetable: Timetable, person: Person, limit: Siz
   pigeonhole(theirs, meeting => slot_of(timetable, meeting), usable)
 }
 
+// Each meeting is in both people's diaries exactly once.
+pub proof fn meets_once(timetable: Timetable) {
+  require timetable.is_complete()
+  claim every meeting in timetable.day.meetings {
+    timetable.diaries[meeting.buyer].count(entry => entry == meeting.specialist) == 1
+      and timetable.diaries[meeting.specialist].count(entry => entry == meeting.buyer) == 1
+  }
+}
+
 spec fn meeting_at(timetable: Timetable, person: Person, slot: Int) -> Meeting? {
   Meeting.between(person, try timetable.diaries[person][slot])
 }

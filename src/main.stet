@@ -40,6 +40,19 @@ fn read_stand(file: cli.File?) -> Stand {
 data Kept { plan: Plan, before: Timetable }
 
 fn Kept.read(file: cli.File, stand: Stand, day: Day) -> Kept {
+  proved require day.slot_count == stand.slots().size and day.availability == stand.availability()
+  claim if succeeds {
+    identical(result.before.day, Frozen.of(day)) and result.plan.has_no_repeats()
+  }
+
+  claim if succeeds {
+    keeping.keeps(result.before, result.plan, stand) and baseline.is_earliest_first(result.before)
+  }
+
+  claim if succeeds {
+    any Plan.read returned read_plan { read_plan == result.plan }
+  }
+
   source = io.reader(file.path()).read_all() catch e { fail Failure.bad_input("{e}") }
   earlier = Plan.read(source) catch e { fail mistake_in(file, "{e}") }
   earlier.refuse_repeats() catch e { fail mistake_in(file, "{e}") }
@@ -55,6 +68,10 @@ data Destination { path: Path, contents: List<u8>? }
 
 // Fails unless the file is missing, is empty or holds a plan.
 fn Destination.check(file: cli.File) -> Destination {
+  claim if succeeds and result.contents is some(held) {
+    held.is_empty() or Plan.read(held) returns _
+  }
+
   path = file.path()
   contents = read_if_there(path) catch e { fail cannot_save(e) }
   if contents is some(held) and not held.is_empty() {
@@ -80,9 +97,14 @@ fn Destination.put_back(self) {
 
 // The plan is saved first, so that there are no cards without it. If they're then lost, it's put
 // back, so that a second try starts from the cards that people really have.
-fn deliver(output: Str, timetable: Plan, destination: Destination?) {
+fn deliver(output: Str, later: Plan, destination: Destination?) {
+  claim if fails { fails Failure.output_lost(_) }
+  claim before io.write_stdout(_) {
+    destination is none or any io.save(_, saved) returned _ { saved == later.written().bytes }
+  }
+
   if destination is some(file) {
-    io.save(file.path, timetable.written()) catch e { fail cannot_save(e) }
+    io.save(file.path, later.written()) catch e { fail cannot_save(e) }
   }
 
   io.write_stdout(output) catch lost {
@@ -100,6 +122,18 @@ fn deliver(output: Str, timetable: Plan, destination: Destination?) {
 // `before` is the old rule's timetable around the standing appointments, and `fresh` is its
 // timetable without them.
 fn schedule(before: Timetable, fresh: Timetable, may_move: Bool) -> Timetable? {
+  proved require identical(before.day, fresh.day)
+  claim if result is some(after) { identical(after.day, before.day) and after.is_complete() }
+  claim if not may_move or plan.improve(before) is not none {
+    identical(result, plan.improve(before))
+  }
+
+  claim if is_sure_to_fit(before) or (may_move and is_sure_to_fit(fresh)) { result is not none }
+  claim if may_move and plan.improve(fresh) is not none { result is not none }
+  claim if before.is_unrestricted() and result is some(after) {
+    after.length() == after.day.heaviest_load()
+  }
+
   if plan.improve(before) is some(after) { return after }
   if not may_move { return none }
   plan.improve(try moving.make_fit(before, fresh))
@@ -119,7 +153,7 @@ fn explain_no_fit(day: Day, names: [Text], options: Options) -> Text {
 
 spec fn is_sure_to_fit(before: Timetable) -> Bool {
   before.is_complete()
-    or (before.day.has_no_absences() and before.day.heaviest_load() <= before.day.slot_count)
+    or (before.is_unrestricted() and before.day.heaviest_load() <= before.day.slot_count)
 }
 
 // It finishes earlier, or else at the same time with no more waiting.
@@ -142,7 +176,19 @@ fn run(options: Options) {
   }
 
   claim before report.cards(stand, shown, _) {
-    if rules.everyone_stays_all_day(stand) { shown.length() == shown.day.heaviest_load() }
+    if rules.everyone_stays_all_day(stand)
+        and every Kept.read returned kept { kept.before.stands_within(0) } {
+      shown.length() == shown.day.heaviest_load()
+    }
+  }
+
+  // Standing appointments only move with --may-move, on a day that would be refused without it.
+  claim before report.cards(stand, shown, _) {
+    (options.keep is not none) == (Kept.read returned _)
+      and every Kept.read returned kept {
+        keeping.keeps(shown, kept.plan, stand)
+          or (options.may_move and plan.improve(kept.before) is none)
+      }
   }
 
   // The comparison sets that timetable beside the old rule's for the same day.
@@ -152,31 +198,86 @@ fn run(options: Options) {
       and any report.cards(_, shown, _) returned _ { identical(shown, after) }
   }
 
+  claim before report.comparison(stand, before, _) {
+    if options.keep is none {
+      before.stands_within(0)
+    } else {
+      any Kept.read returned kept { keeping.keeps(before, kept.plan, stand) }
+    }
+  }
+
   claim before report.comparison(_, before, after) {
     if before.is_complete() { is_no_worse(after, before) }
   }
 
-  // A day is never said not to fit if the old rule booked all of it, or if nobody is away and there
-  // are enough slots for the busiest person.
+  // A day is never said not to fit if the old rule booked all of it, or if nobody is away, nothing
+  // stands and there are enough slots for the busiest person.
   claim if fails Failure.no_fit(_) {
-    every Baseline.of(_) returned before { not is_sure_to_fit(before.timetable) }
+    every Kept.read returned kept { not is_sure_to_fit(kept.before) }
   }
 
-  // The file is only blamed if it couldn't be read, or has a request that's unclear.
-  claim if fails Failure.bad_input(_) { read_stand failed or Baseline.of failed BadRequest { .. } }
-  claim if fails Failure.wrong_answer(_) { Baseline.of failed WrongAnswer(_) }
+  // With --may-move, it's only refused if it would be with no plan.
+  claim if fails Failure.no_fit(_) and (options.keep is none or options.may_move) {
+    every Baseline.of(_) returned fresh {
+      not is_sure_to_fit(fresh.timetable) and plan.improve(fresh.timetable) is none
+    }
+  }
 
-  // The reports are about the file that was read, and success means that both were written whole.
+  // The input is only blamed if a file was refused, or there's a request that's unclear.
+  claim if fails Failure.bad_input(_) {
+    read_stand failed
+      or Baseline.of failed BadRequest { .. }
+      or Kept.read failed Failure.bad_input(_)
+      or Destination.check failed Failure.bad_input(_)
+  }
+
+  claim if fails Failure.wrong_answer(_) {
+    Baseline.of failed WrongAnswer(_) or baseline.book_around failed
+  }
+
+  // The changes are those from the plan that was kept to the cards, and it's the cards that are
+  // saved.
+  claim before Plan.of(stand, booked) {
+    any report.cards(named, shown, _) returned _ { named == stand and identical(shown, booked) }
+  }
+
+  claim before Changes.between(earlier, later) {
+    Plan.of returned later and any Kept.read returned kept { kept.plan == earlier }
+  }
+
+  claim before report.change_list(changed, _) { Changes.between returned changed }
+  claim before deliver(_, saved, _) { Plan.of returned saved }
+
+  // No file is touched until it has been checked, or in a run that's refused. No card is printed
+  // until the plan is saved.
+  claim before io.save(_, _) { Destination.check returned _ }
+  claim if fails and not fails Failure.output_lost(_) {
+    io.save never called and io.remove never called
+  }
+
+  claim before io.write_stdout(_) { options.save is none or io.save returned _ }
+
+  // The reports are about the file that was read, and success means that all were written whole.
   claim before report.cards(stand, _, _) { read_stand(options.file) returned stand }
   claim before report.comparison(stand, _, _) { read_stand(options.file) returned stand }
   claim before io.write_stdout(output) {
     any report.cards returned cards {
-      any report.comparison returned comparison { output == "{cards}\n{comparison}".bytes }
+      any report.comparison returned comparison {
+        if options.keep is none {
+          output == "{cards}\n{comparison}".bytes
+        } else {
+          any report.change_list returned changed {
+            output == "{cards}\n{comparison}\n{changed}".bytes
+          }
+        }
+      }
     }
   }
 
   claim if succeeds { io.write_stdout returned _ }
-  claim if fails Failure.output_lost(_) { io.write_stdout failed }
+  claim if fails Failure.output_lost(_) {
+    io.write_stdout failed or io.save failed or read_if_there failed
+  }
 
   stand = read_stand(options.file) catch e { fail Failure.bad_input("{e}") }
   destination: Destination? = if options.save is some(file) {

@@ -7,7 +7,6 @@ import random { Rng }
 import ./day { Day, Slot }
 import ./fitting
 import ./gaps
-import ./obstacle { Obstacle }
 import ./timetable { Timetable }
 
 // The search takes these in turn. Each judges a try by the first few measures of `Search.score`, so
@@ -47,7 +46,9 @@ type Search {
 // `before` has the standing appointments, and `fresh` is the old rule's timetable without them. In
 // the result, those that didn't have to move still stand.
 pub fn make_fit(before: Timetable, fresh: Timetable) -> Timetable? {
-  if Obstacle.find(before.day, before.day.slot_count) is not none { return none }
+  proved require identical(before.day, fresh.day)
+  claim if result is some(fitted) { identical(fitted.day, before.day) and fitted.is_complete() }
+  claim if result is none { fitting.tighten(fresh) is none }
 
   var search = Search.of(before, start: before)
   search.pursue(:all_booked)
@@ -56,7 +57,7 @@ pub fn make_fit(before: Timetable, fresh: Timetable) -> Timetable? {
   }
 
   for aim in [Aim.few_moves, :early_finish, :less_waiting] { search.pursue(aim) }
-  search.timetable()
+  search.timetable(before.day)
 }
 
 fn Search.of(before: Timetable, start: Timetable) -> Search {
@@ -209,14 +210,24 @@ fn Search.disturbance(self, number: Number, slot: Slot) -> Int {
   cost
 }
 
-fn Search.timetable(self) -> Timetable {
-  var timetable = Timetable.empty(@day)
-  for number in 0..@slots.size {
+fn Search.timetable(self, day: Day) -> Timetable {
+  claim identical(result.day, Frozen.of(day)) and result.is_complete()
+
+  var timetable = Timetable.empty(day)
+  for number in 0..day.meetings.size {
+    invariant identical(timetable.day, Frozen.of(day))
+    invariant every done in 0..number { not @is_home(done) or timetable.has(day.meetings[done]) }
+
     if @is_home(number) { @copy_to(edit timetable, number) }
   }
 
   timetable.fix_bookings()
-  for number in 0..@slots.size {
+  for number in 0..day.meetings.size {
+    invariant identical(timetable.day, Frozen.of(day))
+    invariant every at, meeting in day.meetings {
+      (at >= number and not @is_home(at)) or timetable.has(meeting)
+    }
+
     if not @is_home(number) { @copy_to(edit timetable, number) }
   }
 
@@ -224,7 +235,7 @@ fn Search.timetable(self) -> Timetable {
 }
 
 fn Search.copy_to(self, edit timetable: Timetable, number: Number) {
-  meeting = @day.meetings[number]
+  meeting = timetable.day.meetings[number]
   slot = @slots[number] else panic("no try leaves more meetings unbooked")
   if timetable.has(meeting) or not timetable.can_book(meeting, slot) {
     panic("no try makes a clash")

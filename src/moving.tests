@@ -120,5 +120,5 @@ test "starting from a fresh timetable, the search brings back what can stand" {
   var search = Search.of(standing, start: earliest_first(day))
   expect search.moved > 50
   search.pursue(:few_moves)
-  expect search.timetable().diaries == standing.diaries
+  expect search.timetable(day).diaries == standing.diaries
 }

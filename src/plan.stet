@@ -12,6 +12,10 @@ pub fn improve(start: Timetable) -> Timetable? {
   // These two add up the slots that buyers wait, which would only overflow past 2^63 of them.
   claim never panics except [gaps.total_waiting, prelude.Slice.sum]
 
+  claim if result is some(plan) {
+    plan.is_complete() and plan.day.heaviest_load() <= plan.length()
+  }
+
   // Every requested meeting is in both people's diaries exactly once.
   claim if result is some(plan) {
     plan.follows(start) and every meeting in start.day.meetings {
@@ -51,6 +55,8 @@ pub fn improve(start: Timetable) -> Timetable? {
 
   var timetable = try fitting.tighten(start)
   gaps.reduce(edit timetable)
+
+  proof counting.meets_once(timetable)
 
   spec busiest = timetable.day.heaviest_load()
   prove every person in 0..timetable.diaries.size {

@@ -9,20 +9,80 @@ pub data Plan { meetings: List<Appointment> }
 
 pub Plan is Json { is_saved = true }
 
+// It has the names and the time of the meeting in this slot of a buyer's diary.
+spec fn Appointment.is_entry(
+  self,
+  stand: Stand,
+  timetable: Timetable,
+  buyer: Int,
+  slot: Int,
+) -> Bool {
+  timetable.diaries[buyer][slot] is some(other)
+    and @buyer == stand.buyers[buyer].name
+    and @specialist == stand.specialists[other - stand.buyers.size].name
+    and @time == stand.slots()[slot]
+}
+
+spec fn is_booked(appointment: Appointment, stand: Stand, timetable: Timetable) -> Bool {
+  any buyer in 0..stand.buyers.size {
+    any slot in 0..timetable.day.slot_count { appointment.is_entry(stand, timetable, buyer, slot) }
+  }
+}
+
+spec fn is_listed(
+  meetings: [Appointment],
+  stand: Stand,
+  timetable: Timetable,
+  buyer: Int,
+  slot: Int,
+) -> Bool {
+  timetable.diaries[buyer][slot] is none
+    or any appointment in meetings { appointment.is_entry(stand, timetable, buyer, slot) }
+}
+
 // Lists the meetings in the order of the buyers' cards. Names are as the day's file has them and
 // not as they're printed, since the � that stands for a control character wouldn't match it.
 pub fn Plan.of(stand: Stand, timetable: Timetable) -> Plan {
+  require timetable.day.buyer_count == stand.buyers.size
+    and timetable.diaries.size == stand.buyers.size + stand.specialists.size
+    and timetable.day.slot_count == stand.slots().size
+  claim every appointment in result.meetings { is_booked(appointment, stand, timetable) }
+  claim every buyer in 0..stand.buyers.size {
+    every slot in 0..timetable.day.slot_count {
+      is_listed(result.meetings, stand, timetable, buyer, slot)
+    }
+  }
+
   slots = stand.slots()
   var meetings = List<Appointment>()
   for person, buyer in stand.buyers {
+    invariant every appointment in meetings { is_booked(appointment, stand, timetable) }
+    invariant every done in 0..person {
+      every slot in 0..timetable.day.slot_count {
+        is_listed(meetings, stand, timetable, done, slot)
+      }
+    }
+
     for slot, entry in timetable.diaries[person] {
+      invariant every appointment in meetings { is_booked(appointment, stand, timetable) }
+      invariant every done in 0..person {
+        every each in 0..timetable.day.slot_count {
+          is_listed(meetings, stand, timetable, done, each)
+        }
+      }
+
+      invariant every done in 0..slot { is_listed(meetings, stand, timetable, person, done) }
+
       other = entry else continue
       specialist = stand.specialists[other - stand.buyers.size]
-      meetings.push(Appointment {
+      appointment = Appointment {
         buyer: buyer.name,
         specialist: specialist.name,
         time: slots[slot],
-      })
+      }
+
+      prove appointment.is_entry(stand, timetable, person, slot)
+      meetings.push(appointment)
     }
   }
 
@@ -47,9 +107,29 @@ pub RepeatedPair is Shown {
   fn text(self) -> Text { "{@buyer} with {@specialist} is listed twice" }
 }
 
+pub spec fn Plan.has_no_repeats(self) -> Bool {
+  @meetings.all_distinct(appointment => appointment.pair())
+}
+
+pub spec fn Plan.lists(self, pair: PairKey) -> Bool {
+  any appointment in @meetings { appointment.pair() == pair }
+}
+
+pub spec fn Plan.lists_at(self, pair: PairKey, time: Period) -> Bool {
+  any appointment in @meetings { appointment.pair() == pair and appointment.time == time }
+}
+
 pub fn Plan.refuse_repeats(self) {
+  claim succeeds == @has_no_repeats()
+
   var seen = Set<PairKey>()
-  for appointment in @meetings {
+  for at, appointment in @meetings {
+    invariant every pair: PairKey {
+      seen.has(pair) == any earlier in @meetings[..at] { earlier.pair() == pair }
+    }
+
+    invariant @meetings[..at].all_distinct(earlier => earlier.pair())
+
     if not seen.add(appointment.pair()) {
       fail RepeatedPair { buyer: appointment.buyer, specialist: appointment.specialist }
     }
@@ -57,5 +137,11 @@ pub fn Plan.refuse_repeats(self) {
 }
 
 pub fn Plan.times(self) -> Map<PairKey, Period> {
+  claim every pair: PairKey { result.has(pair) == @lists(pair) }
+  claim every pair, time in result { @lists_at(pair, time) }
+  claim if @has_no_repeats() {
+    every appointment in @meetings { result.get(appointment.pair()) == appointment.time }
+  }
+
   Map.of(@meetings, appointment => (appointment.pair(), appointment.time))
 }

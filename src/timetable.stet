@@ -179,6 +179,14 @@ pub fn Timetable.cancel(edit self, person: Person, slot: Slot) -> Meeting? {
     @has(meeting) == (result != meeting and (old self).has(meeting))
   }
 
+  claim every other in 0..@diaries.size {
+    if (old self).is_free(other, slot) { @is_free(other, slot) }
+  }
+
+  claim every limit: Int {
+    if (old self).is_within(limit) { @is_within(limit) }
+  }
+
   other = try @diaries[person][slot]
   @diaries[person][slot] = none
   @diaries[other][slot] = none
