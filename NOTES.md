@@ -57,8 +57,8 @@
 - An appointment whose buyer is now a specialist, or the other way round, is cancelled, and that
   person's card is listed for reprinting.
 - `--save` counts a file as a plan if it has just a plan's fields, even if `--keep` would refuse its
-  appointments. Only a file of no bytes is empty. A folder or a pipe can't be written, so it exits
-  with 3.
+  appointments. Only a file of no bytes is empty. A folder or a named pipe can't be written,
+  so it exits with 3.
 - Runs that save to one file at the same time don't take turns. The last to finish wins.
 - Among ways to move equally few appointments, `--may-move` looks for the earliest finish, and then
   less waiting.

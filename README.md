@@ -4,6 +4,7 @@
 legacy/booking.py, turns requests into pairs and gives each the earliest free slot. The command keeps
 the pairs, swaps slots along alternating chains to shorten the day, and then reduces buyers' gaps. It
 prints an appointment card for everyone, and compares finishing times and waiting with the old rule's.
+It can also rebook the day around cards that have already been handed out.
 
 ## Running it
 Building needs Stet, Python 3.11 or later, and a C compiler. Keep tmp/main.foreign beside the program.
@@ -61,17 +62,55 @@ Buyers' waiting     0 min     0 min
 The busiest person has 4 meetings.
 ```
 
-It exits with 1 if it can't fit every meeting, 2 for a mistake in the input, 3 if output was lost, and
-4 if the Python module's answer fails its checks. If that module crashes, it exits with 101.
+It exits with 1 if it can't fit every meeting, 2 for a mistake in the input, 3 if output was lost or
+the plan can't be saved, and 4 if the Python module's answer fails its checks. If that module
+crashes, it exits with 101.
+
+## Rebooking
+Save a plan when you print the cards, and keep it each time that the day's file changes:
+
+    tmp/main --save plan.json day.json
+    tmp/main --keep plan.json --save plan.json day.json
+
+**`--save PLAN`** also writes the timetable, in the order of the buyers' cards, as JSON that you can edit:
+
+```json
+{"meetings": [{"buyer": "Bo", "specialist": "Li", "time": "09:00-09:20"}]}
+```
+
+It replaces an empty file or a plan, and exits with 2 if the file holds anything else. A refused run
+leaves the file untouched. If the cards can't be printed, the file is put back as it was.
+
+**`--keep PLAN`** starts from a plan, whose names may be in any spelling that counts as the same. Each
+appointment in it:
+- is *cancelled* if that buyer no longer asks for that specialist, or either has left the day's file
+- otherwise *stands* if its time is exactly one of the day's slots, and both are there for it
+- otherwise is *moved*.
+
+Moved and new meetings are fitted around those that stand. The "Old" figures start from those too. It
+exits with 2 if the plan is missing or malformed, has an unknown field, lists a pair twice, or puts
+someone in two standing appointments at once. The output ends with `No changes.`, or with lines like
+these. A change of topics alone isn't listed.
+
+```text
+Cancelled: Dee with Li, 09:00-09:20
+Moved: Ana with Wu, 09:00-09:20 to 09:20-09:40
+New: Cy with Li, 09:40-10:00
+Reprint: Ana, Cy, Li, Wu
+```
+
+**`--may-move`**, with `--keep`, lets standing appointments move if the day would otherwise be refused.
+It moves as few as it can find a way to, even if moving more would finish earlier.
 
 ## Limits
 - If the meetings can't all fit, there are no cards, and the command exits with 1. It never drops a
   meeting or runs past closing time.
 - An earlier finish wins over less waiting, so buyers can wait longer than under the old rule. The
   comparison shows it when they do.
-- When people are away, the search has a fixed limit of a few seconds, and there's no option to
-  lengthen it. So it can miss a shorter day, or say that it "found no way" to fit a very crowded one
-  that could fit, such as forty buyers with scattered hours and no slot to spare.
+- When people are away or appointments stand, the search has a fixed limit of a few seconds, and
+  there's no option to lengthen it. So it can miss a shorter day, or say that it "found no way" to fit
+  a very crowded one that could fit, such as forty buyers with scattered hours and no slot to spare.
+- `--may-move` has such a limit too, so on a large day it may move more appointments than it had to.
 - Waiting is reduced, but it may not be the least possible.
 - A name doesn't win over a product. If Jade is one specialist's name and another's product, a request
   for "Jade" is refused, since a guess could send the buyer to the wrong person. Give her a fuller name.
@@ -90,22 +129,35 @@ have passed the checks below:
 - No two people have names that a request would treat as one.
 - Each opening period is cut into as many slots as it holds, and anyone who is there for the whole of
   a slot counts as available in it.
-- If everyone is available all day, and the day has as many slots as the busiest person has meetings,
-  the command finds a timetable. It uses exactly that many slots, from the start of the day.
+- If everyone is available all day, no appointment stands, and the day has as many slots as the
+  busiest person has meetings, the command finds a timetable. It uses exactly that many slots, from
+  the start of the day.
 - If the old rule booked every meeting, so does the command, and the day finishes no later.
 - If the command says that two people have no slot in common, or that someone has too few slots, that's
   true, and no timetable could fit the day.
 - A buyer's waiting counts exactly the slots between their first and last meetings in which they're
   there and free. Closing gaps never lengthens the tightened day, or adds to the buyers' total waiting.
 - That total is only more than the old rule's if more meetings are booked, or the day finishes earlier.
-- The search always ends. It can't panic, unless a total of waiting overflows 64 bits.
+- The search always ends. It can't panic, unless a total of waiting overflows 64 bits. This leaves out
+  the further search that `--may-move` makes.
 
-A run only succeeds once it has written the cards and the comparison for the file that it read. It
-only blames a request if the file really has one that's unclear.
+All of that holds whatever a kept plan says, with the old rule starting from the appointments that
+stand. Once the plan has been read:
+- An appointment stands just if its meeting is still asked for, its time is exactly a slot, and both
+  people are there for it. It stays at that time, unless `--may-move` is given and the day would be
+  refused without it.
+- With `--may-move`, a day is only said not to fit if it would be with no plan.
+- The cancelled, moved and new appointments are exactly the differences between the plan and the
+  timetable. Who is listed for reprinting is only tested.
 
-The proofs don't cover how the file is parsed, or how the timetable is turned into text. Outside
-the search they don't rule out a panic, which would print no cards. The main claims are in
-src/main.stet, which uses the terms in src/rules.stet, and in src/plan.stet.
+A run only succeeds once it has written the cards, the comparison and any changes for the file that
+it read. It only blames a request if the file really has one that's unclear. With `--save`, it saves
+just the timetable's meetings before it prints anything, and a run that's refused saves nothing.
+
+The proofs don't cover how the files are parsed, or how the timetable, the plan and the changes are
+turned into text. Outside the search they don't rule out a panic, which would print no cards. The main
+claims are in src/main.stet, which uses the terms in src/rules.stet and src/keeping.stet, and in
+src/plan.stet and src/changes.stet.
 
 ## What's checked on every run
 Nothing is proved about the Python module. The command exits with 4 unless:
@@ -116,6 +168,9 @@ Nothing is proved about the Python module. The command exits with 4 unless:
 
 It's proved that these checks let through no missing or unrequested meeting, and no slot but the
 earliest. That right answers pass them is only tested.
+
+The steps of `--may-move`'s search aren't proved either. Its answer is checked on every call, and if
+that left a meeting out or made a clash, the command would exit with 101 and print no cards.
 
 ## What's only tested
 - Reading the file, and printing the cards, the comparison and the messages.
@@ -130,6 +185,14 @@ earliest. That right answers pass them is only tested.
 - That Python lists its pairs in the order of the requests. The "Old" figures depend on that order.
 - How well the search does when people are away. It matches an exhaustive search on 2,000 small days,
   and fits 40 days in which thirty buyers have no slot to spare.
+- The same around standing appointments, where it matches an exhaustive search on 1,000 small days.
+- That `--may-move` moves few. It moves as few as an exhaustive search, and then finishes as early, on
+  those of 400 small days that need a move.
+- That keeping a plan just saved gives the same cards, and the order of a saved plan and of the
+  moved appointments.
+- That a mistake in a plan is refused, naming its file, and when `--may-move` is suggested.
+- That `--save` replaces only an empty file or a plan, and that a kill, a power cut, a failing disk or
+  a second run never leaves it half written.
 - That waiting is actually reduced.
 - Speed. A thousand buyers with five meetings each take a few seconds, even if they can't all fit.
-  Closing gaps takes longer if each buyer has dozens.
+  Closing gaps takes longer if each buyer has dozens, and `--may-move` can add a few seconds more.
