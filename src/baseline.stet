@@ -212,19 +212,6 @@ proof fn taken_by_earlier(timetable: Timetable, at: Size) {
       }
     }
   }
-
-  prove every slot in 0..timetable.day.slot_count {
-    if timetable.diaries[meeting.buyer][slot] is some(other) and timetable.is_open(meeting, slot) {
-      timetable.day.meetings[..at].has(Meeting { buyer: meeting.buyer, specialist: other })
-    }
-  }
-
-  prove every slot in 0..timetable.day.slot_count {
-    if timetable.diaries[meeting.specialist][slot] is some(other)
-        and timetable.is_open(meeting, slot) {
-      timetable.day.meetings[..at].has(Meeting { buyer: other, specialist: meeting.specialist })
-    }
-  }
 }
 
 fn earliest_free_slot(timetable: Timetable, meeting: Meeting) -> Slot? {

@@ -296,8 +296,12 @@ fn run(options: Options) {
   day = fresh.timetable.day
   kept: Kept? = if options.keep is some(file) { Kept.read(file, stand, day) } else { none }
   before = kept?.before else fresh.timetable
+
+  // These two steps keep the proof quick.
+  prove if kept is some(found) { keeping.keeps(before, found.plan, stand) }
   after = schedule(before, fresh.timetable, options.may_move)
     else fail Failure.no_fit(explain_no_fit(day, stand.names(), options))
+  prove rules.everyone_can_attend(after, stand, stand.slots())
   proof rules.follow_from_the_day(after, stand)
   cards = report.cards(stand, after, fresh.topics)
   comparison = report.comparison(stand, before, after)

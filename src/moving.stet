@@ -215,7 +215,6 @@ fn Search.timetable(self, day: Day) -> Timetable {
 
   var timetable = Timetable.empty(day)
   for number in 0..day.meetings.size {
-    invariant identical(timetable.day, Frozen.of(day))
     invariant every done in 0..number { not @is_home(done) or timetable.has(day.meetings[done]) }
 
     if @is_home(number) { @copy_to(edit timetable, number) }
@@ -223,7 +222,6 @@ fn Search.timetable(self, day: Day) -> Timetable {
 
   timetable.fix_bookings()
   for number in 0..day.meetings.size {
-    invariant identical(timetable.day, Frozen.of(day))
     invariant every at, meeting in day.meetings {
       (at >= number and not @is_home(at)) or timetable.has(meeting)
     }

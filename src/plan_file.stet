@@ -56,13 +56,6 @@ pub fn Plan.of(stand: Stand, timetable: Timetable) -> Plan {
   slots = stand.slots()
   var meetings = List<Appointment>()
   for person, buyer in stand.buyers {
-    invariant every appointment in meetings { is_booked(appointment, stand, timetable) }
-    invariant every done in 0..person {
-      every slot in 0..timetable.day.slot_count {
-        is_listed(meetings, stand, timetable, done, slot)
-      }
-    }
-
     for slot, entry in timetable.diaries[person] {
       invariant every appointment in meetings { is_booked(appointment, stand, timetable) }
       invariant every done in 0..person {
@@ -81,7 +74,6 @@ pub fn Plan.of(stand: Stand, timetable: Timetable) -> Plan {
         time: slots[slot],
       }
 
-      prove appointment.is_entry(stand, timetable, person, slot)
       meetings.push(appointment)
     }
   }

@@ -239,6 +239,8 @@ pub fn Timetable.chain(self, start: Person, one: Slot, other: Slot) -> List<Pers
   var people: List<Person> = [start], visited = 0
   while visited < people.size {
     decreases @diaries.size - visited
+
+    // The partners of everyone who has been visited are already listed.
     invariant every at in 0..visited {
       @stays_among(people, people[at], one) and @stays_among(people, people[at], other)
     }
