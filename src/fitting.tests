@@ -1,5 +1,6 @@
 import ./samples {
-  count_moves, day_of, earliest_around, earliest_first, expect_valid, random_day, random_standing,
+  count_moves, day_of, day_without_slack, earliest_around, earliest_first, expect_valid, random_day,
+  random_standing,
 }
 
 test "three slots become two" {
@@ -106,29 +107,6 @@ test "a crowded day of short visits is fitted, where the old rule fails" {
 test "a busy specialist's break doesn't start a long, hopeless search" {
   day = day_of(600, 1, 700, List.filled_by(600, buyer => (Int(buyer), 600)), absences: [(600, 5)])
   expect (try tighten(earliest_first(day))).length() == 601
-}
-
-// Builds a day around a timetable for thirty buyers. People are there only in the slots when they
-// have a meeting in it.
-fn day_without_slack(seed: u64) -> Day {
-  (buyers, specialists, slots) = (30, 8, 24)
-  var rng = random.new(seed), pairs = List<(Int, Int)>(), absences = List<(Int, Int)>()
-  for slot in 0..slots {
-    var idle = List.filled_by(buyers, buyer => Int(buyer))
-    rng.shuffle(edit idle)
-    for specialist in buyers..buyers + specialists {
-      if rng.chance(0.7)
-          and idle.find_where(buyer => not pairs.has((buyer, specialist))) is some(at) {
-        pairs.push((idle.remove(at), specialist))
-      } else {
-        absences.push((specialist, slot))
-      }
-    }
-
-    for buyer in idle { absences.push((buyer, slot)) }
-  }
-
-  day_of(buyers, specialists, slots, pairs.sorted(), absences)
 }
 
 test "a day is fitted though nobody has a slot to spare" {

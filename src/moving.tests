@@ -1,7 +1,7 @@
 import ./plan
 import ./samples {
-  count_moves, day_of, earliest_around, earliest_first, expect_valid, random_day, random_standing,
-  standing_at,
+  count_moves, day_of, day_without_slack, earliest_around, earliest_first, expect_valid, random_day,
+  random_standing, standing_at,
 }
 
 fn measure(standing: Timetable, after: Timetable) -> (Int, Int, Int) {
@@ -121,4 +121,15 @@ test "starting from a fresh timetable, the search brings back what can stand" {
   expect search.moved > 50
   search.pursue(:few_moves)
   expect search.timetable(day).diaries == standing.diaries
+}
+
+test "a day with no slot to spare fits whatever stands, though the search alone can't fit it" {
+  set_time_limit(120s)
+  seed = u64(each(0, 1))
+  day = day_without_slack(seed)
+  standing = random_standing(seed, day, 1.0)
+  var search = Search.of(standing, start: earliest_around(standing))
+  search.pursue(:all_booked)
+  expect search.unbooked > 0
+  expect_valid(try rebooked(standing), day)
 }

@@ -44,6 +44,29 @@ pub fn random_day(
   day_of(buyers, specialists, slots, pairs, absences)
 }
 
+// Builds a day around a timetable for thirty buyers. People are there only in the slots when they
+// have a meeting in it.
+pub fn day_without_slack(seed: u64) -> Day {
+  (buyers, specialists, slots) = (30, 8, 24)
+  var rng = random.new(seed), pairs = List<(Int, Int)>(), absences = List<(Int, Int)>()
+  for slot in 0..slots {
+    var idle = List.filled_by(buyers, buyer => Int(buyer))
+    rng.shuffle(edit idle)
+    for specialist in buyers..buyers + specialists {
+      if rng.chance(0.7)
+          and idle.find_where(buyer => not pairs.has((buyer, specialist))) is some(at) {
+        pairs.push((idle.remove(at), specialist))
+      } else {
+        absences.push((specialist, slot))
+      }
+    }
+
+    for buyer in idle { absences.push((buyer, slot)) }
+  }
+
+  day_of(buyers, specialists, slots, pairs.sorted(), absences)
+}
+
 // Each appointment is a buyer, a specialist and a slot.
 pub fn standing_at(day: Day, appointments: [(Int, Int, Int)]) -> Timetable {
   var timetable = Timetable.empty(day)
