@@ -128,6 +128,11 @@ fn schedule(before: Timetable, fresh: Timetable, may_move: Bool) -> Timetable? {
     identical(result, plan.improve(before))
   }
 
+  claim if result is some(after) {
+    (after.follows(before) or (may_move and plan.improve(before) is none))
+      and (not before.is_complete() or is_no_worse(after, before))
+  }
+
   claim if is_sure_to_fit(before) or (may_move and is_sure_to_fit(fresh)) { result is not none }
   claim if may_move and plan.improve(fresh) is not none { result is not none }
   claim if before.is_unrestricted() and result is some(after) {
@@ -296,12 +301,8 @@ fn run(options: Options) {
   day = fresh.timetable.day
   kept: Kept? = if options.keep is some(file) { Kept.read(file, stand, day) } else { none }
   before = kept?.before else fresh.timetable
-
-  // These two steps keep the proof quick.
-  prove if kept is some(found) { keeping.keeps(before, found.plan, stand) }
   after = schedule(before, fresh.timetable, options.may_move)
     else fail Failure.no_fit(explain_no_fit(day, stand.names(), options))
-  prove rules.everyone_can_attend(after, stand, stand.slots())
   proof rules.follow_from_the_day(after, stand)
   cards = report.cards(stand, after, fresh.topics)
   comparison = report.comparison(stand, before, after)
