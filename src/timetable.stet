@@ -276,7 +276,8 @@ pub spec fn Timetable.swap_is_allowed(self, people: [Person], one: Slot, other: 
 
 // False if swapping would move a standing appointment, or move someone's meeting to a time when
 // they're away.
-pub fn Timetable.can_swap(self, chain: [Person], one: Slot, other: Slot) -> Bool {
+// It's inline because a crowded day's search is about a tenth slower otherwise.
+pub inline fn Timetable.can_swap(self, chain: [Person], one: Slot, other: Slot) -> Bool {
   proved require @is_closed(chain, one, other)
   claim result == @swap_is_allowed(chain, one, other)
 
