@@ -1,16 +1,20 @@
 # Notes
 
 ## Open questions
-- If the plan is saved and then the cards can't be printed, the command exits with 3 and puts PLAN
-  back as it was. Otherwise a second try would say "No changes.", and nobody would learn which cards
-  to reprint. Is that right even if some of the cards did come out?
+- With `--now`, what becomes of a kept appointment whose slot has already begun? It's taken to have
+  happened, so it stands, stays on the cards, and even `--may-move` leaves it. Booking it again would
+  send the morning's buyers to their meetings twice, against rules 1, 12 and 15. To rebook one that
+  was missed, staff delete it from the plan. Is that right?
+- Such an appointment is still moved or cancelled if the day's file no longer allows it. So if staff
+  cut the morning out of someone's `available`, their morning's meetings are booked again. That suits
+  a buyer who came late, but not one who had those meetings. Should they stand anyway?
 
 ## Rules that must always hold
 1. Every meeting that a buyer asked for happens exactly once, with the one specialist whom the
    request means, and no other meeting does.
 2. Nobody is in two meetings at a time, even under two spellings of their name.
 3. When everyone is available all day and no appointment stands, the day takes as many slots as the
-   busiest person has meetings.
+   busiest person has meetings. With `--now`, they're counted from the first that hasn't begun.
 4. Nobody is booked for a time when they're away, or the stand is closed.
 5. The day never finishes later than the old rule would have finished the same meetings.
 6. Closing the buyers' gaps never makes the day longer, or adds to their total waiting.
@@ -18,7 +22,7 @@
    finishes earlier.
 8. A day that the old rule could fit is never said not to fit.
 9. The "Old" figures are those of starting from the standing appointments, and giving each other
-   pair in turn its earliest free slot. That's the old rule that 5, 7 and 8 mean.
+   pair in turn its earliest free slot that hasn't begun. That's the old rule that 5, 7 and 8 mean.
 10. No spelling in the file makes the command exit with 4.
 11. Adding or removing invisible characters in a name, a product or a request never changes who
     meets whom, or when, unless they count as spaces.
@@ -29,6 +33,10 @@
 15. Keeping a plan just saved, for the same day, gives the same cards.
 16. A refused run leaves the file that `--save` names untouched. It's never left half written, and
     is only replaced if it's empty or holds a plan. If it can't be written, no cards are printed.
+17. With `--now`, no meeting is booked or moved into a slot that has already begun, and no standing
+    appointment is moved out of one, even by `--may-move`.
+18. Without `--now`, or with a time at or before opening, no slot has begun. The computer's clock is
+    never read.
 
 ## Other rules
 - Each meeting takes one slot. Slots are cut from the start of each opening period, and a remainder
@@ -62,3 +70,7 @@
 - Runs that save to one file at the same time don't take turns. The last to finish wins.
 - Among ways to move equally few appointments, `--may-move` looks for the earliest finish, and then
   less waiting.
+- `--now` doesn't change what counts as waiting. A buyer with a kept meeting in the morning and a new
+  one in the afternoon waits in the empty slots between them, including those that have passed.
+- If `--now` is after opening, a message that the day doesn't fit begins "from 14:05 on", and counts
+  only the meetings and slots that haven't begun. A day with no hours never opens.
