@@ -51,6 +51,16 @@ pub fn Day.of(
   Day { buyer_count, slot_count, availability, meetings }
 }
 
+// A day of just these meetings, which opens at the slot `first` and numbers its slots from there.
+pub fn Day.rest(self, first: Slot, meetings: [Meeting]) -> Day {
+  proved require first <= @slot_count and meetings.all_distinct(meeting => meeting)
+  proved require every meeting in meetings { @meetings.has(meeting) }
+
+  slot_count = @slot_count - first
+  availability = @availability.map(row => List.filled_by(slot_count, slot => row[first + slot]))
+  Day { buyer_count: @buyer_count, slot_count, availability, meetings }
+}
+
 pub fn Day.person_count(self) -> Size { @availability.size }
 pub fn Day.is_buyer(self, person: Person) -> Bool { person < @buyer_count }
 pub fn Day.is_available(self, person: Person, slot: Slot) -> Bool { @availability[person][slot] }

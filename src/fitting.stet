@@ -5,7 +5,7 @@
 // bumps others out of a slot and they look for new ones.
 import random { Rng }
 import ./counting
-import ./day { Day, Meeting, Person, Slot }
+import ./day { Meeting, Person, Slot }
 import ./obstacle { Obstacle }
 import ./timetable { Timetable }
 
@@ -23,14 +23,14 @@ const max_steps = 1_000_000_000
 type Budget { bumps: Int, steps: Size = max_steps }
 
 // Pays for a bump, and for the chains that were tried before it. Returns false if it can't.
-fn Budget.spend(edit self, day: Day, meeting: Meeting, limit: Size) -> Bool {
-  proved require day.meetings.has(meeting) and limit <= day.slot_count
+fn Budget.spend(edit self, timetable: Timetable, meeting: Meeting, limit: Size) -> Bool {
+  proved require timetable.day.meetings.has(meeting) and limit <= timetable.day.slot_count
   claim never panics
   claim if result { 0 <= @bumps < old @bumps }
 
-  for slot in 0..limit {
-    if not day.allows(meeting, slot) { continue }
-    @steps = Size.of(@steps - limit) else return false
+  for slot in timetable.first_slot..limit {
+    if not timetable.day.allows(meeting, slot) { continue }
+    @steps = Size.of(@steps - (limit - timetable.first_slot)) else return false
   }
 
   if @bumps <= 0 { return false }
@@ -51,11 +51,12 @@ pub fn tighten(start: Timetable) -> Timetable? {
     tight.diaries == start.diaries
   }
 
-  prove if start.is_complete() { Obstacle.find(start.day, start.day.slot_count) is none } by {
+  rest = start.rest_of_day()
+  prove if start.is_complete() { Obstacle.find(rest, rest.slot_count) is none } by {
     obstacle.never_refuses_what_fits(start, start.day.slot_count)
   }
 
-  if Obstacle.find(start.day, start.day.slot_count) is not none { return none }
+  if Obstacle.find(rest, rest.slot_count) is not none { return none }
 
   var best = try fit_within(start, start.day.slot_count, :any_fit)
   fewest = max(start.day.heaviest_load(), start.standing_length)
@@ -63,7 +64,7 @@ pub fn tighten(start: Timetable) -> Timetable? {
     decreases best.length()
 
     limit = best.length() - 1
-    if Obstacle.find(best.day, limit) is not none { break }
+    if Obstacle.find(rest, limit - start.first_slot) is not none { break }
     best = fit_within(best, limit, :shorter_day) else break
   }
 
@@ -105,7 +106,7 @@ fn fit_within(start: Timetable, limit: Size, goal: Goal) -> Timetable? {
       continue
     }
 
-    if not budget.spend(timetable.day, meeting, limit) { return none }
+    if not budget.spend(timetable, meeting, limit) { return none }
     slot = try slot_to_take(timetable, meeting, limit, edit rng)
     if timetable.cancel(meeting.buyer, slot) is some(bumped) { pending.push(bumped) }
     if timetable.cancel(meeting.specialist, slot) is some(bumped) { pending.push(bumped) }
@@ -133,11 +134,11 @@ fn make_room(edit timetable: Timetable, meeting: Meeting, limit: Size) -> Slot? 
     counting.has_free_slot(timetable, meeting, meeting.specialist, limit)
   }
 
-  for slot in 0..limit {
+  for slot in timetable.first_slot..limit {
     if timetable.can_book(meeting, slot) { return slot }
   }
 
-  for slot in 0..limit {
+  for slot in timetable.first_slot..limit {
     invariant identical(timetable, old timetable)
     invariant if timetable.is_unrestricted() and timetable.day.heaviest_load() <= limit {
       every earlier in 0..slot { not timetable.is_free(meeting.buyer, earlier) }
@@ -170,7 +171,7 @@ fn move_aside(edit timetable: Timetable, person: Person, slot: Slot, limit: Size
     every spare in 0..limit { not timetable.is_free(person, spare) }
   }
 
-  for spare in 0..limit {
+  for spare in timetable.first_slot..limit {
     is_spare = timetable.is_free(person, spare) and timetable.day.is_available(person, spare)
     if is_spare and timetable.vacate(person, slot, spare) { return true }
   }
@@ -185,7 +186,7 @@ fn slot_to_take(timetable: Timetable, meeting: Meeting, limit: Size, edit rng: R
   claim if result is some(slot) { slot < limit and timetable.is_open(meeting, slot) }
 
   var allowed = List<Slot>()
-  for slot in 0..limit {
+  for slot in timetable.first_slot..limit {
     invariant every each in allowed { each < limit and timetable.is_open(meeting, each) }
 
     if timetable.is_open(meeting, slot) { allowed.push(slot) }

@@ -1,6 +1,7 @@
+import ./day { Day }
 import ./samples {
-  count_moves, day_of, day_without_slack, earliest_around, earliest_first, expect_valid, random_day,
-  random_standing,
+  count_moves, day_of, day_without_slack, earliest_around, earliest_first, expect_same_past,
+  expect_valid, random_day, random_standing,
 }
 
 test "three slots become two" {
@@ -28,7 +29,8 @@ fn can_fit(standing: Timetable, limit: Int, slots: [Int]) -> Bool {
   day = standing.day
   next = day.meetings.get(slots.size) else return true
   for slot in 0..limit {
-    if standing.diaries[next.buyer].find(next.specialist) is some(own) and own != slot { continue }
+    own = standing.diaries[next.buyer].find(next.specialist)
+    if own != slot and (own is not none or slot < standing.first_slot) { continue }
     var is_open = day.availability[next.buyer][slot] and day.availability[next.specialist][slot]
     for at, taken in slots {
       placed = day.meetings[at]
@@ -73,6 +75,26 @@ test "around standing appointments, small days are as short as an exhaustive sea
 
     expect tight?.length() == shortest_possible(standing)
   }
+}
+
+test "once slots have begun, small days are as short as an exhaustive search makes them" {
+  set_time_limit(120s)
+  var fitted = 0
+  for seed in 0..600 {
+    day = random_day(u64(seed), 4, 4, 6, meets: 0.6, away: if seed % 2 == 0 { 0.0 } else { 0.1 })
+    standing = random_standing(u64(seed), day, 0.6).starting_at(1 + seed % 3)
+    tight = tighten(earliest_around(standing))
+    if tight is some(found) {
+      fitted += 1
+      expect_valid(found, day)
+      expect_same_past(standing, found)
+      expect count_moves(standing, found) == 0
+    }
+
+    expect tight?.length() == shortest_possible(standing)
+  }
+
+  expect 300 < fitted < 600
 }
 
 // Builds a day around a timetable that keeps the specialists 90% busy. Each buyer stays for just

@@ -87,7 +87,8 @@ pub fn reduce(edit timetable: Timetable) {
     meeting = movable[rng.below(movable.size)]
     slot = timetable.diaries[meeting.buyer].find(meeting.specialist)
       else panic("every meeting is booked")
-    remaining -= try_swap(edit timetable, meeting.buyer, slot, rng.below(length))
+    other = timetable.first_slot + rng.below(length - timetable.first_slot)
+    remaining -= try_swap(edit timetable, meeting.buyer, slot, other)
   }
 }
 

@@ -30,3 +30,16 @@ test "a standing appointment isn't moved to shorten the day or to close a gap" (
   expect_valid(plan, day)
   expect count_moves(standing, plan) == 0
 }
+
+test "a gap isn't closed by moving a meeting into a slot that has begun" {
+  standing = standing_at(day_of(1, 2, 6, [(0, 1), (0, 2)]), [(0, 1, 0)]).starting_at(3)
+  expect (try improve(earliest_around(standing))).diaries[0] == [1, none, none, 2, none, none]
+}
+
+test "with nothing standing, a day that has begun is booked like one that opens late" (seed: u64) {
+  day = random_day(seed, 6, 5, 14, meets: 0.6, away: each(0.0, 0.2))
+  begun = Timetable.empty(day).starting_at(3)
+  late = improve(earliest_first(begun.rest_of_day()))
+  expect improve(earliest_around(begun))?.diaries
+    == late.map(plan => plan.diaries.map(diary => List<Size?>.filled(3, none) + diary))
+}

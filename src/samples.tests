@@ -127,6 +127,12 @@ pub fn expect_valid(timetable: Timetable, day: Day) {
   expect entries == 2 * day.meetings.size
 }
 
+pub fn expect_same_past(before: Timetable, after: Timetable) {
+  for person, diary in before.diaries {
+    expect after.diaries[person][..before.first_slot] == diary[..before.first_slot]
+  }
+}
+
 // The control characters that count as spaces.
 pub const blank_controls = "\t\n\u{b}\u{c}\r\u{1c}\u{1d}\u{1e}\u{1f}\u{85}"
 

@@ -9,6 +9,7 @@ pub type Timetable {
   pub readonly diaries: List<List<Person?>>,
   pub readonly standing: Frozen<List<List<Person?>>>,
   pub readonly standing_length: Size,  // The slots up to the end of the last of those.
+  pub readonly first_slot: Slot,       // The slots before this one have already begun.
 }
   claim @diaries.size == @day.person_count() and @standing.size == @day.person_count()
   claim every diary in @diaries { diary.size == @day.slot_count }
@@ -52,6 +53,12 @@ pub type Timetable {
   claim @stands_within(@standing_length)
   claim @standing_length == 0 or not @stands_within(@standing_length - 1)
 
+  // A slot that has begun holds nothing but standing appointments.
+  claim @first_slot <= @day.slot_count
+  claim every person in 0..@diaries.size {
+    every slot in 0..@first_slot { @diaries[person][slot] == @standing[person][slot] }
+  }
+
 // A diary has one entry for each slot, so a clash could only be two people expecting the same
 // third.
 pub proof fn nobody_is_double_booked(timetable: Timetable, one: Person, other: Person, slot: Slot) {
@@ -80,9 +87,11 @@ pub spec fn Timetable.stands_within(self, limit: Int) -> Bool {
 // Nobody is away and nothing stands, so any meeting could have any slot.
 pub spec fn Timetable.is_unrestricted(self) -> Bool { @day.has_no_absences() and @stands_within(0) }
 
-// It's for the same day, and the same appointments stand.
+// It's for the same day, the same slots have begun, and the same appointments stand.
 pub spec fn Timetable.follows(self, other: Timetable) -> Bool {
-  identical(@day, other.day) and identical(@standing, other.standing)
+  identical(@day, other.day)
+    and @first_slot == other.first_slot
+    and identical(@standing, other.standing)
 }
 
 // The same meetings are booked, though those that don't stand may be at other times.
@@ -95,7 +104,13 @@ pub fn Timetable.empty(day: Day) -> Timetable {
 
   diary = List<Person?>.filled(day.slot_count, none)
   diaries = List.filled(day.person_count(), diary)
-  Timetable { day: Frozen.of(day), diaries, standing: Frozen.of(diaries), standing_length: 0 }
+  Timetable {
+    day: Frozen.of(day),
+    diaries,
+    standing: Frozen.of(diaries),
+    standing_length: 0,
+    first_slot: 0,
+  }
 }
 
 // Makes everything that's booked so far stand.
@@ -106,9 +121,26 @@ pub fn Timetable.fix_bookings(edit self) {
   @standing = Frozen.of(@diaries)
 }
 
+// The same standing appointments, once the slots before `first_slot` have begun.
+pub fn Timetable.starting_at(take self, first_slot: Slot) -> Timetable {
+  proved require first_slot <= @day.slot_count and @diaries == @standing.value
+
+  Timetable { ..self, first_slot }
+}
+
+pub fn Timetable.has_begun(self, meeting: Meeting) -> Bool {
+  @standing[meeting.buyer][..@first_slot].has(meeting.specialist)
+}
+
+// The meetings and the slots that haven't begun, as a day of their own.
+pub fn Timetable.rest_of_day(self) -> Day {
+  @day.rest(@first_slot, @day.meetings.filter(meeting => not @has_begun(meeting)))
+}
+
+// This entry of the diary can't change, since its slot has begun or its appointment stands.
 pub fn Timetable.is_fixed(self, person: Person, slot: Slot) -> Bool {
-  // The first test spares the search a lookup, above all when nothing stands.
-  slot < @standing_length and @standing[person][slot] is not none
+  // Testing the length spares the search a lookup, above all when nothing stands.
+  slot < @first_slot or (slot < @standing_length and @standing[person][slot] is not none)
 }
 
 pub fn Timetable.stands(self, meeting: Meeting) -> Bool {
@@ -140,7 +172,7 @@ pub fn Timetable.unbooked(self) -> List<Meeting> {
 }
 
 pub fn Timetable.can_book(self, meeting: Meeting, slot: Slot) -> Bool {
-  slot < @day.slot_count
+  @first_slot <= slot < @day.slot_count
     and @day.allows(meeting, slot)
     and @is_free(meeting.buyer, slot)
     and @is_free(meeting.specialist, slot)
@@ -271,11 +303,12 @@ pub spec fn Timetable.swap_is_allowed(self, people: [Person], one: Slot, other: 
       and (@diaries[person][other] is none or @day.availability[person][one])
       and @standing[person][one] is none
       and @standing[person][other] is none
+      and @first_slot <= min(one, other)
   }
 }
 
 // False if swapping would move a standing appointment, or move someone's meeting to a time when
-// they're away.
+// they're away or that has passed.
 // It's inline because a crowded day's search is about a tenth slower otherwise.
 pub inline fn Timetable.can_swap(self, chain: [Person], one: Slot, other: Slot) -> Bool {
   proved require @is_closed(chain, one, other)

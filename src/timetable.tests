@@ -65,3 +65,19 @@ test "a standing appointment at the far end of a chain stops the swap" {
   before = copy timetable
   expect not timetable.vacate(0, slot: 0, spare: 1) and timetable == before
 }
+
+test "nothing is booked or swapped into a slot that has begun" {
+  var timetable = Timetable.empty(day_of(2, 1, 3, [(0, 2), (1, 2)])).starting_at(1)
+  expect not timetable.can_book(first, 0) and timetable.can_book(first, 1)
+  timetable.book(first, 1)
+  expect not timetable.vacate(0, slot: 1, spare: 0)
+  expect timetable.vacate(0, slot: 1, spare: 2)
+}
+
+test "the rest of the day leaves out the slots and the meetings that have begun" {
+  day = day_of(3, 1, 4, [(0, 3), (1, 3), (2, 3)], absences: [(2, 0), (2, 3)])
+  standing = samples.standing_at(day, [(0, 3, 1), (1, 3, 2)])
+  expect standing.rest_of_day() == day
+  expect standing.starting_at(2).rest_of_day()
+    == day_of(3, 1, 2, [(1, 3), (2, 3)], absences: [(2, 1)])
+}
