@@ -32,6 +32,7 @@ type Number = Size
 
 type Search {
   day: Frozen<Day>,
+  first_slot: Slot,    // No try puts a meeting before this, so none that has begun is bumped.
   homes: List<Slot?>,  // Where each meeting stood, if it did.
   slots: List<Slot?>,  // Where it is now.
   diaries: List<List<Number?>>,
@@ -44,7 +45,7 @@ type Search {
 }
 
 // `before` has the standing appointments, and `fresh` is the old rule's timetable without them. In
-// the result, those that didn't have to move still stand.
+// the result, those that didn't have to move still stand, as do all that have begun.
 pub fn make_fit(before: Timetable, fresh: Timetable) -> Timetable? {
   proved require identical(before.day, fresh.day)
   claim if result is some(fitted) { identical(fitted.day, before.day) and fitted.is_complete() }
@@ -53,13 +54,22 @@ pub fn make_fit(before: Timetable, fresh: Timetable) -> Timetable? {
   var search = Search.of(before, start: before)
   search.pursue(:all_booked)
   if search.unbooked > 0 {
-    search = Search.of(before, start: try fitting.tighten(fresh))
+    search = Search.of(before, start: try start_over(before, fresh))
   }
 
   for aim in [Aim.few_moves, :early_finish, :less_waiting] { search.pursue(aim) }
-  search.timetable(before.day)
+  search.timetable(before)
 }
 
+// Fits the day with no regard for the appointments that could move. Those that have begun need no
+// slot, so the day may fit around them though it doesn't with no plan.
+fn start_over(before: Timetable, fresh: Timetable) -> Timetable? {
+  past = before.past()
+  if past.length() > 0 and fitting.tighten(past) is some(fitted) { return fitted }
+  fitting.tighten(fresh)
+}
+
+// Each meeting is where `start` has it, unless it has begun.
 fn Search.of(before: Timetable, start: Timetable) -> Search {
   day = before.day
   homes: List<Slot?> = day.meetings.map(each => before.standing[each.buyer].find(each.specialist))
@@ -67,6 +77,7 @@ fn Search.of(before: Timetable, start: Timetable) -> Search {
   // The seed is fixed, so that the same files always give the same cards.
   var search = Search {
     day,
+    first_slot: before.first_slot,
     homes,
     slots: List.filled(homes.size, none),
     diaries: List.filled(day.person_count(), List<Number?>.filled(day.slot_count, none)),
@@ -77,7 +88,8 @@ fn Search.of(before: Timetable, start: Timetable) -> Search {
   }
 
   for number, meeting in day.meetings {
-    if start.diaries[meeting.buyer].find(meeting.specialist) is some(slot) {
+    source = if before.has_begun(meeting) { before } else { start }
+    if source.diaries[meeting.buyer].find(meeting.specialist) is some(slot) {
       search.book(number, slot)
     }
   }
@@ -182,7 +194,7 @@ fn Search.choose_slot(edit self, number: Number, limit: Size, had: Map<Number, S
   picks_any = @rng.below(4) == 0
   own = had[number]
   var best = List<Slot>(), least = Int.max_value()
-  for slot in 0..limit {
+  for slot in @first_slot..limit {
     if own == slot or not @day.allows(@day.meetings[number], slot) { continue }
     cost = if picks_any { 0 } else { @disturbance(number, slot) }
     if cost > least { continue }
@@ -210,14 +222,15 @@ fn Search.disturbance(self, number: Number, slot: Slot) -> Int {
   cost
 }
 
-fn Search.timetable(self, day: Day) -> Timetable {
-  claim identical(result.day, Frozen.of(day)) and result.is_complete()
+fn Search.timetable(self, before: Timetable) -> Timetable {
+  claim identical(result.day, before.day) and result.is_complete()
 
-  var timetable = Timetable.empty(day)
-  for number in 0..day.meetings.size {
+  day = before.day
+  var timetable = before.past()
+  for number, meeting in day.meetings {
     invariant every done in 0..number { not @is_home(done) or timetable.has(day.meetings[done]) }
 
-    if @is_home(number) { @copy_to(edit timetable, number) }
+    if @is_home(number) and not before.has_begun(meeting) { @copy_to(edit timetable, number) }
   }
 
   timetable.fix_bookings()

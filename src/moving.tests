@@ -1,7 +1,7 @@
 import ./plan
 import ./samples {
-  count_moves, day_of, day_without_slack, earliest_around, earliest_first, expect_valid, random_day,
-  random_standing, standing_at,
+  count_moves, day_of, day_without_slack, earliest_around, earliest_first, expect_same_past,
+  expect_valid, random_day, random_standing, standing_at,
 }
 
 fn measure(standing: Timetable, after: Timetable) -> (Int, Int, Int) {
@@ -23,6 +23,10 @@ fn try_everything(
     return
   }
 
+  if partial.has(meeting) {
+    return try_everything(standing, edit partial, next + 1, moves, edit best)
+  }
+
   home = standing.diaries[meeting.buyer].find(meeting.specialist)
   for slot in 0..standing.day.slot_count {
     if not partial.can_book(meeting, slot) { continue }
@@ -40,13 +44,20 @@ fn try_everything(
 }
 
 fn best_possible(standing: Timetable) -> (Int, Int, Int)? {
-  var partial = Timetable.empty(standing.day), best: (Int, Int, Int)? = none
+  begun = standing.day.meetings.filter_map(meeting => {
+    slot = try standing.diaries[meeting.buyer][..standing.first_slot].find(meeting.specialist)
+    (Int(meeting.buyer), Int(meeting.specialist), Int(slot))
+  })
+
+  var partial = standing_at(standing.day, begun).starting_at(standing.first_slot)
+  var best: (Int, Int, Int)? = none
   try_everything(standing, edit partial, 0, 0, edit best)
   best
 }
 
 fn rebooked(standing: Timetable) -> Timetable? {
-  make_fit(earliest_around(standing), earliest_first(standing.day))
+  fresh = earliest_around(Timetable.empty(standing.day).starting_at(standing.first_slot))
+  make_fit(earliest_around(standing), fresh)
 }
 
 test "small days move as few, and then finish as early, as an exhaustive search makes them" {
@@ -66,6 +77,44 @@ test "small days move as few, and then finish as early, as an exhaustive search 
   }
 
   expect days_with_moves >= 10
+}
+
+test "once slots have begun, they're left alone, and the rest still matches an exhaustive search" {
+  set_time_limit(120s)
+  first_slot = each(1, 2)
+  var days_with_moves = 0
+  for seed in 100 * first_slot..100 * (first_slot + 1) {
+    day = random_day(u64(seed), 4, 4, 4 + first_slot, meets: 0.7, away: 0.1)
+    standing = random_standing(u64(seed), day, 1.0).starting_at(first_slot)
+    (fewest, earliest, _) = best_possible(standing) else continue
+    if fewest == 0 { continue }
+    days_with_moves += 1
+    found = try rebooked(standing)
+    expect_valid(found, day)
+    expect_same_past(standing, found)
+    expect (count_moves(standing, found), found.length()) == (fewest, earliest)
+  }
+
+  expect days_with_moves >= 10
+}
+
+test "an appointment doesn't make way by going back to a slot that has begun" {
+  standing = standing_at(day_of(2, 1, 2, [(0, 2), (1, 2)], absences: [(1, 0)]), [(0, 2, 1)])
+  expect rebooked(standing) is not none
+  expect rebooked(standing.starting_at(1)) is none
+}
+
+test "starting over, a meeting that has begun needs no other slot" {
+  before = standing_at(day_of(2, 1, 2, [(0, 2), (1, 2)]), [(0, 2, 0)]).starting_at(1)
+  fresh = Timetable.empty(before.day).starting_at(1)
+  expect fitting.tighten(fresh) is none
+  expect (try start_over(before, fresh)).diaries[2] == [0, 1]
+}
+
+test "starting from a fresh timetable, a meeting that has begun is put back" {
+  before = standing_at(day_of(2, 1, 3, [(0, 2), (1, 2)]), [(0, 2, 0)]).starting_at(1)
+  fresh = earliest_around(Timetable.empty(before.day).starting_at(1))
+  expect Search.of(before, start: fresh).timetable(before).diaries[2] == [0, none, 1]
 }
 
 test "a day that no timetable fits is refused" {
@@ -120,7 +169,7 @@ test "starting from a fresh timetable, the search brings back what can stand" {
   var search = Search.of(standing, start: earliest_first(day))
   expect search.moved > 50
   search.pursue(:few_moves)
-  expect search.timetable(day).diaries == standing.diaries
+  expect search.timetable(standing).diaries == standing.diaries
 }
 
 test "a day with no slot to spare fits whatever stands, though the search alone can't fit it" {

@@ -132,6 +132,14 @@ pub fn Timetable.has_begun(self, meeting: Meeting) -> Bool {
   @standing[meeting.buyer][..@first_slot].has(meeting.specialist)
 }
 
+// Just the appointments that have begun, which still stand.
+pub fn Timetable.past(self) -> Timetable {
+  var past = Timetable.empty(@day)
+  past.diaries = @diaries.map(diary => cleared_from(diary, @first_slot))
+  past.fix_bookings()
+  past.starting_at(@first_slot)
+}
+
 // The meetings and the slots that haven't begun, as a day of their own.
 pub fn Timetable.rest_of_day(self) -> Day {
   @day.rest(@first_slot, @day.meetings.filter(meeting => not @has_begun(meeting)))
