@@ -1,6 +1,7 @@
 // Asks the old module who meets whom, and when. Nothing is proved about Python, so its answers are
 // checked here before anything relies on them.
 import ./day { Day, Meeting, Person, Slot }
+import ./hours { Time }
 import ./old_booking { OldBooking, Pair, UnclearRequest }
 import ./requests
 import ./rules
@@ -30,7 +31,7 @@ pub table WrongAnswer | message: Str {
   slots               | "the Python module's slots aren't the earliest free ones"
 }
 
-pub fn Baseline.of(stand: Stand) -> Baseline {
+pub fn Baseline.of(stand: Stand, now: Time = 0) -> Baseline {
   claim if fails BadRequest { .. } { requests.has_unclear_request(stand) }
   claim if succeeds {
     is_earliest_first(result.timetable) and result.timetable.stands_within(0)
@@ -54,7 +55,8 @@ pub fn Baseline.of(stand: Stand) -> Baseline {
 
   var topics = Map<Meeting, List<Text>>()
   for at, pair in pairs { topics[meetings[at]] = pair.topics }
-  Baseline { timetable: book_around(Timetable.empty(day)), topics }
+  empty = Timetable.empty(day).starting_at(stand.slots_begun(now))
+  Baseline { timetable: book_around(empty), topics }
 }
 
 // Has the old module book every meeting that doesn't stand, in the slots that are left.
@@ -123,8 +125,10 @@ fn meetings_of(pairs: [Pair], stand: Stand) -> List<Meeting> {
 
 fn free_slots(timetable: Timetable, person: Person) -> List<Slot> {
   var slots = List<Slot>()
-  for slot, is_available in timetable.day.availability[person] {
-    if is_available and timetable.is_free(person, slot) { slots.push(slot) }
+  for slot in timetable.first_slot..timetable.day.slot_count {
+    if timetable.day.is_available(person, slot) and timetable.is_free(person, slot) {
+      slots.push(slot)
+    }
   }
 
   slots

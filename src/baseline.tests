@@ -159,6 +159,13 @@ test "around a standing appointment too, only the earliest free slot is accepted
   expect book_around(standing).diaries[2] == [1, 0, none]
 }
 
+test "the old module starts at the first slot that hasn't begun, and no earlier one is accepted" {
+  empty = Timetable.empty(day_of(2, 1, 3, [(0, 2), (1, 2)])).starting_at(1)
+  expect book_around(empty).diaries[2] == [none, 0, 1]
+  OldBooking.earliest_free_slots.answer_next([0, 1])
+  expect book_around(empty) fails WrongAnswer.slots
+}
+
 // Each product has a specialist of its own, and Bo is the only buyer.
 fn stand_selling(products: [Text], wants: [Text]) -> Stand {
   Stand {

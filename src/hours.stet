@@ -22,6 +22,16 @@ pub Period is Shown, FromText {
   }
 }
 
+// A time that's given by itself. It's read like either end of a period.
+pub data ClockTime { time: Time }
+
+pub ClockTime is Shown, FromText {
+  misfit = "must be a time of day, such as 14:05"
+
+  fn text(self) -> Text { clock(@time) }
+  fn read(text: Str) -> ClockTime? { ClockTime { time: try read_time(text) } }
+}
+
 pub fn clock(time: Time) -> Text { "{(time / 60).zero_pad(2)}:{(time % 60).zero_pad(2)}" }
 
 // Unlike std's TimeOfDay, this reads 9:00 and 24:00, and refuses seconds.

@@ -1,4 +1,4 @@
-// fair [--keep PLAN [--may-move]] [--save PLAN] [FILE]
+// fair [--keep PLAN [--may-move]] [--save PLAN] [--now TIME] [FILE]
 //
 // Exits with 1 if the meetings don't fit, 2 for a mistake in the input, 3 if output was lost, and 4
 // if the Python module gave a wrong answer.
@@ -9,6 +9,7 @@ import ./baseline { BadRequest, Baseline, WrongAnswer }
 import ./changes { Changes }
 import ./day { Day }
 import ./gaps
+import ./hours { ClockTime, Time }
 import ./keeping
 import ./moving
 import ./obstacle { Obstacle }
@@ -23,11 +24,14 @@ import ./timetable { Timetable }
 data Options {
   file: cli.File?,  // the day's requests, as JSON (standard input if it's left out)
   keep: cli.File?,  // start from this plan, and leave the appointments that still stand
-  may_move: Bool,   // let standing appointments move if the day doesn't fit otherwise
+  may_move: Bool,  // let standing appointments move if the day doesn't fit otherwise
   save: cli.File?,  // also write the timetable to this file, as a plan
+  now: ClockTime = ClockTime { time: 0 },  // book no slot that starts before this time
 } where keep is not none or not may_move, "--may-move needs --keep"
 
-Options is cli.Cli { file as "FILE", keep as "--keep PLAN", save as "--save PLAN" }
+Options is cli.Cli {
+  file as "FILE", keep as "--keep PLAN", save as "--save PLAN", now as "--now TIME"
+}
 
 type Failure = no_fit(Text) | bad_input(Text) | output_lost(Text) | wrong_answer(Text)
 
@@ -39,7 +43,7 @@ fn read_stand(file: cli.File?) -> Stand {
 // The plan that --keep names, and the old rule's timetable around its standing appointments.
 data Kept { plan: Plan, before: Timetable }
 
-fn Kept.read(file: cli.File, stand: Stand, day: Day) -> Kept {
+fn Kept.read(file: cli.File, stand: Stand, day: Day, now: Time) -> Kept {
   proved require day.slot_count == stand.slots().size and day.availability == stand.availability()
   claim if succeeds {
     identical(result.before.day, Frozen.of(day)) and result.plan.has_no_repeats()
@@ -57,7 +61,8 @@ fn Kept.read(file: cli.File, stand: Stand, day: Day) -> Kept {
   earlier = Plan.read(source) catch e { fail mistake_in(file, "{e}") }
   earlier.refuse_repeats() catch e { fail mistake_in(file, "{e}") }
   standing = keeping.standing(earlier, stand, day) catch e { fail mistake_in(file, "{e}") }
-  before = baseline.book_around(standing) catch e { fail Failure.wrong_answer(e.message) }
+  start = standing.starting_at(stand.slots_begun(now))
+  before = baseline.book_around(start) catch e { fail Failure.wrong_answer(e.message) }
   Kept { plan: earlier, before }
 }
 
@@ -145,7 +150,7 @@ fn schedule(before: Timetable, fresh: Timetable, may_move: Bool) -> Timetable? {
 }
 
 fn explain_no_fit(day: Day, names: [Text], options: Options) -> Text {
-  // Any obstacle that's named is true of the whole day.
+  // Any obstacle that's named is true of all of these slots.
   claim before Obstacle.describe(reason, _) { reason.is_true_of(day, day.slot_count) }
 
   if Obstacle.find(day, day.slot_count) is some(reason) { return reason.describe(names) }
@@ -154,6 +159,11 @@ fn explain_no_fit(day: Day, names: [Text], options: Options) -> Text {
   }
 
   "found no way to fit every meeting into the hours when people are there"
+}
+
+fn no_fit(before: Timetable, stand: Stand, options: Options) -> Failure {
+  since = if stand.opens_before(options.now.time) { "from {options.now} on, " } else { "" }
+  :no_fit(since + explain_no_fit(before.rest_of_day(), stand.names(), options))
 }
 
 spec fn is_sure_to_fit(before: Timetable) -> Bool {
@@ -223,7 +233,7 @@ fn run(options: Options) {
 
   // With --may-move, it's only refused if it would be with no plan.
   claim if fails Failure.no_fit(_) and (options.keep is none or options.may_move) {
-    every Baseline.of(_) returned fresh {
+    every Baseline.of returned fresh {
       not is_sure_to_fit(fresh.timetable) and plan.improve(fresh.timetable) is none
     }
   }
@@ -291,7 +301,8 @@ fn run(options: Options) {
     none
   }
 
-  fresh = Baseline.of(stand) catch e {
+  now = options.now.time
+  fresh = Baseline.of(stand, now) catch e {
     fail match e {
       BadRequest(request) => Failure.bad_input("{request}")
       WrongAnswer(answer) => Failure.wrong_answer(answer.message)
@@ -299,10 +310,10 @@ fn run(options: Options) {
   }
 
   day = fresh.timetable.day
-  kept: Kept? = if options.keep is some(file) { Kept.read(file, stand, day) } else { none }
+  kept: Kept? = if options.keep is some(file) { Kept.read(file, stand, day, now) } else { none }
   before = kept?.before else fresh.timetable
-  after = schedule(before, fresh.timetable, options.may_move)
-    else fail Failure.no_fit(explain_no_fit(day, stand.names(), options))
+  after =
+    schedule(before, fresh.timetable, options.may_move) else fail no_fit(before, stand, options)
   proof rules.follow_from_the_day(after, stand)
   cards = report.cards(stand, after, fresh.topics)
   comparison = report.comparison(stand, before, after)

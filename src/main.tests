@@ -697,3 +697,233 @@ test "--may-move needs --keep" with scenarios {
     expect read_file("plan.json") is none
   })
 }
+
+const bo_and_late_cy = day_with(`
+  {"name": "Bo", "wants": ["lamps"]},
+  {"name": "Cy", "wants": ["lamps", "fans"]}
+  `)
+  .replace("11:00", "12:00")
+
+test "a late buyer is booked from the first slot that hasn't begun" with scenarios {
+  cards = """
+    Buyer: Bo
+      10:20-10:40  Li  lamps
+
+    Buyer: Cy
+      10:20-10:40  Wu  fans
+      10:40-11:00  Li  lamps
+
+    Specialist: Li
+      10:20-10:40  Bo  lamps
+      10:40-11:00  Cy  lamps
+
+    Specialist: Wu
+      10:20-10:40  Cy  fans
+
+    Buyer  Old finish  New finish  Old wait  New wait
+    Bo          10:40       10:40     0 min     0 min
+    Cy          11:00       11:00     0 min     0 min
+
+    Whole day           Old     New
+    Meetings booked  3 of 3  3 of 3
+    Slots                 6       6
+    Finish            11:00   11:00
+    Buyers' waiting   0 min   0 min
+
+    The busiest person has 2 meetings.
+
+    """
+  changes = "New: Cy with Wu, 10:20-10:40\nNew: Cy with Li, 10:40-11:00\nReprint: Cy, Li, Wu\n"
+  with_tool(() => {
+    write_file("day.json", bo_and_late_cy)
+    write_file("plan.json", plan_with(["Bo Li 10:20-10:40"]))
+    expect run_command("--keep plan.json --save plan.json --now 10:05 day.json")
+      == CommandResult { stdout: "{cards}\n{changes}" }
+    for now in ["08:00", "10:20", "10:21", "24:00"] {
+      expect run_command("--keep plan.json --now {now} day.json")
+        == CommandResult { stdout: "{cards}\nNo changes.\n" }
+    }
+  })
+}
+
+test "--now has to be a time of day" with scenarios {
+  now = each("10:60", "24:01", "10", "9:5", "10:05:00", "-9:05", "10:00-10:20", "10:\u{200b}05", "")
+  with_tool(() => {
+    write_file("plan.json", first_plan)
+    expect_refusal(
+      run_command("--keep plan.json --save plan.json --now={now} day.json"),
+      2,
+      "--now",
+    )
+    expect read_file("plan.json") == first_plan
+  })
+}
+
+test "at or before opening, --now changes no cards and no message" with scenarios {
+  now = each("0:00", "08:59", "9:00")
+  input = sample.replace("12:00", each("12:00", "09:20"))
+  with_tool(() => {
+    expect run_command("--now {now}", input: input) == run_command("", input: input)
+  })
+}
+
+test "a slot can be booked as it starts, but not a minute later" with scenarios {
+  input = `
+    {
+      "hours": ["09:00-10:00", "13:00-14:00"],
+      "slot_minutes": 20,
+      "specialists": [{"name": "Li", "products": ["lamps"]}],
+      "buyers": [
+        {"name": "Bo", "wants": ["lamps"]},
+        {"name": "Ana", "wants": ["lamps"], "available": ["09:00-10:00"]}
+      ]
+    }
+    `
+  stdout = """
+    Buyer: Bo
+      13:00-13:20  Li  lamps
+
+    Buyer: Ana
+      09:40-10:00  Li  lamps
+
+    Specialist: Li
+      09:40-10:00  Ana  lamps
+      13:00-13:20  Bo   lamps
+
+    Buyer  Old finish  New finish  Old wait  New wait
+    Bo          10:00       13:20     0 min     0 min
+    Ana    1 unbooked       10:00     0 min     0 min
+
+    Whole day           Old     New
+    Meetings booked  1 of 2  2 of 2
+    Slots                 3       4
+    Finish            10:00   13:20
+    Buyers' waiting   0 min   0 min
+
+    The busiest person has 2 meetings.
+
+    """
+  with_tool(() => {
+    expect run_command("--now 9:40", input: input) == CommandResult { stdout }
+    expect run_command("--now 9:41", input: input)
+      == refusal(1, "from 09:41 on, Ana and Li have no slot in common")
+    expect run_command("--now 24:00", input: input)
+      == refusal(1, "from 24:00 on, Bo and Li have no slot in common")
+  })
+}
+
+test "--now may fall in a break, and slots still count from opening" with scenarios {
+  input = day_with(`{"name": "Ana", "wants": ["lamps", "fans"]}`)
+    .replace(`"09:00-11:00"`, `"09:00-12:00", "13:00-15:00"`)
+    .replace(`"name": "Wu"`, `"name": "Wu", "available": ["09:00-13:20"]`)
+  stdout = """
+    Buyer: Ana
+      13:00-13:20  Wu  fans
+      13:20-13:40  Li  lamps
+
+    Specialist: Li
+      13:20-13:40  Ana  lamps
+
+    Specialist: Wu
+      13:00-13:20  Ana  fans
+
+    Buyer  Old finish  New finish  Old wait  New wait
+    Ana    1 unbooked       13:40     0 min     0 min
+
+    Whole day           Old     New
+    Meetings booked  1 of 2  2 of 2
+    Slots                10      11
+    Finish            13:20   13:40
+    Buyers' waiting   0 min   0 min
+
+    The busiest person has 2 meetings.
+
+    Cancelled: Dee with Li, 13:20-13:40
+    Moved: Ana with Wu, 14:00-14:20 to 13:00-13:20
+    New: Ana with Li, 13:20-13:40
+    Reprint: Ana, Li, Wu
+
+    """
+  with_tool(() => {
+    write_file("plan.json", plan_with(["Ana Wu 14:00-14:20", "Dee Li 13:20-13:40"]))
+    expect run_command("--keep plan.json --now 12:10", input: input) == CommandResult { stdout }
+  })
+}
+
+const cy_leaves_early = `
+  {
+    "hours": ["09:00-11:00"],
+    "slot_minutes": 20,
+    "specialists": [{"name": "Li", "products": ["lamps"]}],
+    "buyers": [
+      {"name": "Bo", "wants": ["lamps"]},
+      {"name": "Cy", "wants": ["lamps"], "available": ["09:00-10:20"]}
+    ]
+  }
+  `
+
+test "--may-move sends nobody back to a slot that has begun" with scenarios {
+  stdout = """
+    Buyer: Bo
+      10:20-10:40  Li  lamps
+
+    Buyer: Cy
+      10:00-10:20  Li  lamps
+
+    Specialist: Li
+      10:00-10:20  Cy  lamps
+      10:20-10:40  Bo  lamps
+
+    Buyer  Old finish  New finish  Old wait  New wait
+    Bo          10:20       10:40     0 min     0 min
+    Cy     1 unbooked       10:20     0 min     0 min
+
+    Whole day           Old     New
+    Meetings booked  1 of 2  2 of 2
+    Slots                 4       5
+    Finish            10:20   10:40
+    Buyers' waiting   0 min   0 min
+
+    The busiest person has 2 meetings.
+
+    Moved: Bo with Li, 10:00-10:20 to 10:20-10:40
+    New: Cy with Li, 10:00-10:20
+    Reprint: Bo, Cy, Li
+
+    """
+  reason = "found no way to fit every meeting around the appointments that stand; try --may-move"
+  with_tool(() => {
+    write_file("day.json", cy_leaves_early)
+    write_file("plan.json", plan_with(["Bo Li 10:00-10:20"]))
+    expect run_command("--keep plan.json --save plan.json --now 09:50 day.json")
+      == refusal(1, "from 09:50 on, {reason}")
+    expect run_command("--keep plan.json --may-move --now 09:50 day.json")
+      == CommandResult { stdout }
+  })
+}
+
+test "--may-move isn't suggested if the slots that are left could never be enough" with scenarios {
+  option = each("", "--may-move")
+  crowded =
+    cy_leaves_early.replace(`, "available": ["09:00-10:20"]`, `}, {"name": "Di", "wants": ["Li"]`)
+  with_tool(() => {
+    write_file("plan.json", plan_with(["Bo Li 09:00-09:20"]))
+    expect run_command("--keep plan.json --now 10:01 {option}", input: cy_leaves_early)
+      == refusal(1, "from 10:01 on, Cy and Li have no slot in common")
+    expect run_command("--keep plan.json --now 10:40 {option}", input: crowded)
+      == refusal(1, "from 10:40 on, Li has 2 meetings, but only 1 slot for them")
+  })
+}
+
+test "an appointment that has begun stands, unless its buyer wasn't there for it" with scenarios {
+  came_late = bo_and_late_cy.replace(`"Bo"`, `"Bo", "available": ["11:00-12:00"]`)
+  with_tool(() => {
+    write_file("plan.json", plan_with(["Bo Li 09:00-09:20", "Cy Wu 09:00-09:20"]))
+    output = run_command("--keep plan.json --now 10:05", input: bo_and_late_cy).stdout
+    expect output.starts_with("Buyer: Bo\n  09:00-09:20  Li")
+    expect output.contains("Buyers' waiting  60 min  60 min\n")
+    expect output.ends_with("\n\nNew: Cy with Li, 10:20-10:40\nReprint: Cy, Li\n")
+    moved = run_command("--keep plan.json --now 10:05", input: came_late).stdout
+    expect moved.contains("\n\nMoved: Bo with Li, 09:00-09:20 to 11:00-11:20\n")
+  })
+}

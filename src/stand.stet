@@ -1,7 +1,7 @@
 // The input file: the stand's hours, its specialists and the buyers' requests.
 import json { Json }
 import unicode
-import ./hours { Period, SlotMinutes }
+import ./hours { Period, SlotMinutes, Time }
 import ./spelling
 
 // A person's name, or what a buyer asks for.
@@ -109,6 +109,17 @@ pub fn Stand.slots(self) -> List<Period> {
 
   hours.cut_into_slots(@hours, @slot_minutes)
 }
+
+// The number of slots that have begun. One that starts just now hasn't.
+pub fn Stand.slots_begun(self, now: Time) -> Size {
+  claim result <= @slots().size
+  claim every at, slot in @slots() { (at < result) == (slot.start < now) }
+
+  slots = @slots()
+  slots.find_where(slot => slot.start >= now) else slots.size
+}
+
+pub fn Stand.opens_before(self, now: Time) -> Bool { @hours.any(period => period.start < now) }
 
 pub spec fn Stand.person_count(self) -> Int { @buyers.size + @specialists.size }
 

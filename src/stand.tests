@@ -78,3 +78,10 @@ test "every name and request needs something to read" {
     expect refusal(field, "{blank}x") == "accepted"
   }
 }
+
+test "a slot has begun only once its start has passed" {
+  stand = Stand.read(sample)
+  (now, begun) =
+    each((0, 0), (540, 0), (541, 1), (570, 1), (571, 2), (720, 2), (780, 2), (781, 3), (1440, 3))
+  expect stand.slots_begun(now) == begun and stand.opens_before(now) == (now > 540)
+}
