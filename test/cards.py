@@ -21,6 +21,7 @@ class Day:
     def __init__(self, seed, buyers, specialists, most_wants, slots, minutes, stay):
         rng = random.Random(seed)
         self.slots, self.minutes = range(slots), minutes
+        self.begun = 0  # If any slots have begun, --now is a minute into the last of them.
         self.specialists = [f"专员{number}" for number in range(specialists)]
         self.wants, self.visits = {}, {}
         for number in range(buyers):
@@ -55,7 +56,7 @@ def old_rule(day, standing):
         if (buyer, specialist) in standing:
             continue
         for slot in day.visits[buyer]:
-            if busy.isdisjoint([(buyer, slot), (specialist, slot)]):
+            if slot >= day.begun and busy.isdisjoint([(buyer, slot), (specialist, slot)]):
                 busy.update([(buyer, slot), (specialist, slot)])
                 meetings.append((buyer, specialist, slot))
                 break
@@ -95,8 +96,9 @@ def check_figures(day, meetings, by_buyer, totals, column):
 
 def run(day, *options):
     """No day here should take more than a few seconds. The limit allows for a slow machine."""
+    now = ["--now", clock(OPENS + (day.begun - 1) * day.minutes + 1)] if day.begun else []
     return subprocess.run(
-        [os.environ["PROGRAM"], *options],
+        [os.environ["PROGRAM"], *options, *now],
         input=day.as_json(), capture_output=True, encoding="utf-8", timeout=60,
     )
 
@@ -117,11 +119,14 @@ def check_reports(day, output, standing):
     assert sorted((buyer, owner, slot) for owner, buyer, slot in mirrored) == sorted(meetings)
     assert len({(owner, slot) for owner, _, slot in meetings + mirrored}) == 2 * len(meetings)
     assert all(slot in day.visits[buyer] for buyer, _, slot in meetings)
+    assert {meeting for meeting in meetings if meeting[2] < day.begun} == {
+        (*pair, slot) for pair, slot in standing.items() if slot < day.begun
+    }
 
     used = {slot for _, _, slot in meetings}
     if not standing and all(visit == day.slots for visit in day.visits.values()):
         busiest = max(Counter(name for pair in day.pairs for name in pair).values())
-        assert used == set(range(busiest))
+        assert used == set(range(day.begun, day.begun + busiest))
 
     old = old_rule(day, standing)
     if len(old) == len(day.pairs):

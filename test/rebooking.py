@@ -39,9 +39,16 @@ def change(day, rng, count):
             if buyer not in day.wants or rng.random() < 0.3:
                 day.wants[buyer] = rng.sample(day.specialists, rng.randint(1, 4))
             stay = len(day.wants[buyer]) + rng.randint(1, 4)
-            arrival = rng.randint(0, len(day.slots) - stay)
+            arrival = rng.randint(day.begun, len(day.slots) - stay)
             day.visits[buyer] = range(arrival, arrival + stay)
     day.pairs = [(buyer, want) for buyer, wants in day.wants.items() for want in wants]
+
+
+def walk_up(day, wants):
+    """A buyer arrives now, with no slot to spare."""
+    buyer = f"Passing{day.begun}"
+    day.wants[buyer], day.visits[buyer] = wants, range(day.begun, day.begun + len(wants))
+    day.pairs += [(buyer, want) for want in wants]
 
 
 def expected_changes(day, plan, booked):
@@ -106,6 +113,26 @@ for seed in range(8):
             break
 assert outcomes[0] and outcomes[1] and outcomes[2], outcomes
 
+# The same as the day goes on, with buyers who walk up for just the next few slots.
+outcomes = Counter()
+for seed in range(8):
+    rng = random.Random(seed)
+    day = Day(seed, buyers=30, specialists=8, most_wants=5, slots=24, minutes=20, stay=[24, 12][seed % 2])
+    day.begun = 1
+    plan = book(day)
+    for day.begun in [3, 7, 11, 15]:
+        change(day, rng, 1)
+        walk_up(day, rng.sample(day.specialists, 2))
+        plan, moves = rebook(day, plan)
+        outcomes[moves] += 1
+
+    # This buyer's first slot begins before they're booked.
+    day.begun = 17
+    walk_up(day, day.specialists[:2])
+    day.begun = 18
+    assert rebook(day, plan) == (None, None)
+assert outcomes[0] and outcomes[1] and outcomes[2] and not outcomes[None], outcomes
+
 # About 5,000 meetings. A buyer comes for just one slot, when their one specialist is taken.
 day = Day(0, buyers=1000, specialists=60, most_wants=9, slots=120, minutes=5, stay=120)
 plan = book(day)
@@ -119,3 +146,12 @@ assert moves == 1
 change(day, random.Random(0), 50)
 plan, moves = rebook(day, plan)
 assert plan is not None and moves < 200, moves
+
+# That day is booked ten slots late. Halfway through, a buyer walks up to three busy specialists.
+day = Day(0, buyers=1000, specialists=60, most_wants=9, slots=120, minutes=5, stay=120)
+day.begun = 10
+plan = book(day)
+day.begun = 60
+walk_up(day, day.specialists[:3])
+plan, moves = rebook(day, plan)
+assert plan is not None and 1 <= moves <= 3, moves
