@@ -44,6 +44,7 @@ pub fn Baseline.of(stand: Stand, now: Time = 0) -> Baseline {
       and result.timetable.day.availability == stand.availability()
   }
 
+  claim if succeeds { rules.is_as_of(result.timetable, stand.slots(), now) }
   claim if succeeds and rules.everyone_stays_all_day(stand) {
     result.timetable.day.has_no_absences()
   }
@@ -134,8 +135,9 @@ fn free_slots(timetable: Timetable, person: Person) -> List<Slot> {
   slots
 }
 
-// The old rule: a meeting that doesn't stand is booked by the first slot when both people are
-// there, and neither is taken by a standing appointment or a meeting that's listed before it.
+// The old rule: a meeting that doesn't stand is booked by the first slot that hasn't begun when
+// both people are there, and neither is taken by a standing appointment or a meeting that's listed
+// before it.
 pub spec fn is_earliest_first(timetable: Timetable) -> Bool {
   every at in 0..timetable.day.meetings.size { had_its_turn(timetable, at) }
 }

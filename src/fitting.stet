@@ -42,8 +42,8 @@ fn Budget.spend(edit self, timetable: Timetable, meeting: Meeting, limit: Size) 
 pub fn tighten(start: Timetable) -> Timetable? {
   claim if result is some(tight) { tight.follows(start) and tight.is_complete() }
   claim if start.is_complete() { result is some(tight) and tight.length() <= start.length() }
-  claim if start.is_unrestricted() and start.day.heaviest_load() <= start.day.slot_count {
-    result is some(tight) and tight.length() <= start.day.heaviest_load()
+  claim if start.is_unrestricted() and start.ideal_length() <= start.day.slot_count {
+    result is some(tight) and tight.length() <= start.ideal_length()
   }
 
   // It only moves meetings in order to fit more of them, or to finish earlier.
@@ -53,7 +53,7 @@ pub fn tighten(start: Timetable) -> Timetable? {
 
   rest = start.rest_of_day()
   prove if start.is_complete() { Obstacle.find(rest, rest.slot_count) is none } by {
-    obstacle.never_refuses_what_fits(start, start.day.slot_count)
+    obstacle.never_refuses_what_fits(start, rest, rest.slot_count)
   }
 
   if Obstacle.find(rest, rest.slot_count) is not none { return none }
@@ -83,7 +83,7 @@ fn fit_within(start: Timetable, limit: Size, goal: Goal) -> Timetable? {
     result is some(fitted) and fitted.diaries == start.diaries
   }
 
-  claim if start.is_unrestricted() and start.day.heaviest_load() <= limit { result is not none }
+  claim if start.is_unrestricted() and start.ideal_length() <= limit { result is not none }
 
   var timetable = copy start
   timetable.cancel_from(limit)
@@ -122,13 +122,11 @@ fn make_room(edit timetable: Timetable, meeting: Meeting, limit: Size) -> Slot? 
   proved require limit <= timetable.day.slot_count and timetable.is_within(limit)
   claim timetable.rearranges(old timetable) and timetable.is_within(limit)
   claim if result is some(slot) { slot < limit and timetable.can_book(meeting, slot) }
-  claim if timetable.is_unrestricted() and timetable.day.heaviest_load() <= limit {
-    result is not none
-  }
+  claim if timetable.is_unrestricted() and timetable.ideal_length() <= limit { result is not none }
 
-  prove if timetable.day.heaviest_load() <= limit {
-    (any slot in 0..limit { timetable.is_free(meeting.buyer, slot) })
-      and (any slot in 0..limit { timetable.is_free(meeting.specialist, slot) })
+  prove if timetable.ideal_length() <= limit {
+    (any slot in timetable.first_slot..limit { timetable.is_free(meeting.buyer, slot) })
+      and (any slot in timetable.first_slot..limit { timetable.is_free(meeting.specialist, slot) })
   } by {
     counting.has_free_slot(timetable, meeting, meeting.buyer, limit)
     counting.has_free_slot(timetable, meeting, meeting.specialist, limit)
@@ -140,8 +138,8 @@ fn make_room(edit timetable: Timetable, meeting: Meeting, limit: Size) -> Slot? 
 
   for slot in timetable.first_slot..limit {
     invariant identical(timetable, old timetable)
-    invariant if timetable.is_unrestricted() and timetable.day.heaviest_load() <= limit {
-      every earlier in 0..slot { not timetable.is_free(meeting.buyer, earlier) }
+    invariant if timetable.is_unrestricted() and timetable.ideal_length() <= limit {
+      every earlier in timetable.first_slot..slot { not timetable.is_free(meeting.buyer, earlier) }
     }
 
     if not timetable.is_open(meeting, slot) { continue }
@@ -158,7 +156,7 @@ fn make_room(edit timetable: Timetable, meeting: Meeting, limit: Size) -> Slot? 
 // Frees a person's slot, trying each of their spare slots in turn.
 fn move_aside(edit timetable: Timetable, person: Person, slot: Slot, limit: Size) -> Bool {
   proved require person < timetable.diaries.size
-    and slot < limit <= timetable.day.slot_count
+    and timetable.first_slot <= slot < limit <= timetable.day.slot_count
     and timetable.is_within(limit)
   claim timetable.rearranges(old timetable) and timetable.is_within(limit)
   claim if result {
@@ -168,7 +166,7 @@ fn move_aside(edit timetable: Timetable, person: Person, slot: Slot, limit: Size
   }
 
   claim if timetable.is_unrestricted() and not result {
-    every spare in 0..limit { not timetable.is_free(person, spare) }
+    every spare in timetable.first_slot..limit { not timetable.is_free(person, spare) }
   }
 
   for spare in timetable.first_slot..limit {

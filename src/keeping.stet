@@ -21,6 +21,7 @@ spec fn should_stand(plan: Plan, stand: Stand, meeting: Meeting, slot: Int) -> B
 
 // What stands in the timetable, and so is booked at its time, is just what should.
 pub spec fn keeps(timetable: Timetable, plan: Plan, stand: Stand) -> Bool {
+  opaque
   every meeting in timetable.day.meetings {
     every slot in 0..timetable.day.slot_count {
       (timetable.standing[meeting.buyer][slot] == meeting.specialist)

@@ -7,9 +7,10 @@ import io
 import system
 import ./baseline { BadRequest, Baseline, WrongAnswer }
 import ./changes { Changes }
-import ./day { Day }
+import ./counting
+import ./day { Day, Slot }
 import ./gaps
-import ./hours { ClockTime, Time }
+import ./hours { ClockTime }
 import ./keeping
 import ./moving
 import ./obstacle { Obstacle }
@@ -36,6 +37,8 @@ Options is cli.Cli {
 type Failure = no_fit(Text) | bad_input(Text) | output_lost(Text) | wrong_answer(Text)
 
 fn read_stand(file: cli.File?) -> Stand {
+  claim if succeeds { are_different_people(result.names()) }
+
   input = io.reader_or_stdin(file?.path())
   Stand.read(input.read_all())
 }
@@ -43,7 +46,8 @@ fn read_stand(file: cli.File?) -> Stand {
 // The plan that --keep names, and the old rule's timetable around its standing appointments.
 data Kept { plan: Plan, before: Timetable }
 
-fn Kept.read(file: cli.File, stand: Stand, day: Day, now: Time) -> Kept {
+fn Kept.read(file: cli.File, stand: Stand, day: Day, first_slot: Slot) -> Kept {
+  proved require first_slot <= day.slot_count
   proved require day.slot_count == stand.slots().size and day.availability == stand.availability()
   claim if succeeds {
     identical(result.before.day, Frozen.of(day)) and result.plan.has_no_repeats()
@@ -53,6 +57,7 @@ fn Kept.read(file: cli.File, stand: Stand, day: Day, now: Time) -> Kept {
     keeping.keeps(result.before, result.plan, stand) and baseline.is_earliest_first(result.before)
   }
 
+  claim if succeeds { result.before.first_slot == first_slot }
   claim if succeeds {
     any Plan.read returned read_plan { read_plan == result.plan }
   }
@@ -61,7 +66,7 @@ fn Kept.read(file: cli.File, stand: Stand, day: Day, now: Time) -> Kept {
   earlier = Plan.read(source) catch e { fail mistake_in(file, "{e}") }
   earlier.refuse_repeats() catch e { fail mistake_in(file, "{e}") }
   standing = keeping.standing(earlier, stand, day) catch e { fail mistake_in(file, "{e}") }
-  start = standing.starting_at(stand.slots_begun(now))
+  start = standing.starting_at(first_slot)
   before = baseline.book_around(start) catch e { fail Failure.wrong_answer(e.message) }
   Kept { plan: earlier, before }
 }
@@ -127,8 +132,8 @@ fn deliver(output: Str, later: Plan, destination: Destination?) {
 // `before` is the old rule's timetable around the standing appointments, and `fresh` is its
 // timetable without them.
 fn schedule(before: Timetable, fresh: Timetable, may_move: Bool) -> Timetable? {
-  proved require identical(before.day, fresh.day)
-  claim if result is some(after) { identical(after.day, before.day) and after.is_complete() }
+  proved require identical(before.day, fresh.day) and before.first_slot == fresh.first_slot
+  claim if result is some(after) { after.has_past_of(before) and after.is_complete() }
   claim if not may_move or plan.improve(before) is not none {
     identical(result, plan.improve(before))
   }
@@ -141,12 +146,16 @@ fn schedule(before: Timetable, fresh: Timetable, may_move: Bool) -> Timetable? {
   claim if is_sure_to_fit(before) or (may_move and is_sure_to_fit(fresh)) { result is not none }
   claim if may_move and plan.improve(fresh) is not none { result is not none }
   claim if before.is_unrestricted() and result is some(after) {
-    after.length() == after.day.heaviest_load()
+    after.length() == after.ideal_length()
   }
 
   if plan.improve(before) is some(after) { return after }
   if not may_move { return none }
-  plan.improve(try moving.make_fit(before, fresh))
+  fitted = try moving.make_fit(before, fresh)
+
+  // An unrestricted day was only refused for having too few slots, which no moving can mend.
+  prove not before.is_unrestricted() by { counting.is_no_shorter_than_ideal(fitted) }
+  plan.improve(fitted)
 }
 
 fn explain_no_fit(day: Day, names: [Text], options: Options) -> Text {
@@ -161,14 +170,16 @@ fn explain_no_fit(day: Day, names: [Text], options: Options) -> Text {
   "found no way to fit every meeting into the hours when people are there"
 }
 
-fn no_fit(before: Timetable, stand: Stand, options: Options) -> Failure {
+fn no_fit(start: Timetable, stand: Stand, options: Options) -> Failure {
+  claim before explain_no_fit(rest, _, _) { start.has_left(rest) }
+
   since = if stand.opens_before(options.now.time) { "from {options.now} on, " } else { "" }
-  :no_fit(since + explain_no_fit(before.rest_of_day(), stand.names(), options))
+  :no_fit(since + explain_no_fit(start.rest_of_day(), stand.names(), options))
 }
 
 spec fn is_sure_to_fit(before: Timetable) -> Bool {
   before.is_complete()
-    or (before.is_unrestricted() and before.day.heaviest_load() <= before.day.slot_count)
+    or (before.is_unrestricted() and before.ideal_length() <= before.day.slot_count)
 }
 
 // It finishes earlier, or else at the same time with no more waiting.
@@ -193,8 +204,17 @@ fn run(options: Options) {
   claim before report.cards(stand, shown, _) {
     if rules.everyone_stays_all_day(stand)
         and every Kept.read returned kept { kept.before.stands_within(0) } {
-      shown.length() == shown.day.heaviest_load()
+      rules.is_as_of(shown, stand.slots(), options.now.time)
+        and shown.length() == shown.ideal_length()
     }
+  }
+
+  // Nobody is booked into a slot that has begun, or moved out of one, even by --may-move.
+  claim before report.cards(stand, shown, _) {
+    (options.keep is not none or rules.nobody_meets_before(shown, stand.slots(), options.now.time))
+      and every Kept.read returned kept {
+        rules.past_is_unchanged(shown, kept.before, stand.slots(), options.now.time)
+      }
   }
 
   // Standing appointments only move with --may-move, on a day that would be refused without it.
@@ -214,6 +234,10 @@ fn run(options: Options) {
   }
 
   claim before report.comparison(stand, before, _) {
+    rules.is_as_of(before, stand.slots(), options.now.time)
+  }
+
+  claim before report.comparison(stand, before, _) {
     if options.keep is none {
       before.stands_within(0)
     } else {
@@ -226,7 +250,7 @@ fn run(options: Options) {
   }
 
   // A day is never said not to fit if the old rule booked all of it, or if nobody is away, nothing
-  // stands and there are enough slots for the busiest person.
+  // stands and there are enough slots left for the busiest person.
   claim if fails Failure.no_fit(_) {
     every Kept.read returned kept { not is_sure_to_fit(kept.before) }
   }
@@ -301,8 +325,7 @@ fn run(options: Options) {
     none
   }
 
-  now = options.now.time
-  fresh = Baseline.of(stand, now) catch e {
+  fresh = Baseline.of(stand, options.now.time) catch e {
     fail match e {
       BadRequest(request) => Failure.bad_input("{request}")
       WrongAnswer(answer) => Failure.wrong_answer(answer.message)
@@ -310,7 +333,13 @@ fn run(options: Options) {
   }
 
   day = fresh.timetable.day
-  kept: Kept? = if options.keep is some(file) { Kept.read(file, stand, day, now) } else { none }
+  first_slot = fresh.timetable.first_slot
+  kept: Kept? = if options.keep is some(file) {
+    Kept.read(file, stand, day, first_slot)
+  } else {
+    none
+  }
+
   before = kept?.before else fresh.timetable
   after =
     schedule(before, fresh.timetable, options.may_move) else fail no_fit(before, stand, options)

@@ -47,8 +47,8 @@ type Search {
 // `before` has the standing appointments, and `fresh` is the old rule's timetable without them. In
 // the result, those that didn't have to move still stand, as do all that have begun.
 pub fn make_fit(before: Timetable, fresh: Timetable) -> Timetable? {
-  proved require identical(before.day, fresh.day)
-  claim if result is some(fitted) { identical(fitted.day, before.day) and fitted.is_complete() }
+  proved require identical(before.day, fresh.day) and before.first_slot == fresh.first_slot
+  claim if result is some(fitted) { fitted.has_past_of(before) and fitted.is_complete() }
   claim if result is none { fitting.tighten(fresh) is none }
 
   var search = Search.of(before, start: before)
@@ -223,11 +223,12 @@ fn Search.disturbance(self, number: Number, slot: Slot) -> Int {
 }
 
 fn Search.timetable(self, before: Timetable) -> Timetable {
-  claim identical(result.day, before.day) and result.is_complete()
+  claim result.has_past_of(before) and result.is_complete()
 
   day = before.day
   var timetable = before.past()
   for number, meeting in day.meetings {
+    invariant timetable.has_past_of(before)
     invariant every done in 0..number { not @is_home(done) or timetable.has(day.meetings[done]) }
 
     if @is_home(number) and not before.has_begun(meeting) { @copy_to(edit timetable, number) }
@@ -235,6 +236,7 @@ fn Search.timetable(self, before: Timetable) -> Timetable {
 
   timetable.fix_bookings()
   for number in 0..day.meetings.size {
+    invariant timetable.has_past_of(before)
     invariant every at, meeting in day.meetings {
       (at >= number and not @is_home(at)) or timetable.has(meeting)
     }

@@ -20,16 +20,21 @@ pub spec fn Obstacle.is_true_of(self, day: Day, limit: Size) -> Bool {
   }
 }
 
-// Nobody could have fitted a day that's refused for an obstacle, by any method.
-pub proof fn never_refuses_what_fits(timetable: Timetable, limit: Size) {
-  require limit <= timetable.day.slot_count
-  require timetable.is_complete() and timetable.is_within(limit)
-  claim Obstacle.find(timetable.day, limit) is none
+// Nobody could have fitted a day that's refused for an obstacle in the rest of it, by any method.
+pub proof fn never_refuses_what_fits(timetable: Timetable, rest: Day, limit: Size) {
+  require timetable.has_left(rest) and limit <= rest.slot_count
+  require timetable.is_complete() and timetable.is_within(timetable.first_slot + limit)
+  claim Obstacle.find(rest, limit) is none
+
+  prove every meeting in rest.meetings {
+    slot = counting.slots_until(timetable, meeting)
+    0 <= slot < limit and rest.allows(meeting, slot)
+  }
 
   prove every person in 0..timetable.diaries.size {
-    timetable.day.load(person) <= timetable.day.usable_slots(person, limit)
+    rest.load(person) <= rest.usable_slots(person, limit)
   } by {
-    counting.needs_usable_slots(timetable, person, limit)
+    counting.needs_usable_slots(timetable, rest, person, limit)
   }
 }
 

@@ -25,16 +25,16 @@ pub fn improve(start: Timetable) -> Timetable? {
   }
 
   // With no absences and nothing standing, it uses one slot for each of the busiest person's
-  // meetings, from the day's start.
-  claim if start.is_unrestricted() and start.day.heaviest_load() <= start.day.slot_count {
+  // meetings, from the first that hasn't begun.
+  claim if start.is_unrestricted() and start.ideal_length() <= start.day.slot_count {
     result is some(plan) and every slot in 0..start.day.slot_count {
       (any person in 0..plan.diaries.size { not plan.is_free(person, slot) })
-        == (slot < start.day.heaviest_load())
+        == (start.first_slot <= slot < start.first_slot + start.day.heaviest_load())
     }
   }
 
   claim if start.is_unrestricted() and result is some(plan) {
-    plan.length() == start.day.heaviest_load()
+    plan.length() == start.ideal_length()
   }
 
   // If the old rule booked everything, so does this, and it finishes no later.
@@ -57,22 +57,24 @@ pub fn improve(start: Timetable) -> Timetable? {
   gaps.reduce(edit timetable)
 
   proof counting.meets_once(timetable)
+  proof counting.is_no_shorter_than_ideal(timetable)
 
+  spec first = timetable.first_slot
   spec busiest = timetable.day.heaviest_load()
   prove every person in 0..timetable.diaries.size {
     timetable.day.load(person) <= timetable.length()
   } by {
-    counting.fills_slots(timetable, person, timetable.length())
+    counting.fills_slots(timetable, person, 0, timetable.length())
   }
 
   prove every person in 0..timetable.diaries.size {
-    if timetable.is_within(busiest)
+    if timetable.is_empty_before(first)
         and timetable.day.load(person) == busiest
-        and busiest <= timetable.day.slot_count {
-      every slot in 0..busiest { not timetable.is_free(person, slot) }
+        and first + busiest == timetable.length() {
+      every slot in first..first + busiest { not timetable.is_free(person, slot) }
     }
   } by {
-    counting.fills_slots(timetable, person, busiest)
+    counting.fills_slots(timetable, person, first, timetable.length())
   }
 
   timetable

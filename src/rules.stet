@@ -1,13 +1,14 @@
 // The rules as the people at the stand would put them: in terms of the file's requests and of clock
 // times. main claims them of the timetable that it prints.
 import ./day { Day, Meeting, Person }
-import ./hours { Period }
+import ./hours { Period, Time }
 import ./requests
 import ./stand { Stand }
 import ./timetable { Timetable }
 
 // The meetings are just those that the file asks for.
 pub spec fn are_as_requested(meetings: [Meeting], stand: Stand) -> Bool {
+  opaque
   (every meeting in meetings { asked_for(stand, meeting.buyer, meeting.specialist) })
     and every at, buyer in stand.buyers {
       every request in buyer.wants {
@@ -78,6 +79,35 @@ pub spec fn everyone_can_attend(timetable: Timetable, stand: Stand, times: [Peri
     }
 }
 
+// The slots that count as begun are just those that start before `now`.
+pub spec fn is_as_of(timetable: Timetable, times: [Period], now: Time) -> Bool {
+  times.size == timetable.day.slot_count
+    and every slot, time in times { (slot < timetable.first_slot) == (time.start < now) }
+}
+
+pub spec fn nobody_meets_before(timetable: Timetable, times: [Period], now: Time) -> Bool {
+  times.size == timetable.day.slot_count and every diary in timetable.diaries {
+    every slot, time in times { time.start >= now or diary[slot] is none }
+  }
+}
+
+// The meetings that start before `now` are just the appointments that stand at those times in
+// `kept`. So nobody is sent back to a time that has passed, or to a meeting that they've had.
+pub spec fn past_is_unchanged(
+  timetable: Timetable,
+  kept: Timetable,
+  times: [Period],
+  now: Time,
+) -> Bool {
+  times.size == timetable.day.slot_count
+    and identical(timetable.day, kept.day)
+    and every person, diary in timetable.diaries {
+      every slot, time in times {
+        time.start >= now or diary[slot] == kept.standing[person][slot]
+      }
+    }
+}
+
 pub spec fn everyone_stays_all_day(stand: Stand) -> Bool {
   every person in 0..stand.person_count() {
     every open in stand.hours { stand.is_there_throughout(person, open) }
@@ -87,6 +117,12 @@ pub spec fn everyone_stays_all_day(stand: Stand) -> Bool {
 pub proof fn follow_from_the_day(timetable: Timetable, stand: Stand) {
   require are_as_requested(timetable.day.meetings, stand) and timetable.is_complete()
   claim every_request_is_met_once(timetable, stand) and nobody_meets_unasked(timetable, stand)
+
+  prove every meeting in timetable.day.meetings {
+    asked_for(stand, meeting.buyer, meeting.specialist)
+  } by {
+    unfold are_as_requested(timetable.day.meetings, stand)
+  }
 
   prove every meeting in timetable.day.meetings {
     meets_once(timetable, meeting.buyer, meeting.specialist)

@@ -114,6 +114,7 @@ pub fn Stand.slots(self) -> List<Period> {
 pub fn Stand.slots_begun(self, now: Time) -> Size {
   claim result <= @slots().size
   claim every at, slot in @slots() { (at < result) == (slot.start < now) }
+  claim @opens_before(now) or result == 0
 
   slots = @slots()
   slots.find_where(slot => slot.start >= now) else slots.size

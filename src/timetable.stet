@@ -77,6 +77,12 @@ pub spec fn Timetable.is_within(self, limit: Int) -> Bool {
   }
 }
 
+pub spec fn Timetable.is_empty_before(self, first: Int) -> Bool {
+  every person in 0..@diaries.size {
+    every slot in 0..@day.slot_count { slot >= first or @diaries[person][slot] is none }
+  }
+}
+
 // Nothing stands after the first `limit` slots.
 pub spec fn Timetable.stands_within(self, limit: Int) -> Bool {
   every person in 0..@diaries.size {
@@ -84,8 +90,22 @@ pub spec fn Timetable.stands_within(self, limit: Int) -> Bool {
   }
 }
 
-// Nobody is away and nothing stands, so any meeting could have any slot.
+// Nobody is away and nothing stands, so any meeting could have any slot that hasn't begun.
 pub spec fn Timetable.is_unrestricted(self) -> Bool { @day.has_no_absences() and @stands_within(0) }
+
+// The day's length if the busiest person's meetings fill the first slots that haven't begun.
+pub spec fn Timetable.ideal_length(self) -> Int {
+  if @day.heaviest_load() == 0 { 0 } else { @first_slot + @day.heaviest_load() }
+}
+
+// It's for the same day, and the same slots have begun, with the same meetings in them.
+pub spec fn Timetable.has_past_of(self, other: Timetable) -> Bool {
+  identical(@day, other.day)
+    and @first_slot == other.first_slot
+    and every person in 0..@diaries.size {
+      every slot in 0..@first_slot { @diaries[person][slot] == other.diaries[person][slot] }
+    }
+}
 
 // It's for the same day, the same slots have begun, and the same appointments stand.
 pub spec fn Timetable.follows(self, other: Timetable) -> Bool {
@@ -124,6 +144,8 @@ pub fn Timetable.fix_bookings(edit self) {
 // The same standing appointments, once the slots before `first_slot` have begun.
 pub fn Timetable.starting_at(take self, first_slot: Slot) -> Timetable {
   proved require first_slot <= @day.slot_count and @diaries == @standing.value
+  claim identical(result.day, @day) and identical(result.standing, @standing)
+  claim result.diaries == @diaries and result.first_slot == first_slot
 
   Timetable { ..self, first_slot }
 }
@@ -134,14 +156,32 @@ pub fn Timetable.has_begun(self, meeting: Meeting) -> Bool {
 
 // Just the appointments that have begun, which still stand.
 pub fn Timetable.past(self) -> Timetable {
+  claim result.has_past_of(self) and result.is_within(@first_slot)
+
   var past = Timetable.empty(@day)
   past.diaries = @diaries.map(diary => cleared_from(diary, @first_slot))
   past.fix_bookings()
   past.starting_at(@first_slot)
 }
 
-// The meetings and the slots that haven't begun, as a day of their own.
+// `rest` has just the meetings and the slots that haven't begun, as a day of their own.
+pub spec fn Timetable.has_left(self, rest: Day) -> Bool {
+  rest.meetings == @day.meetings.filter(meeting => not @has_begun(meeting))
+    and rest.person_count() == @day.person_count()
+    and rest.slot_count == @day.slot_count - @first_slot
+    and every person in 0..@diaries.size {
+      every slot in 0..rest.slot_count {
+        rest.is_available(person, slot) == @day.is_available(person, @first_slot + slot)
+      }
+    }
+}
+
 pub fn Timetable.rest_of_day(self) -> Day {
+  claim @has_left(result)
+  claim if @is_unrestricted() {
+    result.has_no_absences() and result.heaviest_load() == @day.heaviest_load()
+  }
+
   @day.rest(@first_slot, @day.meetings.filter(meeting => not @has_begun(meeting)))
 }
 
@@ -160,8 +200,14 @@ pub fn Timetable.movable(self) -> List<Meeting> {
   @day.meetings.filter(meeting => not @stands(meeting))
 }
 
-// Both people are there, and whatever they have booked then could make way.
+// The slot hasn't begun, both people are there, and whatever they have booked then could make way.
 pub fn Timetable.is_open(self, meeting: Meeting, slot: Slot) -> Bool {
+  claim result
+    == (slot >= @first_slot
+      and @day.allows(meeting, slot)
+      and @standing[meeting.buyer][slot] is none
+      and @standing[meeting.specialist][slot] is none)
+
   @day.allows(meeting, slot)
     and not @is_fixed(meeting.buyer, slot)
     and not @is_fixed(meeting.specialist, slot)
@@ -383,7 +429,7 @@ pub fn Timetable.vacate(edit self, person: Person, slot: Slot, spare: Slot) -> B
   proved require person < @diaries.size and spare < @day.slot_count and @is_free(person, spare)
   claim @rearranges(old self)
   claim if result { @has_made_room(old self, person, slot) } else { identical(self, old self) }
-  claim if @is_unrestricted() { result }
+  claim if @is_unrestricted() and @first_slot <= min(slot, spare) { result }
   claim every limit: Int {
     if slot < limit and spare < limit and (old self).is_within(limit) { @is_within(limit) }
   }
