@@ -70,7 +70,7 @@ crashes, it exits with 101.
 Save a plan when you print the cards, and keep it each time that the day's file changes:
 
     tmp/main --save plan.json day.json
-    tmp/main --keep plan.json --save plan.json day.json
+    tmp/main --keep plan.json --save plan.json --now 14:05 day.json
 
 **`--save PLAN`** also writes the timetable, in the order of the buyers' cards, as JSON that you can edit:
 
@@ -79,7 +79,8 @@ Save a plan when you print the cards, and keep it each time that the day's file 
 ```
 
 It replaces an empty file or a plan, and exits with 2 if the file holds anything else. A refused run
-leaves the file untouched. If the cards can't be printed, the file is put back as it was.
+leaves the file untouched. If the cards can't all be printed, the file is put back as it was, even if
+some of them came out.
 
 **`--keep PLAN`** starts from a plan, whose names may be in any spelling that counts as the same. Each
 appointment in it:
@@ -101,6 +102,17 @@ Reprint: Ana, Cy, Li, Wu
 
 **`--may-move`**, with `--keep`, lets standing appointments move if the day would otherwise be refused.
 It moves as few as it can find a way to, even if moving more would finish earlier.
+
+**`--now TIME`** books no meeting in a slot that starts before TIME, with or without the other options.
+With 20-minute slots from 09:00, `--now 10:05` makes 10:20 the first, and so does `--now 10:20`. TIME
+is read like the day's times, and changes nothing at or before opening. It isn't saved, and the
+computer's clock is never read.
+- A standing appointment that has begun is taken to have happened. It stays on the cards, and even
+  `--may-move` leaves it. To rebook one that was missed, delete it from the plan.
+- The "Old" figures give each other pair its earliest free slot from TIME on. "Slots" still counts
+  from opening.
+- If the rest of the day doesn't fit, the message gives a TIME that's after opening, as in
+  `from 09:41 on, Ana and Li have no slot in common`.
 
 ## Limits
 - If the meetings can't all fit, there are no cards, and the command exits with 1. It never drops a
@@ -129,12 +141,13 @@ have passed the checks below:
 - No two people have names that a request would treat as one.
 - Each opening period is cut into as many slots as it holds, and anyone who is there for the whole of
   a slot counts as available in it.
-- If everyone is available all day, no appointment stands, and the day has as many slots as the
+- If everyone is available all day, no appointment stands, and as many slots are left as the
   busiest person has meetings, the command finds a timetable. It uses exactly that many slots, from
-  the start of the day.
+  the first that hasn't begun.
+- With `--now`, nobody meets in a slot that starts before TIME, except for a standing appointment.
 - If the old rule booked every meeting, so does the command, and the day finishes no later.
 - If the command says that two people have no slot in common, or that someone has too few slots, that's
-  true, and no timetable could fit the day.
+  true of the meetings and slots that haven't begun, and no timetable could fit those.
 - A buyer's waiting counts exactly the slots between their first and last meetings in which they're
   there and free. Closing gaps never lengthens the tightened day, or adds to the buyers' total waiting.
 - That total is only more than the old rule's if more meetings are booked, or the day finishes earlier.
@@ -146,6 +159,8 @@ stand. Once the plan has been read:
 - An appointment stands just if its meeting is still asked for, its time is exactly a slot, and both
   people are there for it. It stays at that time, unless `--may-move` is given and the day would be
   refused without it.
+- The meetings that start before `--now` are exactly the appointments that stand at those times, even
+  with `--may-move`.
 - With `--may-move`, a day is only said not to fit if it would be with no plan.
 - The cancelled, moved and new appointments are exactly the differences between the plan and the
   timetable. Who is listed for reprinting is only tested.
@@ -164,16 +179,18 @@ Nothing is proved about the Python module. The command exits with 4 unless:
 - its pairs cover each of a buyer's different requests exactly once, and each names the specialist
   whom its requests mean
 - any request that it calls unclear really fits no specialist, or several
-- it gives each pair in turn the earliest free slot, and leaves a pair out only if there's none
+- it gives each pair in turn the earliest free slot that hasn't begun, and leaves a pair out only if
+  there's none
 
 It's proved that these checks let through no missing or unrequested meeting, and no slot but the
 earliest. That right answers pass them is only tested.
 
 The steps of `--may-move`'s search aren't proved either. Its answer is checked on every call, and if
-that left a meeting out or made a clash, the command would exit with 101 and print no cards.
+that left a meeting out, made a clash or changed a slot that has begun, the command would exit with
+101 and print no cards.
 
 ## What's only tested
-- Reading the file, and printing the cards, the comparison and the messages.
+- Reading the file and `--now`, and printing the cards, the comparison and the messages.
 - Which spellings count as the same. The proofs take that from src/spelling.stet, which is tested
   against the Python module on every character that Python knows, and on every case and form of
   newer ones.
@@ -185,9 +202,10 @@ that left a meeting out or made a clash, the command would exit with 101 and pri
 - That Python lists its pairs in the order of the requests. The "Old" figures depend on that order.
 - How well the search does when people are away. It matches an exhaustive search on 2,000 small days,
   and fits 40 days in which thirty buyers have no slot to spare.
-- The same around standing appointments, where it matches an exhaustive search on 1,000 small days.
+- The same around standing appointments, where it matches an exhaustive search on 1,000 small days,
+  and on 600 more in which slots have begun.
 - That `--may-move` moves few. It moves as few as an exhaustive search, and then finishes as early, on
-  those of 400 small days that need a move.
+  those of 600 small days that need a move. In 200 of the days, slots have begun.
 - That keeping a plan just saved gives the same cards, and the order of a saved plan and of the
   moved appointments.
 - That a mistake in a plan is refused, naming its file, and when `--may-move` is suggested.
@@ -196,3 +214,4 @@ that left a meeting out or made a clash, the command would exit with 101 and pri
 - That waiting is actually reduced.
 - Speed. A thousand buyers with five meetings each take a few seconds, even if they can't all fit.
   Closing gaps takes longer if each buyer has dozens, and `--may-move` can add a few seconds more.
+  With `--now` as well, refusing such a day can take about fifteen.
