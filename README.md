@@ -132,8 +132,9 @@ computer's clock is never read.
   products and requests ignore those.
 
 ## What's proved
-Of the timetable that the cards are printed from, once the file has been read and Python's answers
-have passed the checks below:
+These rules are proved of the timetable that the cards are printed from. Python's answers, and any
+from `--may-move`'s search, aren't proved right. They're checked on every run, as the next section
+says, and there are no cards if a check fails.
 - Each request gets exactly one meeting, with the specialist whose name or product it is, and nobody
   else meets.
 - Nobody's meetings overlap by the clock. Each lasts `slot_minutes` and lies within the opening hours,
@@ -145,32 +146,38 @@ have passed the checks below:
   busiest person has meetings, the command finds a timetable. It uses exactly that many slots, from
   the first that hasn't begun.
 - With `--now`, nobody meets in a slot that starts before TIME, except for a standing appointment.
-- If the old rule booked every meeting, so does the command, and the day finishes no later.
+- If the old rule booked every meeting, so does the command, and the day finishes no later. If it
+  finishes at the same time, the buyers wait no more in total. One buyer may still wait longer, or
+  finish much later, than under the old rule.
 - If the command says that two people have no slot in common, or that someone has too few slots, that's
   true of the meetings and slots that haven't begun, and no timetable could fit those.
 - A buyer's waiting counts exactly the slots between their first and last meetings in which they're
-  there and free. Closing gaps never lengthens the tightened day, or adds to the buyers' total waiting.
-- That total is only more than the old rule's if more meetings are booked, or the day finishes earlier.
-- The search always ends. It can't panic, unless a total of waiting overflows 64 bits. This leaves out
-  the further search that `--may-move` makes.
+  there and free. Time before their first meeting doesn't count, however long it is.
+- The last step, which closes buyers' gaps, never lengthens the day or adds to their total waiting.
+- The search always ends. It can't crash, unless a total of waiting overflows 64 bits. Neither is
+  proved of the further search that `--may-move` makes.
 
-All of that holds whatever a kept plan says, with the old rule starting from the appointments that
-stand. Once the plan has been read:
-- An appointment stands just if its meeting is still asked for, its time is exactly a slot, and both
-  people are there for it. It stays at that time, unless `--may-move` is given and the day would be
-  refused without it.
-- The meetings that start before `--now` are exactly the appointments that stand at those times, even
-  with `--may-move`.
-- With `--may-move`, a day is only said not to fit if it would be with no plan.
+With `--keep`, all of that holds whatever the plan says, with the old rule starting from the
+appointments that stand. So do these:
+- An appointment stands if, and only if, its meeting is still asked for, its time is exactly a slot,
+  and both people are there for it. It stays at that time, unless `--may-move` is given and the day
+  would be refused without it.
+- The meetings that start before `--now` are exactly the appointments that stand at those times. With
+  `--may-move`, that's checked on every run. A past appointment that no longer stands, as when the
+  slots or someone's hours have changed, is booked again even if it took place.
+- With `--may-move`, a day that fits without `--keep` is never said not to fit.
 - The cancelled, moved and new appointments are exactly the differences between the plan and the
   timetable. Who is listed for reprinting is only tested.
 
-A run only succeeds once it has written the cards, the comparison and any changes for the file that
-it read. It only blames a request if the file really has one that's unclear. With `--save`, it saves
-just the timetable's meetings before it prints anything, and a run that's refused saves nothing.
+And of a run as a whole:
+- It only succeeds once it has written the cards, the comparison and any changes for the file that it
+  read.
+- It only blames a request if the file really has one that's unclear.
+- With `--save`, it saves exactly the timetable's meetings before it prints anything. A run that exits
+  with 1, 2 or 4 saves nothing. Putting the old plan back when the cards are lost is only tested.
 
 The proofs don't cover how the files are parsed, or how the timetable, the plan and the changes are
-turned into text. Outside the search they don't rule out a panic, which would print no cards. The main
+turned into text. Outside the search they don't rule out a crash, which would print no cards. The main
 claims are in src/main.stet, which uses the terms in src/rules.stet and src/keeping.stet, and in
 src/plan.stet and src/changes.stet.
 
