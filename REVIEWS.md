@@ -64,3 +64,71 @@ Two smaller things:
 - NOTES.md says that `--save` replaces a file with just a plan's fields, "even if `--keep` would
   refuse its appointments". A plan with a time of "9:00" isn't replaced, but exits with 2. That's the
   safer answer, so the note may be what should change.
+
+## 2027-01-08, a second review of the same program
+One bug, a slow refusal, and four more cases for the owner to decide. No wrong card or lost plan was seen.
+
+### What was tried
+It looked where the first review didn't, all through the built program.
+- 1,000 bookings and rebookings, beside a build from before `--now` (d7663ec). With no `--now`, and with
+  it at opening, the output, messages, exit code and saved plan were the same.
+- 180 days in which every specialist is fully booked and each buyer makes one unbroken visit, built
+  from a known timetable. All fitted, and the 100 that could finish early did so as early as possible.
+- 33 days of up to 1,000 buyers, rebooked with `--may-move` after a specialist was called away and
+  three buyers walked up. No moved appointments could simply have been put back. Of the ten refusals,
+  a separate check showed nine to be right, and couldn't settle the other.
+- The Python side: killed during a run, paused for 70 s, missing, or started with an odd environment
+  or beside a stray booking.py. A run that failed printed no cards and left the plan alone.
+- Repeated and empty options, odd file names, a plan from a pipe, names that look like output, empty
+  days, and odd values for each time field.
+- Other kinds of size: 1,000 specialists, a million products, 80 meetings each, and 20,000 buyers in
+  one-minute slots. None took over 22 s.
+
+### Bug: a day of fifteen buyers takes over a minute to be refused
+A group of thirteen is there for twelve slots, and each of them wants the same six specialists.
+
+    python3 - > day.json <<'END'
+    import json
+    names = ["Li", "Wu", "Xu", "Ma", "He", "Lu"]
+    group = [{"name": f"B{n}", "wants": names, "available": ["15:00-17:00"]} for n in range(13)]
+    print(json.dumps({"hours": ["09:00-17:00"], "slot_minutes": 10,
+      "specialists": [{"name": name} for name in names],
+      "buyers": [{"name": "Bo", "wants": ["Li"]}, {"name": "Cy", "wants": names}] + group}))
+    END
+    echo '{"meetings": [{"buyer": "Bo", "specialist": "Li", "time": "09:00-09:10"}]}' > plan.json
+    tmp/main --keep plan.json --now 09:05 day.json
+    tmp/main --keep plan.json --now 09:05 --may-move day.json
+
+- **Right answer:** exit 1 within seconds. README.md says that the search has "a fixed limit of a few
+  seconds", and that with `--may-move` and `--now`, refusing a thousand buyers "can take about fifteen".
+- **What it did:** the first run took 27 s, and said "try --may-move". The second took about 70 s,
+  both times that it was tried, with nothing else running. So staff wait over a minute and a half for
+  "found no way", which names nobody. With 20-minute slots and the group there from 13:00, the second
+  takes 33 s. Without Cy it takes 0.2 s, and says that "Li has 13 meetings, but only 12 slots for them".
+
+### For the owner to decide
+The written rules allow these. The worst is first. Unless it says otherwise, the hours are 09:00-17:00
+in 20-minute slots.
+
+1. **`--may-move` can bring an appointment forward by hours, when one slot would do.** The plan has Bo
+   with Li at 16:00. Cy is added, who wants Li and is only there 16:00-16:20. With `--may-move` and
+   `--now 10:00`, Bo is moved to 12:00, though 15:40 is free and gives the same finish and waiting. The
+   move is listed, but unless staff find Bo by noon, Bo misses it. Should a tie go to the nearest slot?
+2. **Closing a gap can keep a buyer over lunch, and be shown as a gain.** The hours are 09:00-12:00 and
+   14:00-17:00, in 60-minute slots. Ana wants Wu, Li and Xu. Bo wants Li and Wu, Cy wants Wu and Xu, and
+   Dee wants Wu. The old rule has Cy at 09:00 and 11:00. The command gives 11:00 and 14:00, so Cy's gap
+   doubles, the day ends no sooner, and Cy's wait is shown as falling from 60 min to 0. On 100 days of
+   thirty buyers, 66 had someone newly kept over lunch, though far fewer were in all than under the old
+   rule (292 against 676). Should a break between a buyer's meetings count for something?
+3. **One buyer typed in two common ways gets two cards for the same time.** "O'Neil", wanting Li, and
+   "O’Neil", wanting Wu, both get 09:00. So do "Jean-Luc" with a plain and a non-breaking hyphen, "王芳"
+   and "王　芳", and "علي" and "علی". Should such names be refused as listed twice?
+4. **Even a tiny day can keep hours of needless waiting.** Li is there 09:00-09:20 and Wu 12:00-12:20,
+   and both are there 16:00-17:00. Bo wants both. Cy wants Xu, and is only there 16:40-17:00. Bo gets
+   09:00 and 12:00, and waits 160 min, though 16:00 and 16:20 would end the day no later with no wait.
+   README.md says that waiting "may not be the least possible". Is this much acceptable?
+
+Two smaller things:
+- Correcting a buyer's name is another way to the first review's case 3. If "Bo" becomes "Bo Chen",
+  `--now 14:00` books Bo's 09:00 meeting again, and the one at 15:00 becomes 14:20.
+- A time that's edited by hand in the plan gives `No changes.`, so nobody is listed for reprinting.
