@@ -927,3 +927,49 @@ test "an appointment that has begun stands, unless its buyer wasn't there for it
     expect moved.contains("\n\nMoved: Bo with Li, 09:00-09:20 to 11:00-11:20\n")
   })
 }
+
+test "a buyer can't be listed twice with two kinds of apostrophe" with scenarios {
+  buyers = `{"name": "O'Neil", "wants": ["lamps"]}, {"name": "O’Neil", "wants": ["fans"]}`
+  with_tool(() => {
+    expect run_command("", input: day_with(buyers)) == refusal(2, "O’Neil is listed twice")
+  })
+}
+
+test "apostrophes and hyphens match plain ones, and are printed and saved as typed" with scenarios {
+  name = "Jean\u{2011}Luc O’Neil"
+  input = `
+    {
+      "hours": ["09:00-17:00"],
+      "slot_minutes": 20,
+      "specialists": [{"name": "Li", "products": ["men's T-shirts"]}],
+      "buyers": [{"name": "Jean\u2011Luc O\u2019Neil", "wants": ["men\u2019s T\u2013shirts"]}]
+    }
+    `
+  stdout = """
+    Buyer: {name}
+      09:00-09:20  Li  men’s T–shirts
+
+    Specialist: Li
+      09:00-09:20  {name}  men’s T–shirts
+
+    Buyer            Old finish  New finish  Old wait  New wait
+    {name}       09:20       09:20     0 min     0 min
+
+    Whole day           Old     New
+    Meetings booked  1 of 1  1 of 1
+    Slots                 1       1
+    Finish            09:20   09:20
+    Buyers' waiting   0 min   0 min
+
+    The busiest person has 1 meeting.
+
+    No changes.
+
+    """
+  with_tool(() => {
+    write_file("plan.json", plan_with(["Bo Li 09:00-09:20"]).replace("Bo", "Jean-Luc O'Neil"))
+    expect run_command("--keep plan.json --save plan.json --now 14:00", input: input)
+      == CommandResult { stdout }
+    expect read_file("plan.json") is some(saved) and saved.contains(name)
+  })
+}
