@@ -973,3 +973,33 @@ test "apostrophes and hyphens match plain ones, and are printed and saved as typ
     expect read_file("plan.json") is some(saved) and saved.contains(name)
   })
 }
+
+const apostrophes = "'\u{2018}\u{2019}\u{2bc}"
+const hyphens = "-\u{2010}\u{2011}\u{2013}"
+
+// Puts one of the marks, at random, in place of each ~.
+fn with_marks(text: Str, marks: [Char], edit rng: random.Rng) -> Text {
+  var typed = ""
+  for char in text.chars {
+    typed.push_char(if char == '~' { marks[rng.below(marks.size)] } else { char })
+  }
+
+  typed
+}
+
+test "no kind of apostrophe or hyphen changes who meets whom, or when" (seed: u64) with scenarios {
+  var rng = random.new(seed)
+  marks = each(apostrophes, hyphens).char_list()
+  input = day_with(`{"name": "B~o", "wants": ["lamps", "lamps", "Wu"]}`)
+    .replace("lamps", "lamp~s")
+    .replace("Wu", "W~u")
+  kept = plan_with(["B~o W~u 10:00-10:20"])
+  with_tool(() => {
+    write_file("plan.json", with_marks(kept, marks[..1], edit rng))
+    plain = run_command("--keep plan.json", input: with_marks(input, marks[..1], edit rng))
+    write_file("plan.json", with_marks(kept, marks, edit rng))
+    var output = run_command("--keep plan.json", input: with_marks(input, marks, edit rng)).stdout
+    for mark in marks { output = output.replace("{mark}", "{marks[0]}") }
+    expect plain == CommandResult { stdout: output }
+  })
+}

@@ -7,7 +7,12 @@ test "case, extra spaces and full-width letters are ignored" {
 }
 
 test "accents, and whether there's a space at all, still count" {
-  (one, other) = each(("Li Na", "Lina"), ("Lü", "Lu"), ("李伟", "李薇"))
+  (one, other) = each(("Li Na", "Lina"), ("Lü", "Lu"), ("李伟", "李薇"), ("王芳", "王 芳"))
+  expect key(one) != key(other)
+}
+
+test "a dotless i, a long dash and a backtick still count" {
+  (one, other) = each(("Yılmaz", "YILMAZ"), ("a-b", "a\u{2014}b"), ("O'Neil", "O`Neil"))
   expect key(one) != key(other)
 }
 

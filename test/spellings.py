@@ -1,6 +1,7 @@
 #!/usr/bin/env python3
 """Checks that the built program, $PROGRAM, ignores the same differences in spelling as the old
-module, and invisible characters too, for every character that Python knows."""
+module, and invisible characters and kinds of apostrophe and hyphen too, for every character that
+Python knows."""
 
 import json
 import os
@@ -22,11 +23,12 @@ INVISIBLE = re.compile(
     r"\u202a-\u202e\u2060-\u206f\u3164\ufe00-\ufe0f\ufeff\uffa0\U0001bca0-\U0001bca3"
     r"\U0001d173-\U0001d17a\U000e0000-\U000e0fff]"
 )
+PLAIN = str.maketrans("\u2018\u2019\u02bc\u2010\u2011\u2013", "'''---")
 
 spellings = defaultdict(list)
 for char in map(chr, range(sys.maxunicode + 1)):
     if unicodedata.category(char) not in ("Cn", "Co", "Cs"):
-        spellings[_key(INVISIBLE.sub("", f"a{char}b"))].append(f"a{char}b")
+        spellings[_key(INVISIBLE.sub("", f"a{char}b")).translate(PLAIN)].append(f"a{char}b")
 products = list(spellings.values())
 
 # Each product is listed in one spelling, and asked for in all of them. Products are shared out
