@@ -61,7 +61,8 @@
   plan spells names as that file does, with any invisible characters.
 - A plan's times are read like the day's, so "9:00-9:20" is the slot 09:00-09:20, and is printed so.
   A blank name, or a time that isn't a period, makes the plan malformed.
-- A pair that's listed twice is refused even if it would be cancelled.
+- A pair that's listed twice is refused even if it would be cancelled, or the two only differ in a
+  kind of apostrophe or hyphen.
 - An appointment whose buyer is now a specialist, or the other way round, is cancelled, and that
   person's card is listed for reprinting.
 - `--save` counts a file as a plan if it has just a plan's fields, even if `--keep` would refuse its

@@ -37,6 +37,12 @@ It reads a file like this one, or standard input. Times are local.
   Those that count as the same are shown once, in the buyer's first spelling. A card lists them in the
   order in which they were first asked for.
 - `available` lists when a buyer or a specialist is there. Without it, they're there all day.
+- Spellings count as the same if they only differ in case, extra spaces, full-width letters or
+  invisible characters. U+2018, U+2019 and U+02BC count as a plain apostrophe, and U+2010, U+2011 and
+  U+2013 as a plain hyphen, so "O'Neil" and "O’Neil" are refused as listed twice. That goes for names,
+  products, requests and plans. Cards and saved plans keep the spelling as typed.
+- Other differences still count. "Yılmaz" and "YILMAZ" are two people, who can be given the same time,
+  and so are "王芳" and "王 芳".
 
 The output begins with the cards, and ends with the comparison:
 

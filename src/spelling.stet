@@ -2,10 +2,10 @@
 import codec
 import unicode
 
-// Ignores case, extra spaces, full-width letters and invisible characters. Those go first, since
-// one could keep an accent from joining its letter.
+// Ignores case, extra spaces, full-width letters, kinds of apostrophe and hyphen, and invisible
+// characters. Those go first, since one could keep an accent from joining its letter.
 pub fn key(text: Str) -> Text {
-  folded = unicode.fold_full(unicode.nfkc(without_invisible(text)))
+  folded = with_plain_marks(unicode.fold_full(unicode.nfkc(without_invisible(text))))
   unicode.split_where(folded, is_space).filter(word => not word.is_empty()).join(" ")
 }
 
@@ -15,6 +15,20 @@ pub fn code(text: Str) -> Text { codec.hex(key(text)) }
 
 // ASCII's four separators count as spaces, as they do in Python.
 fn is_space(char: Char) -> Bool { char.is_space() or char is '\u{1c}'..='\u{1f}' }
+
+fn with_plain_marks(text: Str) -> Text {
+  var plain = ""
+  for char in text.chars { plain.push_char(plain_mark(char)) }
+  plain
+}
+
+fn plain_mark(char: Char) -> Char {
+  match char {
+    '\u{2018}' | '\u{2019}' | '\u{2bc}' => '\''
+    '\u{2010}' | '\u{2011}' | '\u{2013}' => '-'
+    else => char
+  }
+}
 
 // Leaves out zero-width spaces, soft hyphens, control characters and the like.
 fn without_invisible(text: Str) -> Text { unicode.split_where(text, is_invisible).join("") }
