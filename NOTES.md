@@ -1,6 +1,9 @@
 # Notes
 
 ## Open questions
+- Does "any link" to a plan include a hard link? A save replaces the file whole, for rule 16, which
+  parts it from its other names. After it's put back they all hold the old plan, but are no longer one
+  file. Is that enough?
 - With `--now`, what becomes of a kept appointment whose slot has already begun? It's taken to have
   happened, so it stands, stays on the cards, and even `--may-move` leaves it. Booking it again would
   send the morning's buyers to their meetings twice, against rules 1, 12 and 15. To rebook one that
@@ -37,6 +40,7 @@
     appointment is moved out of one, even by `--may-move`.
 18. Without `--now`, or with a time at or before opening, no slot has begun. The computer's clock is
     never read.
+19. Putting a plan back leaves the file, and any symbolic link to it, as they were.
 
 ## Other rules
 - Each meeting takes one slot. Slots are cut from the start of each opening period, and a remainder

@@ -86,7 +86,8 @@ Save a plan when you print the cards, and keep it each time that the day's file 
 
 It replaces an empty file or a plan, and exits with 2 if the file holds anything else. A refused run
 leaves the file untouched. If the cards can't all be printed, the file is put back as it was, even if
-some of them came out.
+some of them came out. PLAN may be a symbolic link, even to a file that doesn't exist yet, and the link
+is always left as it is.
 
 **`--keep PLAN`** starts from a plan, whose names may be in any spelling that counts as the same. Each
 appointment in it:

@@ -3,6 +3,7 @@
 // Exits with 1 if the meetings don't fit, 2 for a mistake in the input, 3 if output was lost, and 4
 // if the Python module gave a wrong answer.
 import cli
+import file_details
 import io
 import system
 import ./baseline { BadRequest, Baseline, WrongAnswer }
@@ -101,8 +102,13 @@ fn read_if_there(path: Path) -> List<u8>? {
 
 fn cannot_save(error: io.Error) -> Failure { :output_lost("the plan can't be saved: {error}") }
 
+// A save follows a link, but a removal would take the link and leave the plan.
 fn Destination.put_back(self) {
-  if @contents is some(held) { io.save(@path, held) } else { io.remove(@path) }
+  if @contents is some(held) {
+    io.save(@path, held)
+  } else {
+    io.remove(file_details.resolve_link(@path))
+  }
 }
 
 // The plan is saved first, so that there are no cards without it. If they're then lost, it's put
