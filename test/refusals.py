@@ -1,0 +1,46 @@
+#!/usr/bin/env python3
+"""Checks that the built program, $PROGRAM, soon refuses a day of fifteen buyers that can't fit."""
+
+import json
+import os
+import subprocess
+from pathlib import Path
+
+# A refusal should take a few seconds. This is the processor's time, and allows for a slow one.
+MAX_SECONDS = 12
+KEEP = ["--keep", "plan.json", "--now", "09:05"]
+
+
+def period(start, end):
+    return "-".join(f"{minutes // 60:02}:{minutes % 60:02}" for minutes in [start, end])
+
+
+def expect_refusal(minutes, specialists, group, options):
+    """Bo's meeting is in the plan. Cy is there all day, so no specialist seems short of slots."""
+    day = {
+        "hours": ["09:00-17:00"],
+        "slot_minutes": minutes,
+        "specialists": [{"name": name} for name in specialists],
+        "buyers": [{"name": "Bo", "wants": specialists[:1]}, {"name": "Cy", "wants": specialists}] + [
+            {"name": f"B{number}", "wants": wants, "available": [visit]}
+            for number, (wants, visit) in enumerate(group)
+        ],
+    }
+    Path("plan.json").write_text(json.dumps({"meetings": [
+        {"buyer": "Bo", "specialist": specialists[0], "time": period(540, 540 + minutes)}
+    ]}))
+
+    start = os.times().children_user
+    ran = subprocess.run(
+        [os.environ["PROGRAM"], *options], input=json.dumps(day), capture_output=True, encoding="utf-8",
+    )
+    seconds = os.times().children_user - start
+    assert (ran.returncode, ran.stdout) == (1, "") and "found no way" in ran.stderr, ran.stderr
+    assert ("09:05" in ran.stderr) == ("--now" in options), ran.stderr
+    assert seconds < MAX_SECONDS, f"{seconds:.0f} s with {minutes}-minute slots and {options}"
+
+
+# Thirteen buyers want the same six specialists within twelve slots.
+six = ["Li", "Wu", "Xu", "Ma", "He", "Lu"]
+for options in [[], KEEP, [*KEEP, "--may-move"]]:
+    expect_refusal(10, six, [(six, "15:00-17:00")] * 13, options)
