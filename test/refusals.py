@@ -3,6 +3,7 @@
 
 import json
 import os
+import random
 import subprocess
 from pathlib import Path
 
@@ -44,3 +45,21 @@ def expect_refusal(minutes, specialists, group, options):
 six = ["Li", "Wu", "Xu", "Ma", "He", "Lu"]
 for options in [[], KEEP, [*KEEP, "--may-move"]]:
     expect_refusal(10, six, [(six, "15:00-17:00")] * 13, options)
+
+# Other shapes of day, in slots of any length, with the options that search longest.
+for minutes in [1, 2, 5, 30]:
+    rng = random.Random(minutes)
+
+    def last_slots(count):
+        return period(1020 - count * minutes, 1020)
+
+    # A group has too few slots. The more specialists it wants, the longer its chains are.
+    slots = rng.randint(8, 12)
+    specialists = [f"S{number}" for number in range(rng.randint(slots - 3, slots))]
+    crowd = [(specialists, last_slots(slots))] * 13
+
+    # Two buyers take the last slot, which leaves a third just one for both of their specialists.
+    knot = [([name], last_slots(1)) for name in specialists[:2]] + [(specialists[:2], last_slots(2))]
+    others = [(rng.sample(specialists, 4), "09:00-17:00") for _ in range(10)]
+    for group in [crowd, knot + others]:
+        expect_refusal(minutes, specialists, group, [*KEEP, "--may-move"])
