@@ -16,26 +16,52 @@ table Goal    | bumps_per_meeting: Int {
   shorter_day | 500
 }
 
-// A bump costs far more in a long day, so a search's steps are limited too. A step is a pair of
-// slots that a chain might swap, and this many take a few seconds.
-const max_steps = 1_000_000_000
+// A bump costs far more in some days than in others, so a search's steps are limited too. A step is
+// a look at one entry of a diary, and `max_steps` take a few seconds. A small day gets fewer, since
+// --may-move can search three times before it refuses.
+const steps_per_person = 30_000_000
+const max_steps = 2_000_000_000
 
-type Budget { bumps: Int, steps: Size = max_steps }
+// A bump, and each link of a chain that's followed, take about as long as this many steps.
+const steps_per_bump = 60
+const steps_per_link = 3
 
-// Pays for a bump, and for the chains that were tried before it. Returns false if it can't.
-fn Budget.spend(edit self, timetable: Timetable, meeting: Meeting, limit: Size) -> Bool {
-  proved require timetable.day.meetings.has(meeting) and limit <= timetable.day.slot_count
-  claim never panics
-  claim if result { 0 <= @bumps < old @bumps }
+type Budget { bumps: Int, steps: Size }
 
-  for slot in timetable.first_slot..limit {
-    if not timetable.day.allows(meeting, slot) { continue }
-    @steps = Size.of(@steps - (limit - timetable.first_slot)) else return false
-  }
+fn Budget.charge(edit self, steps: Size) { @steps -= min(steps, @steps) }
 
-  if @bumps <= 0 { return false }
+// Returns false if the search has to give up.
+fn Budget.pay_for_bump(edit self) -> Bool {
+  if @bumps <= 0 or @steps == 0 { return false }
   @bumps -= 1
+  @charge(steps_per_bump)
   true
+}
+
+// For each person, the slots before `limit` that haven't begun and that they're there for. With
+// these, a short visit costs no more to search in a day of many slots.
+type Visits { limit: Size, slots: List<List<Slot>> }
+
+spec fn Visits.are_of(self, timetable: Timetable) -> Bool {
+  @limit <= timetable.day.slot_count
+    and @slots.size == timetable.day.person_count()
+    and every person, slots in @slots {
+      (every slot in slots { timetable.first_slot <= slot < @limit })
+        and every slot in timetable.first_slot..@limit {
+          slots.has(slot) == timetable.day.is_available(person, slot)
+        }
+    }
+}
+
+fn Visits.of(timetable: Timetable, limit: Size) -> Visits {
+  proved require limit <= timetable.day.slot_count
+  claim result.limit == limit and result.are_of(timetable)
+
+  all: List<Slot> = List.filled_by(limit, slot => slot)
+  slots = timetable.day.availability.map(
+    row => all.filter(slot => slot >= timetable.first_slot and row[slot])
+  )
+  Visits { limit, slots }
 }
 
 // Returns none if it finds no way to book every meeting.
@@ -90,7 +116,12 @@ fn fit_within(start: Timetable, limit: Size, goal: Goal) -> Timetable? {
 
   // The seed is fixed, so that the same requests always give the same cards.
   var pending = timetable.unbooked(), rng = random.new(1)
-  var budget = Budget { bumps: goal.bumps_per_meeting.saturating_mul(start.movable().size) }
+  var budget = Budget {
+    bumps: goal.bumps_per_meeting.saturating_mul(start.movable().size),
+    steps: min(start.day.person_count(), max_steps / steps_per_person) * steps_per_person,
+  }
+
+  visits = Visits.of(start, limit)
   while pending.pop() is some(meeting) {
     decreases (budget.bumps, pending.size)
     invariant timetable.follows(start) and timetable.is_within(limit)
@@ -101,13 +132,13 @@ fn fit_within(start: Timetable, limit: Size, goal: Goal) -> Timetable? {
       timetable.diaries == start.diaries
     }
 
-    if make_room(edit timetable, meeting, limit) is some(slot) {
+    if make_room(edit timetable, meeting, visits, edit budget) is some(slot) {
       timetable.book(meeting, slot)
       continue
     }
 
-    if not budget.spend(timetable, meeting, limit) { return none }
-    slot = try slot_to_take(timetable, meeting, limit, edit rng)
+    if not budget.pay_for_bump() { return none }
+    slot = try slot_to_take(timetable, meeting, visits, edit rng)
     if timetable.cancel(meeting.buyer, slot) is some(bumped) { pending.push(bumped) }
     if timetable.cancel(meeting.specialist, slot) is some(bumped) { pending.push(bumped) }
     timetable.book(meeting, slot)
@@ -117,9 +148,15 @@ fn fit_within(start: Timetable, limit: Size, goal: Goal) -> Timetable? {
 }
 
 // Finds a slot that both people have free, by swapping a chain if need be.
-fn make_room(edit timetable: Timetable, meeting: Meeting, limit: Size) -> Slot? {
+fn make_room(
+  edit timetable: Timetable,
+  meeting: Meeting,
+  visits: Visits,
+  edit budget: Budget,
+) -> Slot? {
+  spec limit = visits.limit
   proved require timetable.day.meetings.has(meeting) and not timetable.has(meeting)
-  proved require limit <= timetable.day.slot_count and timetable.is_within(limit)
+  proved require visits.are_of(timetable) and timetable.is_within(limit)
   claim timetable.rearranges(old timetable) and timetable.is_within(limit)
   claim if result is some(slot) { slot < limit and timetable.can_book(meeting, slot) }
   claim if timetable.is_unrestricted() and timetable.ideal_length() <= limit { result is not none }
@@ -132,21 +169,24 @@ fn make_room(edit timetable: Timetable, meeting: Meeting, limit: Size) -> Slot? 
     counting.has_free_slot(timetable, meeting, meeting.specialist, limit)
   }
 
-  for slot in timetable.first_slot..limit {
+  // These are looked through twice here, and once more if it comes to a bump.
+  slots = visits.slots[meeting.buyer]
+  budget.charge(3 * slots.size)
+  for slot in slots {
     if timetable.can_book(meeting, slot) { return slot }
   }
 
-  for slot in timetable.first_slot..limit {
+  for at, slot in slots {
     invariant identical(timetable, old timetable)
     invariant if timetable.is_unrestricted() and timetable.ideal_length() <= limit {
-      every earlier in timetable.first_slot..slot { not timetable.is_free(meeting.buyer, earlier) }
+      every earlier in slots[..at] { not timetable.is_free(meeting.buyer, earlier) }
     }
 
     if not timetable.is_open(meeting, slot) { continue }
     if timetable.is_free(meeting.buyer, slot) {
-      if move_aside(edit timetable, meeting.specialist, slot, limit) { return slot }
+      if move_aside(edit timetable, meeting.specialist, slot, visits, edit budget) { return slot }
     } else if timetable.is_free(meeting.specialist, slot) {
-      if move_aside(edit timetable, meeting.buyer, slot, limit) { return slot }
+      if move_aside(edit timetable, meeting.buyer, slot, visits, edit budget) { return slot }
     }
   }
 
@@ -154,11 +194,16 @@ fn make_room(edit timetable: Timetable, meeting: Meeting, limit: Size) -> Slot? 
 }
 
 // Frees a person's slot, trying each of their spare slots in turn.
-fn move_aside(edit timetable: Timetable, person: Person, slot: Slot, limit: Size) -> Bool {
-  proved require person < timetable.diaries.size
-    and timetable.first_slot <= slot < limit <= timetable.day.slot_count
-    and timetable.is_within(limit)
-  claim timetable.rearranges(old timetable) and timetable.is_within(limit)
+fn move_aside(
+  edit timetable: Timetable,
+  person: Person,
+  slot: Slot,
+  visits: Visits,
+  edit budget: Budget,
+) -> Bool {
+  proved require person < timetable.diaries.size and timetable.first_slot <= slot < visits.limit
+  proved require visits.are_of(timetable) and timetable.is_within(visits.limit)
+  claim timetable.rearranges(old timetable) and timetable.is_within(visits.limit)
   claim if result {
     timetable.has_made_room(old timetable, person, slot)
   } else {
@@ -166,12 +211,42 @@ fn move_aside(edit timetable: Timetable, person: Person, slot: Slot, limit: Size
   }
 
   claim if timetable.is_unrestricted() and not result {
-    every spare in timetable.first_slot..limit { not timetable.is_free(person, spare) }
+    every spare in timetable.first_slot..visits.limit { not timetable.is_free(person, spare) }
   }
 
-  for spare in timetable.first_slot..limit {
-    is_spare = timetable.is_free(person, spare) and timetable.day.is_available(person, spare)
-    if is_spare and timetable.vacate(person, slot, spare) { return true }
+  budget.charge(visits.slots[person].size)
+  for spare in visits.slots[person] {
+    if not timetable.is_free(person, spare)
+        or is_blocked(timetable, person, slot, spare, edit budget) {
+      continue
+    }
+
+    if timetable.vacate(person, slot, spare) { return true }
+  }
+
+  false
+}
+
+// Follows a chain until someone can't take its other slot. Most chains are blocked within a link or
+// two, so this is far quicker than having `vacate` list them.
+inline fn is_blocked(
+  timetable: Timetable,
+  start: Person,
+  slot: Slot,
+  spare: Slot,
+  edit budget: Budget,
+) -> Bool {
+  proved require start < timetable.diaries.size
+  proved require timetable.first_slot <= min(slot, spare)
+    and max(slot, spare) < timetable.day.slot_count
+  claim not (result and timetable.is_unrestricted())
+
+  var person = start, from = slot, to = spare
+  for _ in 0..timetable.diaries.size {
+    budget.charge(steps_per_link)
+    person = timetable.diaries[person][from] else break
+    if not timetable.day.is_available(person, to) or timetable.is_fixed(person, to) { return true }
+    swap(edit from, edit to)
   }
 
   false
@@ -179,17 +254,11 @@ fn move_aside(edit timetable: Timetable, person: Person, slot: Slot, limit: Size
 
 // Prefers a slot where just one meeting is in the way, so that the pending ones don't multiply. But
 // now and then it picks any, since some timetables can't be reached otherwise.
-fn slot_to_take(timetable: Timetable, meeting: Meeting, limit: Size, edit rng: Rng) -> Slot? {
-  proved require timetable.day.meetings.has(meeting) and limit <= timetable.day.slot_count
-  claim if result is some(slot) { slot < limit and timetable.is_open(meeting, slot) }
+fn slot_to_take(timetable: Timetable, meeting: Meeting, visits: Visits, edit rng: Rng) -> Slot? {
+  proved require timetable.day.meetings.has(meeting) and visits.are_of(timetable)
+  claim if result is some(slot) { slot < visits.limit and timetable.is_open(meeting, slot) }
 
-  var allowed = List<Slot>()
-  for slot in timetable.first_slot..limit {
-    invariant every each in allowed { each < limit and timetable.is_open(meeting, each) }
-
-    if timetable.is_open(meeting, slot) { allowed.push(slot) }
-  }
-
+  allowed = visits.slots[meeting.buyer].filter(slot => timetable.is_open(meeting, slot))
   half_free = allowed.filter(
     slot => timetable.is_free(meeting.buyer, slot) or timetable.is_free(meeting.specialist, slot)
   )

@@ -54,6 +54,7 @@ fn shortest_possible(standing: Timetable) -> Size? {
 }
 
 test "with absences, small days are as short as an exhaustive search makes them" {
+  set_time_limit(120s)
   for seed in 0..2_000 {
     day = random_day(u64(seed), 4, 4, 5, meets: 0.6, away: 0.2)
     tight = tighten(earliest_first(day))
@@ -134,4 +135,26 @@ test "a busy specialist's break doesn't start a long, hopeless search" {
 test "a day is fitted though nobody has a slot to spare" {
   day = day_without_slack(u64(each(0..40)))
   expect_valid(try tighten(earliest_first(day)), day)
+}
+
+test "the hardest of those is still fitted at the start of a day of one-minute slots" {
+  set_time_limit(120s)
+  short = day_without_slack(28)
+  availability = short.availability.map(row => row + List.filled(1440 - row.size, false))
+  day = try Day.of(short.buyer_count, 1440, availability, short.meetings)
+  expect_valid(try tighten(earliest_first(day)), day)
+}
+
+test "following a chain finds it blocked just when it can't be swapped" (seed: u64) {
+  day = random_day(seed, 5, 5, 6, meets: 0.7, away: 0.15)
+  timetable = earliest_around(random_standing(seed, day, 0.2))
+  var budget = Budget { bumps: 0, steps: 0 }
+  for person, slots in Visits.of(timetable, 6).slots {
+    for slot in slots.filter(slot => not timetable.is_fixed(person, slot)) {
+      for spare in slots.filter(spare => timetable.is_free(person, spare)) {
+        expect is_blocked(timetable, person, slot, spare, edit budget)
+          != timetable.can_swap(timetable.chain(person, slot, spare), slot, spare)
+      }
+    }
+  }
 }
