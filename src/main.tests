@@ -1003,3 +1003,138 @@ test "no kind of apostrophe or hyphen changes who meets whom, or when" (seed: u6
     expect plain == CommandResult { stdout: output }
   })
 }
+
+fn long_day_with(buyers: Str) -> Text { day_with(buyers).replace("09:00-11:00", "09:00-17:00") }
+
+const cy_walks_up =
+  long_day_with(`{"name": "Bo", "wants": ["lamps", "fans"]}, {"name": "Cy", "wants": ["lamps"]}`)
+
+test "a buyer who walks up gets the first free slot, though another buyer waits" with scenarios {
+  stdout = """
+    Buyer: Bo
+      09:00-09:20  Li  lamps
+      16:40-17:00  Wu  fans
+
+    Buyer: Cy
+      10:00-10:20  Li  lamps
+
+    Specialist: Li
+      09:00-09:20  Bo  lamps
+      10:00-10:20  Cy  lamps
+
+    Specialist: Wu
+      16:40-17:00  Bo  fans
+
+    Buyer  Old finish  New finish  Old wait  New wait
+    Bo          17:00       17:00   440 min   440 min
+    Cy          10:20       10:20     0 min     0 min
+
+    Whole day            Old      New
+    Meetings booked   3 of 3   3 of 3
+    Slots                 24       24
+    Finish             17:00    17:00
+    Buyers' waiting  440 min  440 min
+
+    The busiest person has 2 meetings.
+
+    New: Cy with Li, 10:00-10:20
+    Reprint: Cy, Li
+
+    """
+  with_tool(() => {
+    write_file("plan.json", plan_with(["Bo Li 09:00-09:20", "Bo Wu 16:40-17:00"]))
+    expect run_command("--keep plan.json --now 10:00", input: cy_walks_up)
+      == CommandResult { stdout }
+  })
+}
+
+test "without a plan, no meeting is needlessly late either" with scenarios {
+  input = `
+    {
+      "hours": ["09:00-17:00"],
+      "slot_minutes": 20,
+      "specialists": [
+        {"name": "Li", "products": ["lamps"]},
+        {"name": "Wu", "products": ["fans"], "available": ["09:00-09:20"]},
+        {"name": "Xu", "products": ["cables"], "available": ["16:40-17:00"]}
+      ],
+      "buyers": [
+        {"name": "Bo", "wants": ["fans", "cables"]},
+        {"name": "Cy", "wants": ["lamps"], "available": ["10:00-17:00"]}
+      ]
+    }
+    `
+  stdout = """
+    Buyer: Bo
+      09:00-09:20  Wu  fans
+      16:40-17:00  Xu  cables
+
+    Buyer: Cy
+      10:00-10:20  Li  lamps
+
+    Specialist: Li
+      10:00-10:20  Cy  lamps
+
+    Specialist: Wu
+      09:00-09:20  Bo  fans
+
+    Specialist: Xu
+      16:40-17:00  Bo  cables
+
+    Buyer  Old finish  New finish  Old wait  New wait
+    Bo          17:00       17:00   440 min   440 min
+    Cy          10:20       10:20     0 min     0 min
+
+    Whole day            Old      New
+    Meetings booked   3 of 3   3 of 3
+    Slots                 24       24
+    Finish             17:00    17:00
+    Buyers' waiting  440 min  440 min
+
+    The busiest person has 2 meetings.
+
+    """
+  with_tool(() => {
+    expect run_command("", input: input) == CommandResult { stdout }
+  })
+}
+
+test "a new meeting is still late if that saves waiting" with scenarios {
+  stdout = """
+    Buyer: Bo
+      16:20-16:40  Li  lamps
+      16:40-17:00  Wu  fans
+
+    Buyer: Cy
+      10:20-10:40  Li  lamps
+
+    Specialist: Li
+      10:20-10:40  Cy  lamps
+      16:20-16:40  Bo  lamps
+
+    Specialist: Wu
+      16:40-17:00  Bo  fans
+
+    Buyer  Old finish  New finish  Old wait  New wait
+    Bo          17:00       17:00   360 min     0 min
+    Cy          11:00       10:40     0 min     0 min
+
+    Whole day            Old     New
+    Meetings booked   3 of 3  3 of 3
+    Slots                 24      24
+    Finish             17:00   17:00
+    Buyers' waiting  360 min   0 min
+
+    The busiest person has 2 meetings.
+
+    New: Bo with Li, 16:20-16:40
+    New: Cy with Li, 10:20-10:40
+    Reprint: Bo, Cy, Li
+
+    """
+  with_tool(() => {
+    write_file("plan.json", plan_with(["Bo Wu 16:40-17:00"]))
+    expect run_command("--keep plan.json --now 10:05", input: cy_walks_up)
+      == CommandResult { stdout }
+  })
+}
