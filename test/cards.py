@@ -6,7 +6,7 @@ import os
 import random
 import re
 import subprocess
-from collections import Counter
+from collections import Counter, defaultdict
 
 OPENS = 8 * 60
 
@@ -94,6 +94,33 @@ def check_figures(day, meetings, by_buyer, totals, column):
     assert [row[column] for row in rows(totals)] == expected, totals
 
 
+def check_times(day, booked, plan):
+    """No meeting is needlessly late. `booked` and `plan` have slots by pair."""
+    taken = {(specialist, slot) for (_, specialist), slot in booked.items()}
+    cards = defaultdict(dict)
+    for pair, slot in booked.items():
+        cards[pair[0]][pair] = slot
+
+    def span(card):
+        return max(card.values()) - min(card.values())
+
+    def could_have(buyer, changes):
+        """The slots are free for both people and haven't begun, and the buyer waits no longer."""
+        card = cards[buyer] | changes
+        return len(set(card.values())) == len(card) and span(card) <= span(cards[buyer]) and all(
+            slot >= day.begun and slot in day.visits[buyer] and (specialist, slot) not in taken
+            for (_, specialist), slot in changes.items()
+        )
+
+    for buyer, card in cards.items():
+        new = [pair for pair in card if pair not in plan]
+        for pair in new:
+            for offset in range(1, card[pair] + 1):
+                for group in [[pair], new]:
+                    earlier = {each: card[each] - offset for each in group}
+                    assert not could_have(buyer, earlier), (card, earlier)
+
+
 def run(day, *options):
     """No day here should take more than a few seconds. The limit allows for a slow machine."""
     now = ["--now", clock(OPENS + (day.begun - 1) * day.minutes + 1)] if day.begun else []
@@ -106,7 +133,7 @@ def run(day, *options):
 def check(day):
     ran = run(day)
     assert ran.returncode == 0, ran.stderr
-    check_reports(day, ran.stdout, standing={})
+    check_times(day, check_reports(day, ran.stdout, standing={}), plan={})
 
 
 def check_reports(day, output, standing):

@@ -9,7 +9,7 @@ from pathlib import Path
 
 sys.dont_write_bytecode = True
 
-from cards import Day, check_reports, old_rule, run
+from cards import Day, check_reports, check_times, old_rule, run
 
 PLAN = Path("plan.json")
 KEEP = ["--keep", PLAN, "--save", PLAN]
@@ -26,6 +26,7 @@ def book(day):
     ran = run(day, "--save", PLAN)
     assert ran.returncode == 0, ran.stderr
     booked = check_reports(day, ran.stdout, standing={})
+    check_times(day, booked, plan={})
     check_saved(day, booked)
     return booked
 
@@ -90,6 +91,7 @@ def rebook(day, plan):
 
     reports, changes = ran.stdout.rsplit("\n\n", 1)
     booked = check_reports(day, reports, standing)
+    check_times(day, booked, plan)
     assert changes.splitlines() == expected_changes(day, plan, booked), changes
     check_saved(day, booked)
     moves = sum(booked[pair] != slot for pair, slot in standing.items())
