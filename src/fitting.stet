@@ -20,11 +20,11 @@ table Goal    | bumps_per_meeting: Int {
 // a look at one entry of a diary, and `max_steps` take a few seconds. A small day gets fewer, since
 // --may-move can search three times before it refuses.
 const steps_per_person = 30_000_000
-const max_steps = 2_000_000_000
+const max_steps = 4_000_000_000
 
 // A bump, and each link of a chain that's followed, take about as long as this many steps.
-const steps_per_bump = 60
-const steps_per_link = 3
+const steps_per_bump = 80
+const steps_per_link = 8
 
 type Budget { bumps: Int, steps: Size }
 
