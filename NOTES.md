@@ -41,6 +41,9 @@
 18. Without `--now`, or with a time at or before opening, no slot has begun. The computer's clock is
     never read.
 19. Putting a plan back leaves the file, and any symbolic link to it, as they were.
+20. No new meeting could go to an earlier slot that's free for both people and hasn't begun, without
+    adding waiting. Nor could all of one buyer's new meetings together, by the same number of slots.
+    Without a plan, every meeting is new.
 
 ## Other rules
 - Each meeting takes one slot. Slots are cut from the start of each opening period, and a remainder

@@ -2,10 +2,11 @@
 import ./counting
 import ./fitting
 import ./gaps
+import ./settling
 import ./timetable { Timetable }
 
-// Tightens the old rule's timetable, and then closes its gaps. Returns none if it finds no way to
-// book every meeting around those that stand.
+// Tightens the old rule's timetable, closes its gaps, and then settles its times. Returns none if
+// it finds no way to book every meeting around those that stand.
 pub fn improve(start: Timetable) -> Timetable? {
   claim terminates
 
@@ -55,6 +56,7 @@ pub fn improve(start: Timetable) -> Timetable? {
 
   var timetable = try fitting.tighten(start)
   gaps.reduce(edit timetable)
+  settling.settle(edit timetable)
 
   proof counting.meets_once(timetable)
   proof counting.is_no_shorter_than_ideal(timetable)

@@ -439,3 +439,68 @@ pub fn Timetable.vacate(edit self, person: Person, slot: Slot, spare: Slot) -> B
   @swap(chain, slot, spare)
   true
 }
+
+// A buyer's meetings in these slots all go `offset` slots later, or earlier if that's negative.
+pub data Shift { buyer: Person, slots: [Slot], offset: Int }
+
+pub fn Shift.destination(self, slot: Slot) -> Slot {
+  if @slots.has(slot) { slot + @offset } else { slot }
+}
+
+pub fn Timetable.booked_slots(self, person: Person) -> List<Slot> {
+  var slots = List<Slot>()
+  for slot, entry in @diaries[person] {
+    if entry is not none { slots.push(slot) }
+  }
+
+  slots
+}
+
+pub fn Timetable.is_movable(self, person: Person, slot: Slot) -> Bool {
+  not @is_free(person, slot) and not @is_fixed(person, slot)
+}
+
+// These are different slots, in each of which the buyer has a meeting that may move.
+pub spec fn Timetable.are_movable(self, buyer: Person, slots: [Slot]) -> Bool {
+  buyer < @day.buyer_count
+    and slots.all_distinct(slot => slot)
+    and every slot in slots { slot < @day.slot_count and @is_movable(buyer, slot) }
+}
+
+// Each meeting would have a slot before `limit` that hasn't begun, when both people are there and
+// have nothing else.
+pub fn Timetable.can_shift(self, shift: Shift, limit: Size) -> Bool {
+  proved require @are_movable(shift.buyer, shift.slots) and limit <= @day.slot_count
+
+  shift.slots.all(from => {
+    @first_slot - from <= shift.offset < limit - from
+      and @diaries[shift.buyer][from] is some(specialist)
+      and @is_free(specialist, from + shift.offset)
+      and @day.allows(Meeting { buyer: shift.buyer, specialist }, from + shift.offset)
+      and (@is_free(shift.buyer, from + shift.offset) or shift.slots.has(from + shift.offset))
+  })
+}
+
+// What the buyer's diary would be.
+fn Timetable.diary_after(self, shift: Shift) -> List<Person?> {
+  proved require @are_movable(shift.buyer, shift.slots) and @can_shift(shift, @day.slot_count)
+
+  var diary = copy @diaries[shift.buyer]
+  for from in shift.slots { diary[from] = none }
+  for from in shift.slots { diary[from + shift.offset] = @diaries[shift.buyer][from] }
+  diary
+}
+
+pub fn Timetable.shift(edit self, shift: Shift) {
+  proved require @are_movable(shift.buyer, shift.slots) and @can_shift(shift, @day.slot_count)
+  claim @rearranges(old self)
+
+  diary = @diary_after(shift)
+  for from in shift.slots {
+    if @diaries[shift.buyer][from] is some(specialist) {
+      @diaries[specialist].swap(from, from + shift.offset)
+    }
+  }
+
+  @diaries[shift.buyer] = diary
+}
