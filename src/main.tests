@@ -1138,3 +1138,86 @@ test "a new meeting is still late if that saves waiting" with scenarios {
       == CommandResult { stdout }
   })
 }
+
+test "an appointment that makes way goes to the nearest slot that doesn't lengthen the day"
+    with scenarios {
+  input = long_day_with(`
+    {"name": "Bo", "wants": ["lamps"]},
+    {"name": "Cy", "wants": ["lamps"], "available": ["16:00-16:20"]}
+    `)
+  stdout = """
+    Buyer: Bo
+      15:40-16:00  Li  lamps
+
+    Buyer: Cy
+      16:00-16:20  Li  lamps
+
+    Specialist: Li
+      15:40-16:00  Bo  lamps
+      16:00-16:20  Cy  lamps
+
+    Specialist: Wu
+      No meetings
+
+    Buyer  Old finish  New finish  Old wait  New wait
+    Bo          16:20       16:00     0 min     0 min
+    Cy     1 unbooked       16:20     0 min     0 min
+
+    Whole day           Old     New
+    Meetings booked  1 of 2  2 of 2
+    Slots                22      22
+    Finish            16:20   16:20
+    Buyers' waiting   0 min   0 min
+
+    The busiest person has 2 meetings.
+
+    Moved: Bo with Li, 16:00-16:20 to 15:40-16:00
+    New: Cy with Li, 16:00-16:20
+    Reprint: Bo, Cy, Li
+
+    """
+  with_tool(() => {
+    write_file("plan.json", plan_with(["Bo Li 16:00-16:20"]))
+    expect run_command("--keep plan.json --may-move --now 10:00", input: input)
+      == CommandResult { stdout }
+  })
+}
+
+test "an appointment that no longer stands takes the later of the two nearest slots"
+    with scenarios {
+  input = long_day_with(`{"name": "Bo", "wants": ["lamps"]}, {"name": "Cy", "wants": ["fans"]}`)
+    .replace(`"name": "Li"`, `"name": "Li", "available": ["09:00-16:00", "16:20-17:00"]`)
+  stdout = """
+    Buyer: Bo
+      16:20-16:40  Li  lamps
+
+    Buyer: Cy
+      16:40-17:00  Wu  fans
+
+    Specialist: Li
+      16:20-16:40  Bo  lamps
+
+    Specialist: Wu
+      16:40-17:00  Cy  fans
+
+    Buyer  Old finish  New finish  Old wait  New wait
+    Bo          10:20       16:40     0 min     0 min
+    Cy          17:00       17:00     0 min     0 min
+
+    Whole day           Old     New
+    Meetings booked  2 of 2  2 of 2
+    Slots                24      24
+    Finish            17:00   17:00
+    Buyers' waiting   0 min   0 min
+
+    The busiest person has 1 meeting.
+
+    Moved: Bo with Li, 16:00-16:20 to 16:20-16:40
+    Reprint: Bo, Li
+
+    """
+  with_tool(() => {
+    write_file("plan.json", plan_with(["Bo Li 16:00-16:20", "Cy Wu 16:40-17:00"]))
+    expect run_command("--keep plan.json --now 10:00", input: input) == CommandResult { stdout }
+  })
+}
