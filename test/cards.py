@@ -95,7 +95,7 @@ def check_figures(day, meetings, by_buyer, totals, column):
 
 
 def check_times(day, booked, plan):
-    """No meeting is needlessly late. `booked` and `plan` have slots by pair."""
+    """No meeting is needlessly late, or far from its old time. The last two have slots by pair."""
     taken = {(specialist, slot) for (_, specialist), slot in booked.items()}
     cards = defaultdict(dict)
     for pair, slot in booked.items():
@@ -119,6 +119,14 @@ def check_times(day, booked, plan):
                 for group in [[pair], new]:
                     earlier = {each: card[each] - offset for each in group}
                     assert not could_have(buyer, earlier), (card, earlier)
+
+    # Of two slots that are equally near, the later counts as nearer.
+    length = max(booked.values()) + 1
+    for pair, own in booked.items():
+        if plan.get(pair, own) != own:
+            for slot in range(length):
+                if (abs(slot - plan[pair]), -slot) < (abs(own - plan[pair]), -own):
+                    assert not could_have(pair[0], {pair: slot}), (pair, plan[pair], own, slot)
 
 
 def run(day, *options):
