@@ -44,6 +44,8 @@
 20. No new meeting could go to an earlier slot that's free for both people and hasn't begun, without
     adding waiting. Nor could all of one buyer's new meetings together, by the same number of slots.
     Without a plan, every meeting is new.
+21. No moved appointment could go to such a slot nearer its old time, without adding waiting or
+    lengthening the day.
 
 ## Other rules
 - Each meeting takes one slot. Slots are cut from the start of each opening period, and a remainder

@@ -10,11 +10,13 @@ import ./baseline { BadRequest, Baseline, WrongAnswer }
 import ./changes { Changes }
 import ./counting
 import ./day { Day, Slot }
+import ./fitting
 import ./gaps
 import ./hours { ClockTime }
 import ./keeping
 import ./moving
 import ./obstacle { Obstacle }
+import ./old_times { OldTimes }
 import ./plan
 import ./plan_file { Plan }
 import ./report
@@ -137,31 +139,37 @@ fn deliver(output: Str, later: Plan, destination: Destination?) {
 
 // `before` is the old rule's timetable around the standing appointments, and `fresh` is its
 // timetable without them.
-fn schedule(before: Timetable, fresh: Timetable, may_move: Bool) -> Timetable? {
+fn schedule(
+  before: Timetable,
+  fresh: Timetable,
+  old_times: OldTimes,
+  may_move: Bool,
+) -> Timetable? {
+  proved require old_times.are_for(before.day)
   proved require identical(before.day, fresh.day) and before.first_slot == fresh.first_slot
   claim if result is some(after) { after.has_past_of(before) and after.is_complete() }
-  claim if not may_move or plan.improve(before) is not none {
-    identical(result, plan.improve(before))
+  claim if not may_move or fitting.tighten(before) is not none {
+    identical(result, plan.improve(before, old_times))
   }
 
   claim if result is some(after) {
-    (after.follows(before) or (may_move and plan.improve(before) is none))
+    (after.follows(before) or (may_move and fitting.tighten(before) is none))
       and (not before.is_complete() or is_no_worse(after, before))
   }
 
   claim if is_sure_to_fit(before) or (may_move and is_sure_to_fit(fresh)) { result is not none }
-  claim if may_move and plan.improve(fresh) is not none { result is not none }
+  claim if may_move and fitting.tighten(fresh) is not none { result is not none }
   claim if before.is_unrestricted() and result is some(after) {
     after.length() == after.ideal_length()
   }
 
-  if plan.improve(before) is some(after) { return after }
+  if plan.improve(before, old_times) is some(after) { return after }
   if not may_move { return none }
   fitted = try moving.make_fit(before, fresh)
 
   // An unrestricted day was only refused for having too few slots, which no moving can mend.
   prove not before.is_unrestricted() by { counting.is_no_shorter_than_ideal(fitted) }
-  plan.improve(fitted)
+  plan.improve(fitted, old_times)
 }
 
 fn explain_no_fit(day: Day, names: [Text], options: Options) -> Text {
@@ -228,7 +236,7 @@ fn run(options: Options) {
     (options.keep is not none) == (Kept.read returned _)
       and every Kept.read returned kept {
         keeping.keeps(shown, kept.plan, stand)
-          or (options.may_move and plan.improve(kept.before) is none)
+          or (options.may_move and fitting.tighten(kept.before) is none)
       }
   }
 
@@ -264,7 +272,7 @@ fn run(options: Options) {
   // With --may-move, it's only refused if it would be with no plan.
   claim if fails Failure.no_fit(_) and (options.keep is none or options.may_move) {
     every Baseline.of returned fresh {
-      not is_sure_to_fit(fresh.timetable) and plan.improve(fresh.timetable) is none
+      not is_sure_to_fit(fresh.timetable) and fitting.tighten(fresh.timetable) is none
     }
   }
 
@@ -347,8 +355,14 @@ fn run(options: Options) {
   }
 
   before = kept?.before else fresh.timetable
-  after =
-    schedule(before, fresh.timetable, options.may_move) else fail no_fit(before, stand, options)
+  old_times = if kept?.plan is some(earlier) {
+    OldTimes.of(earlier, stand, day)
+  } else {
+    OldTimes {}
+  }
+
+  after = schedule(before, fresh.timetable, old_times, options.may_move)
+    else fail no_fit(before, stand, options)
   proof rules.follow_from_the_day(after, stand)
   cards = report.cards(stand, after, fresh.topics)
   comparison = report.comparison(stand, before, after)

@@ -1221,3 +1221,42 @@ test "an appointment that no longer stands takes the later of the two nearest sl
     expect run_command("--keep plan.json --now 10:00", input: input) == CommandResult { stdout }
   })
 }
+
+// The lines that list the changes to a plan.
+fn changes_to(appointments: [Str], input: Str, options: Str = "") -> List<Text> {
+  write_file("plan.json", plan_with(appointments))
+  output = run_command("--keep plan.json {options}", input: input).stdout
+  output.lines()
+    .filter(line => line.starts_with("Moved") or line.starts_with("New"))
+    .map(line => "{line}")
+}
+
+// Zed's appointment keeps the day from finishing any earlier.
+const zed = `, {"name": "Zed", "wants": ["fans"]}`
+const zed_is_last = "Zed Wu 16:40-17:00"
+
+test "nearness is by the clock, across a break or from a time that isn't a slot" with scenarios {
+  (from, to) = each(
+    ("14:00-14:20", "14:40-15:00"),
+    ("12:50-13:10", "11:40-12:00"),
+    ("13:10-13:30", "14:40-15:00"),
+    ("10:09-11:00", "10:00-10:20"),
+    ("10:10-10:30", "10:20-10:40"),
+    ("23:00-23:20", "16:40-17:00"),
+  )
+  input = long_day_with(
+    `{"name": "Bo", "wants": ["lamps"], "available": ["9:00-14:00", "14:40-17:00"]}` + zed
+  ).replace(`"09:00-17:00"`, `"09:00-12:00", "14:00-17:00"`)
+  with_tool(() => {
+    expect changes_to(["Bo Li {from}", zed_is_last], input) == ["Moved: Bo with Li, {from} to {to}"]
+  })
+}
+
+test "a buyer's new meeting goes late to keep their moved one near its time" with scenarios {
+  input =
+    long_day_with(`{"name": "Bo", "wants": ["fans", "lamps"], "available": ["9:00-15:00"]}` + zed)
+  with_tool(() => {
+    expect changes_to(["Bo Li 15:00-15:20", zed_is_last], input)
+      == ["Moved: Bo with Li, 15:00-15:20 to 14:40-15:00", "New: Bo with Wu, 14:20-14:40"]
+  })
+}

@@ -2,12 +2,15 @@
 import ./counting
 import ./fitting
 import ./gaps
+import ./old_times { OldTimes }
 import ./settling
 import ./timetable { Timetable }
 
 // Tightens the old rule's timetable, closes its gaps, and then settles its times. Returns none if
 // it finds no way to book every meeting around those that stand.
-pub fn improve(start: Timetable) -> Timetable? {
+pub fn improve(start: Timetable, old_times: OldTimes = OldTimes {}) -> Timetable? {
+  proved require old_times.are_for(start.day)
+  claim (result is none) == (fitting.tighten(start) is none)
   claim terminates
 
   // These two add up the slots that buyers wait, which would only overflow past 2^63 of them.
@@ -56,7 +59,7 @@ pub fn improve(start: Timetable) -> Timetable? {
 
   var timetable = try fitting.tighten(start)
   gaps.reduce(edit timetable)
-  settling.settle(edit timetable)
+  settling.settle(edit timetable, old_times)
 
   proof counting.meets_once(timetable)
   proof counting.is_no_shorter_than_ideal(timetable)

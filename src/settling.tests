@@ -5,7 +5,7 @@ import ./samples { day_of, standing_at }
 fn settled(start: Timetable, bookings: [(Int, Int, Int)]) -> List<List<Person?>> {
   var timetable = copy start
   for (buyer, specialist, slot) in bookings { timetable.book(Meeting { buyer, specialist }, slot) }
-  settle(edit timetable)
+  settle(edit timetable, OldTimes {})
   timetable.diaries
 }
 

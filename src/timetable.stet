@@ -456,6 +456,10 @@ pub fn Timetable.booked_slots(self, person: Person) -> List<Slot> {
   slots
 }
 
+pub fn Timetable.meeting_at(self, buyer: Person, slot: Slot) -> Meeting {
+  Meeting { buyer, specialist: @diaries[buyer][slot] else panic("the slot is booked") }
+}
+
 pub fn Timetable.is_movable(self, person: Person, slot: Slot) -> Bool {
   not @is_free(person, slot) and not @is_fixed(person, slot)
 }
