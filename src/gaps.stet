@@ -85,8 +85,7 @@ pub fn reduce(edit timetable: Timetable) {
 
     if remaining == 0 { return }
     meeting = movable[rng.below(movable.size)]
-    slot = timetable.diaries[meeting.buyer].find(meeting.specialist)
-      else panic("every meeting is booked")
+    slot = timetable.slot_of(meeting)
     other = timetable.first_slot + rng.below(length - timetable.first_slot)
     remaining -= try_swap(edit timetable, meeting.buyer, slot, other)
   }
@@ -94,7 +93,7 @@ pub fn reduce(edit timetable: Timetable) {
 
 // Swaps a buyer's chain unless that adds waiting, and returns the slots that it saved. A swap that
 // saves nothing is kept too, since it often opens the way for one that does.
-fn try_swap(edit timetable: Timetable, buyer: Person, one: Slot, other: Slot) -> Int {
+pub fn try_swap(edit timetable: Timetable, buyer: Person, one: Slot, other: Slot) -> Int {
   proved require buyer < timetable.diaries.size and max(one, other) < timetable.day.slot_count
   claim timetable.rearranges(old timetable)
   claim result >= 0 and waiting_of_all(timetable) == waiting_of_all(old timetable) - result

@@ -1260,3 +1260,12 @@ test "a buyer's new meeting goes late to keep their moved one near its time" wit
       == ["Moved: Bo with Li, 15:00-15:20 to 14:40-15:00", "New: Bo with Wu, 14:20-14:40"]
   })
 }
+
+test "a new meeting makes way for a moved appointment" with scenarios {
+  input = long_day_with(`{"name": "Cy", "wants": ["lamps"]}, {"name": "Bo", "wants": ["lamps"]}`)
+    .replace(`"name": "Li"`, `"name": "Li", "available": ["10:00-17:00"]`)
+  with_tool(() => {
+    expect changes_to(["Bo Li 09:40-10:00"], input)
+      == ["Moved: Bo with Li, 09:40-10:00 to 10:00-10:20", "New: Cy with Li, 10:20-10:40"]
+  })
+}

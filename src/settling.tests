@@ -24,3 +24,15 @@ test "a meeting comes no earlier than the slot before one that stands" {
   start = standing_at(day_of(1, 2, 5, [(0, 1), (0, 2)]), [(0, 1, 3)])
   expect settled(start, [(0, 2, 4)])[0] == [none, none, 2, 1, none]
 }
+
+test "a buyer's meetings change places if they only fit earlier that way round" {
+  day = day_of(1, 2, 6, [(0, 1), (0, 2)], absences: [
+    (1, 0),
+    (2, 1),
+    (1, 2),
+    (2, 2),
+    (1, 3),
+    (2, 3),
+  ])
+  expect settled(Timetable.empty(day), [(0, 1, 4), (0, 2, 5)])[0] == [2, 1, none, none, none, none]
+}

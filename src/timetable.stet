@@ -221,6 +221,10 @@ pub fn Timetable.has(self, meeting: Meeting) -> Bool {
   @diaries[meeting.buyer].has(meeting.specialist)
 }
 
+pub fn Timetable.slot_of(self, meeting: Meeting) -> Slot {
+  @diaries[meeting.buyer].find(meeting.specialist) else panic("the meeting is booked")
+}
+
 pub fn Timetable.unbooked(self) -> List<Meeting> {
   @day.meetings.filter(meeting => not @has(meeting))
 }
