@@ -78,8 +78,9 @@
   appointments. Only a file of no bytes is empty. A folder or a named pipe can't be written,
   so it exits with 3.
 - Runs that save to one file at the same time don't take turns. The last to finish wins.
-- Among ways to move equally few appointments, `--may-move` looks for the earliest finish, and then
-  less waiting.
+- Where moved appointments compete for slots, the search looks for the least total distance from their
+  old starts, counting half a minute more for each that's earlier. That also decides which ones
+  `--may-move` moves. For new meetings it looks for the least total of slots since opening.
 - `--now` doesn't change what counts as waiting. A buyer with a kept meeting in the morning and a new
   one in the afternoon waits in the empty slots between them, including those that have passed.
 - If `--now` is after opening, a message that the day doesn't fit begins "from 14:05 on", and counts

@@ -165,7 +165,7 @@ fn schedule(
 
   if plan.improve(before, old_times) is some(after) { return after }
   if not may_move { return none }
-  fitted = try moving.make_fit(before, fresh)
+  fitted = try moving.make_fit(before, fresh, old_times)
 
   // An unrestricted day was only refused for having too few slots, which no moving can mend.
   prove not before.is_unrestricted() by { counting.is_no_shorter_than_ideal(fitted) }

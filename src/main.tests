@@ -1269,3 +1269,21 @@ test "a new meeting makes way for a moved appointment" with scenarios {
       == ["Moved: Bo with Li, 09:40-10:00 to 10:00-10:20", "New: Cy with Li, 10:20-10:40"]
   })
 }
+
+test "of two appointments that could make way, the one that goes less far moves" with scenarios {
+  (available, moved, added) = each(
+    (`"9:00-14:40", "15:40-17:00"`, "Bo with Li, 14:00-14:20 to 13:40-14:00", "14:00-14:20"),
+    (`"9:00-13:00", "14:00-17:00"`, "Di with Li, 14:20-14:40 to 14:40-15:00", "14:20-14:40"),
+    (`"9:00-17:00"`, "Di with Li, 14:20-14:40 to 14:40-15:00", "14:20-14:40"),
+  )
+  buyers = `
+    {"name": "Bo", "wants": ["lamps"]},
+    {"name": "Di", "wants": ["lamps"]},
+    {"name": "Cy", "wants": ["lamps"], "available": ["14:00-14:40"]}
+    `
+  input = long_day_with(buyers + zed).replace(`"Li"`, "\"Li\", \"available\": [{available}]")
+  with_tool(() => {
+    expect changes_to(["Bo Li 14:00-14:20", "Di Li 14:20-14:40", zed_is_last], input, "--may-move")
+      == ["Moved: {moved}", "New: Cy with Li, {added}"]
+  })
+}

@@ -7,6 +7,7 @@ import random { Rng }
 import ./day { Day, Slot }
 import ./fitting
 import ./gaps
+import ./old_times { OldTimes }
 import ./timetable { Timetable }
 
 // The search takes these in turn. Each judges a try by the first few measures of `Search.score`, so
@@ -16,6 +17,7 @@ table Aim      | measures: Size {
   few_moves    | 2
   early_finish | 3
   less_waiting | 4
+  better_times | 5
 }
 
 // How long to search for each aim. A step is a slot that's considered for a meeting, and this many
@@ -35,29 +37,31 @@ type Search {
   first_slot: Slot,    // No try puts a meeting before this, so none that has begun is bumped.
   homes: List<Slot?>,  // Where each meeting stood, if it did.
   slots: List<Slot?>,  // Where it is now.
+  old_times: OldTimes,
   diaries: List<List<Number?>>,
   booked_in: List<Int>,  // How many meetings each slot has.
   unbooked: Int,
   moved: Int,
   waiting: Int = 0,
+  penalty: Int = 0,
   steps: Int = 0,
   rng: Rng,
 }
 
 // `before` has the standing appointments, and `fresh` is the old rule's timetable without them. In
 // the result, those that didn't have to move still stand, as do all that have begun.
-pub fn make_fit(before: Timetable, fresh: Timetable) -> Timetable? {
+pub fn make_fit(before: Timetable, fresh: Timetable, old_times: OldTimes) -> Timetable? {
   proved require identical(before.day, fresh.day) and before.first_slot == fresh.first_slot
   claim if result is some(fitted) { fitted.has_past_of(before) and fitted.is_complete() }
   claim if result is none { fitting.tighten(fresh) is none }
 
-  var search = Search.of(before, start: before)
+  var search = Search.of(before, start: before, old_times: old_times)
   search.pursue(:all_booked)
   if search.unbooked > 0 {
-    search = Search.of(before, start: try start_over(before, fresh))
+    search = Search.of(before, start: try start_over(before, fresh), old_times: old_times)
   }
 
-  for aim in [Aim.few_moves, :early_finish, :less_waiting] { search.pursue(aim) }
+  for aim in [Aim.few_moves, :early_finish, :less_waiting, :better_times] { search.pursue(aim) }
   search.timetable(before)
 }
 
@@ -70,7 +74,7 @@ fn start_over(before: Timetable, fresh: Timetable) -> Timetable? {
 }
 
 // Each meeting is where `start` has it, unless it has begun.
-fn Search.of(before: Timetable, start: Timetable) -> Search {
+fn Search.of(before: Timetable, start: Timetable, old_times: OldTimes = OldTimes {}) -> Search {
   day = before.day
   homes: List<Slot?> = day.meetings.map(each => before.standing[each.buyer].find(each.specialist))
 
@@ -80,6 +84,7 @@ fn Search.of(before: Timetable, start: Timetable) -> Search {
     first_slot: before.first_slot,
     homes,
     slots: List.filled(homes.size, none),
+    old_times,
     diaries: List.filled(day.person_count(), List<Number?>.filled(day.slot_count, none)),
     booked_in: List.filled(day.slot_count, 0),
     unbooked: homes.size,
@@ -98,7 +103,7 @@ fn Search.of(before: Timetable, start: Timetable) -> Search {
 }
 
 // Lower is better, and each measure outranks those after it.
-fn Search.score(self) -> [Int; 4] { [@unbooked, @moved, @length(), @waiting] }
+fn Search.score(self) -> [Int; 5] { [@unbooked, @moved, @length(), @waiting, @penalty] }
 
 fn Search.length(self) -> Size {
   @booked_in.find_last_where(count => count > 0).map(last => last + 1) else 0
@@ -113,6 +118,7 @@ fn Search.book(edit self, number: Number, slot: Slot) {
   @write(number, slot, number)
   @booked_in[slot] += 1
   @unbooked -= 1
+  @penalty += @old_times.penalty(@day.meetings[number], slot)
   if @homes[number] == slot { @moved -= 1 }
 }
 
@@ -121,6 +127,7 @@ fn Search.unbook(edit self, number: Number) {
   @write(number, slot, none)
   @booked_in[slot] -= 1
   @unbooked += 1
+  @penalty -= @old_times.penalty(@day.meetings[number], slot)
   if @homes[number] == slot { @moved += 1 }
 }
 
@@ -146,7 +153,7 @@ fn Search.is_worth_trying(self, number: Number, aim: Aim) -> Bool {
   match aim {
     :all_booked => @slots[number] is none
     :few_moves => @homes[number] is not none and not @is_home(number)
-    :early_finish | :less_waiting => not @is_home(number)
+    :early_finish | :less_waiting | :better_times => not @is_home(number)
   }
 }
 

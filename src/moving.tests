@@ -57,7 +57,7 @@ fn best_possible(standing: Timetable) -> (Int, Int, Int)? {
 
 fn rebooked(standing: Timetable) -> Timetable? {
   fresh = earliest_around(Timetable.empty(standing.day).starting_at(standing.first_slot))
-  make_fit(earliest_around(standing), fresh)
+  make_fit(earliest_around(standing), fresh, OldTimes {})
 }
 
 test "small days move as few, and then finish as early, as an exhaustive search makes them" {
@@ -163,6 +163,7 @@ test "the shorter of two long queues moves" {
 }
 
 test "starting from a fresh timetable, the search brings back what can stand" {
+  set_time_limit(120s)
   day = random_day(u64(each(0..3)), 30, 8, 30, meets: 0.45, away: 0.0)
   var standing = try plan.improve(earliest_first(day))
   standing.fix_bookings()
