@@ -1,6 +1,7 @@
 // Reduces the time that buyers wait between their meetings, by swapping chains within the day's
 // length.
 import random
+import ./counting
 import ./day { Person, Slot }
 import ./timetable { Timetable }
 
@@ -8,7 +9,7 @@ import ./timetable { Timetable }
 const tries_per_meeting = 1_000
 
 // The diary's owner is there with nothing to do, after one meeting and before another.
-spec fn is_idle(diary: [Person?], availability: [Bool], slot: Int) -> Bool {
+pub spec fn is_idle(diary: [Person?], availability: [Bool], slot: Int) -> Bool {
   0 <= slot < min(diary.size, availability.size)
     and diary[slot] is none
     and availability[slot]
@@ -16,10 +17,14 @@ spec fn is_idle(diary: [Person?], availability: [Bool], slot: Int) -> Bool {
     and any later in slot + 1..diary.size { diary[later] is not none }
 }
 
+pub spec fn idle_count(diary: [Person?], availability: [Bool]) -> Int {
+  range_list(0, diary.size).count(slot => is_idle(diary, availability, slot))
+}
+
 pub fn idle_slots(diary: [Person?], availability: [Bool]) -> Size {
   require diary.size == availability.size
   claim never panics
-  claim result == range_list(0, diary.size).count(slot => is_idle(diary, availability, slot))
+  claim result == idle_count(diary, availability)
 
   var idle: Size = 0, gap: Size = 0, has_started = false
   for slot, entry in diary {
@@ -109,7 +114,7 @@ pub fn try_swap(edit timetable: Timetable, buyer: Person, one: Slot, other: Slot
   before = chain.sum(person => waiting(timetable, person))
   timetable.swap(chain, one, other)
   saved = before - chain.sum(person => waiting(timetable, person))
-  proof only_these_differ(
+  proof counting.only_these_differ(
     chain,
     timetable.diaries.size,
     person => waiting(old timetable, person),
@@ -124,31 +129,4 @@ pub fn try_swap(edit timetable: Timetable, buyer: Person, one: Slot, other: Slot
   }
 
   0
-}
-
-// If two amounts differ only for some people, their totals over everyone differ by those people's.
-proof fn only_these_differ(
-  people: [Person],
-  count: Size,
-  before: fn(Int) -> Int,
-  after: fn(Int) -> Int,
-) {
-  require count <= Size.max_items()
-  require people.all_distinct(person => person), every person in people { person < count }
-  require every person in 0..count { people.has(person) or before(person) == after(person) }
-  claim range_list(0, count).sum(before) - range_list(0, count).sum(after)
-    == people.sum(person => before(person)) - people.sum(person => after(person))
-
-  lists_differ(people, range_list(0, count).map(before), range_list(0, count).map(after))
-}
-
-proof fn lists_differ(places: [Person], before: [Int], after: [Int]) {
-  require places.all_distinct(at => at), every at in places { at < before.size }
-  require before.size == after.size,
-    every at in 0..before.size { places.has(at) or before[at] == after[at] }
-  claim before.sum() - after.sum() == places.sum(at => before[at]) - places.sum(at => after[at])
-
-  if places.last() is some(last) {
-    lists_differ(places[..places.size - 1], before.with_item_at(last, after[last]), after)
-  }
 }

@@ -21,6 +21,7 @@ import ./plan
 import ./plan_file { Plan }
 import ./report
 import ./rules
+import ./shifting
 import ./stand { Stand, are_different_people }
 import ./timetable { Timetable }
 
@@ -148,6 +149,7 @@ fn schedule(
   proved require old_times.are_for(before.day)
   proved require identical(before.day, fresh.day) and before.first_slot == fresh.first_slot
   claim if result is some(after) { after.has_past_of(before) and after.is_complete() }
+  claim if result is some(after) { shifting.is_settled(after, old_times) }
   claim if not may_move or fitting.tighten(before) is not none {
     identical(result, plan.improve(before, old_times))
   }
@@ -158,6 +160,7 @@ fn schedule(
   }
 
   claim if is_sure_to_fit(before) or (may_move and is_sure_to_fit(fresh)) { result is not none }
+  claim if fitting.tighten(before) is not none { result is not none }
   claim if may_move and fitting.tighten(fresh) is not none { result is not none }
   claim if before.is_unrestricted() and result is some(after) {
     after.length() == after.ideal_length()
@@ -237,6 +240,22 @@ fn run(options: Options) {
       and every Kept.read returned kept {
         keeping.keeps(shown, kept.plan, stand)
           or (options.may_move and fitting.tighten(kept.before) is none)
+      }
+  }
+
+  // No new meeting is needlessly late, and no moved one needlessly far from its time in the plan.
+  claim before report.cards(_, shown, _) {
+    if options.keep is none {
+      shifting.is_settled(shown, OldTimes {})
+    } else {
+      any OldTimes.of returned old_times { shifting.is_settled(shown, old_times) }
+    }
+  }
+
+  claim before OldTimes.of(earlier, stand, day) {
+    read_stand(options.file) returned stand
+      and any Kept.read returned kept {
+        kept.plan == earlier and kept.before.day.meetings == day.meetings
       }
   }
 

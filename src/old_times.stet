@@ -11,11 +11,28 @@ pub spec fn OldTimes.are_for(self, day: Day) -> Bool {
   @starts.is_empty() or @slots.size == day.slot_count
 }
 
+// `found` is when the plan has the meeting start, or none if it doesn't have it.
+spec fn is_start_in(plan: Plan, stand: Stand, meeting: Meeting, found: Time?) -> Bool {
+  pair = pair_key(stand.names()[meeting.buyer], stand.names()[meeting.specialist])
+  start = found else return not plan.lists(pair)
+  any appointment in plan.meetings {
+    appointment.pair() == pair and appointment.time.start == start
+  }
+}
+
 pub fn OldTimes.of(plan: Plan, stand: Stand, day: Day) -> OldTimes {
+  claim result.slots == stand.slots()
+  claim every meeting in day.meetings {
+    is_start_in(plan, stand, meeting, result.starts.get(meeting))
+  }
+
   names = stand.names()
   times = plan.times()
   var starts = Map<Meeting, Time>()
-  for meeting in day.meetings {
+  for at, meeting in day.meetings {
+    invariant every later in day.meetings[at..] { not starts.has(later) }
+    invariant every done in day.meetings[..at] { is_start_in(plan, stand, done, starts.get(done)) }
+
     time = times.get(pair_key(names[meeting.buyer], names[meeting.specialist])) else continue
     starts[meeting] = time.start
   }
@@ -24,6 +41,15 @@ pub fn OldTimes.of(plan: Plan, stand: Stand, day: Day) -> OldTimes {
 }
 
 pub fn OldTimes.is_new(self, meeting: Meeting) -> Bool { not @starts.has(meeting) }
+
+// A new meeting prefers an earlier slot. A moved appointment prefers one that starts nearer its old
+// start, or the later of two that are as near.
+pub spec fn OldTimes.prefers(self, meeting: Meeting, slot: Int, other: Int) -> Bool {
+  old_start = @starts.get(meeting) else return slot < other
+  (start, other_start) = (@slots[slot].start, @slots[other].start)
+  (distance, other_distance) = ((start - old_start).abs(), (other_start - old_start).abs())
+  distance < other_distance or (distance == other_distance and start > other_start)
+}
 
 // This is more than the slots of a whole diary of new meetings can add up to.
 const moved_weight = minutes_in_day * minutes_in_day
@@ -34,4 +60,12 @@ pub fn OldTimes.penalty(self, meeting: Meeting, slot: Slot) -> Size {
   old_start = @starts.get(meeting) else return slot
   delay = @slots[slot].start - old_start
   moved_weight * if delay >= 0 { 2 * delay } else { 1 - 2 * delay }
+}
+
+// Unlike `penalty`, this can be asked about a slot that doesn't exist.
+pub spec fn OldTimes.penalty_if_any(self, meeting: Meeting, slot: Int) -> Int {
+  claim result >= 0
+
+  exists = 0 <= slot and if @is_new(meeting) { slot <= Size.largest() } else { slot < @slots.size }
+  if exists { @penalty(meeting, slot) } else { 0 }
 }

@@ -4,6 +4,7 @@ import ./fitting
 import ./gaps
 import ./old_times { OldTimes }
 import ./settling
+import ./shifting
 import ./timetable { Timetable }
 
 // Tightens the old rule's timetable, closes its gaps, and then settles its times. Returns none if
@@ -56,6 +57,8 @@ pub fn improve(start: Timetable, old_times: OldTimes = OldTimes {}) -> Timetable
   claim if start.is_complete() and result is some(plan) and plan.length() == start.length() {
     gaps.waiting_of_all(plan) <= gaps.waiting_of_all(start)
   }
+
+  claim if result is some(plan) { shifting.is_settled(plan, old_times) }
 
   var timetable = try fitting.tighten(start)
   gaps.reduce(edit timetable)

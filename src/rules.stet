@@ -24,6 +24,7 @@ spec fn means_person(stand: Stand, request: Str, person: Person) -> Bool {
 }
 
 spec fn asked_for(stand: Stand, buyer: Person, specialist: Person) -> Bool {
+  opaque
   buyer < stand.buyers.size
     and any request in stand.buyers[buyer].wants { means_person(stand, request, specialist) }
 }

@@ -1,11 +1,11 @@
 // Chooses among timetables that finish as early, with as little waiting. Moved appointments go as
 // near their old times as they can, and then new meetings go as early.
 import random { Rng }
-import ./day { Meeting, Person, Slot }
+import ./day { Person, Slot }
 import ./gaps
 import ./old_times { OldTimes }
-import ./stay { Stay }
-import ./timetable { Shift, Timetable }
+import ./shifting
+import ./timetable { Timetable }
 
 // How long to stir. A step is one slot of a diary that's read, and `max_steps` take under half a
 // second, so a large day gets fewer rounds or none.
@@ -17,8 +17,11 @@ const max_steps = 20_000_000
 // day, shifts again, and keeps the best that it sees.
 pub fn settle(edit timetable: Timetable, old_times: OldTimes) {
   proved require timetable.is_complete() and old_times.are_for(timetable.day)
+  claim timetable.rearranges(old timetable) and timetable.length() <= (old timetable).length()
+  claim gaps.waiting_of_all(timetable) <= gaps.waiting_of_all(old timetable)
+  claim shifting.is_settled(timetable, old_times)
 
-  shift_all(edit timetable, old_times)
+  shifting.shift_all(edit timetable, old_times)
   movable = timetable.movable()
   if movable.is_empty() { return }
 
@@ -26,21 +29,29 @@ pub fn settle(edit timetable: Timetable, old_times: OldTimes) {
   var rng = random.new(1)
   diaries_per_round = tries_per_meeting * movable.size + timetable.diaries.size
   for _ in 0..min(max_rounds, max_steps / diaries_per_round / timetable.day.slot_count) {
+    invariant timetable.rearranges(old timetable) and timetable.length() <= (old timetable).length()
+    invariant gaps.waiting_of_all(timetable) <= gaps.waiting_of_all(old timetable)
+    invariant shifting.is_settled(timetable, old_times)
+
     var stirred = copy timetable
     stir(edit stirred, old_times, edit rng)
-    shift_all(edit stirred, old_times)
+    shifting.shift_all(edit stirred, old_times)
     if score(stirred, old_times) < score(timetable, old_times) { timetable = stirred }
   }
 }
 
 // Lower is better, and each measure outranks those after it.
 fn score(timetable: Timetable, old_times: OldTimes) -> (Int, Int, Int) {
+  proved require old_times.are_for(timetable.day)
+
   penalties =
     List.filled_by(timetable.day.buyer_count, buyer => penalty_of(timetable, buyer, old_times))
   (timetable.length(), gaps.total_waiting(timetable), penalties.sum())
 }
 
 fn penalty_of(timetable: Timetable, buyer: Person, old_times: OldTimes) -> Int {
+  proved require buyer < timetable.day.buyer_count and old_times.are_for(timetable.day)
+
   timetable.booked_slots(buyer)
     .sum(slot => old_times.penalty(timetable.meeting_at(buyer, slot), slot))
 }
@@ -48,9 +59,16 @@ fn penalty_of(timetable: Timetable, buyer: Person, old_times: OldTimes) -> Int {
 // Swaps random chains within the day's length, unless that adds waiting or takes moved appointments
 // further from their times. New meetings may go anywhere, and so get out of their way.
 fn stir(edit timetable: Timetable, old_times: OldTimes, edit rng: Rng) {
+  proved require timetable.is_complete() and old_times.are_for(timetable.day)
+  claim timetable.rearranges(old timetable) and timetable.length() <= (old timetable).length()
+  claim gaps.waiting_of_all(timetable) <= gaps.waiting_of_all(old timetable)
+
   length = timetable.length()
   movable = timetable.movable()
   for _ in 0..tries_per_meeting * movable.size {
+    invariant timetable.rearranges(old timetable) and timetable.is_within(length)
+    invariant gaps.waiting_of_all(timetable) <= gaps.waiting_of_all(old timetable)
+
     meeting = movable[rng.below(movable.size)]
     slot = timetable.slot_of(meeting)
 
@@ -79,63 +97,4 @@ fn detour(timetable: Timetable, person: Person, from: Slot, to: Slot, old_times:
   meeting = timetable.meeting_at(person, from)
   if old_times.is_new(meeting) { return 0 }
   old_times.penalty(meeting, to) - old_times.penalty(meeting, from)
-}
-
-// Shifts meetings, a buyer at a time, until no shift helps.
-fn shift_all(edit timetable: Timetable, old_times: OldTimes) {
-  loop {
-    limit = timetable.length()
-    var has_shifted = false
-    for buyer in 0..timetable.day.buyer_count {
-      while shift_once(edit timetable, buyer, limit, old_times) { has_shifted = true }
-    }
-
-    if not has_shifted { return }
-  }
-}
-
-// Makes the shift that helps this buyer most. Returns false if none helps.
-fn shift_once(edit timetable: Timetable, buyer: Person, limit: Size, old_times: OldTimes) -> Bool {
-  stay = Stay.of(timetable, buyer)
-  candidates = groups(timetable, buyer, old_times)
-  var best: Shift? = none, most = (0, 0)
-  for slots in candidates {
-    first = slots.first() else continue
-    for slot in timetable.first_slot..limit {
-      shift = Shift { buyer, slots, offset: slot - first }
-      if not timetable.can_shift(shift, limit) { continue }
-      waiting_saved = stay.waiting_saved(shift)
-      if waiting_saved < most.0 { continue }
-      saved = (waiting_saved, penalty_saved(timetable, shift, old_times))
-      if saved > most {
-        best = shift
-        most = saved
-      }
-    }
-  }
-
-  timetable.shift(best else return false)
-  true
-}
-
-// The slots of meetings that might shift together. Back-to-back ones can't go far one at a time,
-// since that would add waiting.
-fn groups(timetable: Timetable, buyer: Person, old_times: OldTimes) -> List<List<Slot>> {
-  movable = timetable.booked_slots(buyer).filter(slot => timetable.is_movable(buyer, slot))
-  var found = movable.map(slot => List.filled(1, slot))
-  found.push_unique(movable)
-  for is_new in [false, true] {
-    found.push_unique(
-      movable.filter(slot => old_times.is_new(timetable.meeting_at(buyer, slot)) == is_new)
-    )
-  }
-
-  found
-}
-
-fn penalty_saved(timetable: Timetable, shift: Shift, old_times: OldTimes) -> Int {
-  shift.slots.sum(from => {
-    meeting = timetable.meeting_at(shift.buyer, from)
-    old_times.penalty(meeting, from) - old_times.penalty(meeting, from + shift.offset)
-  })
 }

@@ -11,7 +11,7 @@ test "a shift saves just the waiting that it's said to" (seed: u64) {
       if not before.can_shift(shift, 12) { continue }
       var after = copy before
       after.shift(shift)
-      expect Stay.of(before, 0).waiting_saved(shift)
+      expect Stay.of(before, 0).waiting_saved(before, shift)
         == gaps.total_waiting(before) - gaps.total_waiting(after)
     }
   }
