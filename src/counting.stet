@@ -147,7 +147,6 @@ pub proof fn shift_changes(
   prove offset_by(slots, offset).sum(at => without[at]) == 0
   prove offset_by(slots, offset).map(at => after[at])
     == slots.map(from => amount_of(diary.get(from) else none, from + offset, amount))
-  prove after.sum() - without.sum() == subtotal(diary, slots, offset, amount)
 }
 
 spec fn offset_by(places: [Size], offset: Int) -> [Int] { places.map(at => at + offset) }

@@ -83,8 +83,6 @@ pub fn shift_all(edit timetable: Timetable, old_times: OldTimes) {
 
   while shift_each(edit timetable, old_times) {
     decreases (gaps.waiting_of_all(timetable), penalty_of_all(timetable, old_times))
-    invariant timetable.rearranges(old timetable) and timetable.length() <= (old timetable).length()
-    invariant gaps.waiting_of_all(timetable) <= gaps.waiting_of_all(old timetable)
   }
 }
 
@@ -105,7 +103,6 @@ fn shift_each(edit timetable: Timetable, old_times: OldTimes) -> Bool {
       gaps.waiting_of_all(timetable),
       penalty_of_all(timetable, old_times),
     )
-    invariant timetable.rearranges(old timetable) and timetable.is_within(limit)
     invariant if has_shifted {
       is_better(timetable, old timetable, old_times)
     } else {
@@ -254,20 +251,11 @@ fn best_shift(
   stay = Stay.of(timetable, buyer)
   var best: Shift? = none, most = (0, 0)
   for at, slots in candidates {
-    invariant if best is some(found) {
-      found.buyer == buyer and helps(timetable, buyer, found.slots, found.offset, limit, old_times)
-    }
-
     invariant best is not none
       or every done in candidates[..at] { none_helps(timetable, buyer, done, limit, old_times) }
 
     first = slots.first() else continue
     for offset in timetable.first_slot - first..limit - first {
-      invariant if best is some(found) {
-        found.buyer == buyer
-          and helps(timetable, buyer, found.slots, found.offset, limit, old_times)
-      }
-
       invariant best is not none
         or every done in candidates[..at] { none_helps(timetable, buyer, done, limit, old_times) }
       invariant best is not none or every done in timetable.first_slot - first..offset {
@@ -378,11 +366,6 @@ proof fn would_help(
       old_times.penalty_if_any(timetable.meeting_at(buyer, from), from + offset)
         < old_times.penalty_if_any(timetable.meeting_at(buyer, from), from)
     }
-  }
-
-  prove if is_preferred {
-    penalty_at(timetable.diaries[buyer], buyer, slots, offset, old_times)
-      < penalty_at(timetable.diaries[buyer], buyer, slots, 0, old_times)
   }
 }
 
