@@ -12,18 +12,17 @@ import ./timetable { Timetable }
 
 // The search takes these in turn. Each judges a try by the first few measures of `Search.score`, so
 // it wanders freely among timetables that only differ in the later ones.
-table Aim      | measures: Size {
-  all_booked   | 1
-  few_moves    | 2
-  early_finish | 3
-  less_waiting | 4
-  better_times | 5
+// A step is a slot that's considered for a meeting, and a hundred million take about a second.
+table Aim      | measures: Size | max_steps: Int {
+  all_booked   | 1              | 100_000_000
+  few_moves    | 2              | 100_000_000
+  early_finish | 3              | 100_000_000
+  less_waiting | 4              | 100_000_000
+  better_times | 5              | 20_000_000
 }
 
-// How long to search for each aim. A step is a slot that's considered for a meeting, and this many
-// take about a second.
+// On a small day, this ends the search for each aim sooner.
 const tries_per_meeting = 1_000
-const max_steps = 100_000_000
 
 // A try gives up once it has put too many meetings anywhere but in their standing slots. It may
 // match those that are moved already, since it might bring them all back, and add this many more.
@@ -143,7 +142,7 @@ fn Search.pursue(edit self, aim: Aim) {
   @steps = 0
   for _ in 0..tries_per_meeting {
     for number in 0..@slots.size {
-      if @steps > max_steps { return }
+      if @steps > aim.max_steps { return }
       if @is_worth_trying(number, aim) { @try_to_move(number, aim) }
     }
   }
