@@ -4,13 +4,6 @@
 - Does "any link" to a plan include a hard link? A save replaces the file whole, for rule 16, which
   parts it from its other names. After it's put back they all hold the old plan, but are no longer one
   file. Is that enough?
-- With `--now`, what becomes of a kept appointment whose slot has already begun? It's taken to have
-  happened, so it stands, stays on the cards, and even `--may-move` leaves it. Booking it again would
-  send the morning's buyers to their meetings twice, against rules 1, 12 and 15. To rebook one that
-  was missed, staff delete it from the plan. Is that right?
-- Such an appointment is still moved or cancelled if the day's file no longer allows it. So if staff
-  cut the morning out of someone's `available`, their morning's meetings are booked again. That suits
-  a buyer who came late, but not one who had those meetings. Should they stand anyway?
 
 ## Rules that must always hold
 1. Every meeting that a buyer asked for happens exactly once, with the one specialist whom the
@@ -45,7 +38,7 @@
     adding waiting. Nor could all of one buyer's new meetings together, by the same number of slots.
     Without a plan, every meeting is new.
 21. No moved appointment could go to such a slot nearer its old time, without adding waiting or
-    lengthening the day.
+    lengthening the day. Of two slots that start equally near, the later counts as nearer.
 
 ## Other rules
 - Each meeting takes one slot. Slots are cut from the start of each opening period, and a remainder
@@ -53,7 +46,7 @@
 - A buyer waits in each empty slot between their first and last meetings. Time when they're away or
   the stand is closed doesn't count, and nor does a specialist's idle time.
 - "Slots" in the comparison counts from opening to the last meeting, including any empty slots.
-- Only the whole day's finish and total waiting are improved. One buyer may finish later than before.
+- The aims are for the whole day, so one buyer may finish later than under the old rule.
 - If the old rule finds no slot for a meeting, its buyer shows as "1 unbooked", and the old figures
   cover just the meetings that it did book.
 - Requests are matched ignoring case, extra spaces, full-width letters and invisible characters,
@@ -74,10 +67,11 @@
   kind of apostrophe or hyphen.
 - An appointment whose buyer is now a specialist, or the other way round, is cancelled, and that
   person's card is listed for reprinting.
-- `--save` counts a file as a plan if it has just a plan's fields, even if `--keep` would refuse its
-  appointments. Only a file of no bytes is empty. A folder or a named pipe can't be written,
-  so it exits with 3.
-- Runs that save to one file at the same time don't take turns. The last to finish wins.
+- `--save` leaves a malformed plan alone, such as one with a time of "9:00", and exits with 2. It does
+  replace one that lists a pair twice or has a clash, though `--keep` would refuse that. Only a file of
+  no bytes is empty. A folder or a named pipe can't be written, so it exits with 3.
+- Runs that save to one file at the same time don't take turns. The last to save, or to put its plan
+  back, wins.
 - Where moved appointments compete for slots, the search looks for the least total distance from their
   old starts, counting half a minute more for each that's earlier. That also decides which ones
   `--may-move` moves. For new meetings it looks for the least total of slots since opening.

@@ -121,6 +121,23 @@ computer's clock is never read.
 - If the rest of the day doesn't fit, the message gives a TIME that's after opening, as in
   `from 09:41 on, Ana and Li have no slot in common`.
 
+## Which times it chooses
+It looks for the fewest moves, then the earliest finish, and then less waiting. Where those tie, a
+moved appointment starts as near its old start as it can, by the clock, and takes the later of two
+slots that are equally near. After that, new meetings go as early as they can. Without a plan, every
+meeting is new.
+
+## Warnings for staff
+- **Meetings that took place can be booked again** if you cut past hours from `available`, change
+  `hours` or `slot_minutes`, rename someone, or give a product to another specialist.
+- **A new request joins a meeting that's already over,** if it's for the same specialist, unless you
+  delete that meeting from the plan.
+- **Times that you edit by hand in the plan aren't listed as changes,** so reprint those cards yourself.
+- **A buyer can be kept over a break,** such as lunch, and be shown as not waiting.
+- **Only one run should save to a plan at a time,** since a failed one can undo another's save.
+- **Ctrl-C doesn't put the plan back,** so it may hold a timetable whose cards never came out.
+- **Cards that are sent to the plan's own file are lost,** as with `--save out.txt day.json > out.txt`.
+
 ## Limits
 - If the meetings can't all fit, there are no cards, and the command exits with 1. It never drops a
   meeting or runs past closing time.
@@ -129,8 +146,12 @@ computer's clock is never read.
 - When people are away or appointments stand, the search has a fixed limit of a few seconds, and
   there's no option to lengthen it. So it can miss a shorter day, or say that it "found no way" to fit
   a very crowded one that could fit, such as forty buyers with scattered hours and no slot to spare.
+  A day of fifteen buyers is refused within a few seconds, whatever the slot length or options.
 - `--may-move` has such a limit too, so on a large day it may move more appointments than it had to.
-- Waiting is reduced, but it may not be the least possible.
+- Waiting is reduced, but it may not be the least possible. Nearer or earlier times can be missed too,
+  if several meetings would have to be rearranged for them, above all on a large day.
+- An earlier finish or less waiting wins over a nearer time, so an appointment can still move by hours
+  for one of those.
 - A name doesn't win over a product. If Jade is one specialist's name and another's product, a request
   for "Jade" is refused, since a guess could send the buyer to the wrong person. Give her a fuller name.
 - A few Greek letters with two accents don't match their capitals in a request, such as ΐ (U+0390) and
@@ -160,9 +181,12 @@ says, and there are no cards if a check fails.
   true of the meetings and slots that haven't begun, and no timetable could fit those.
 - A buyer's waiting counts exactly the slots between their first and last meetings in which they're
   there and free. Time before their first meeting doesn't count, however long it is.
-- The last step, which closes buyers' gaps, never lengthens the day or adds to their total waiting.
-- The search always ends. It can't crash, unless a total of waiting overflows 64 bits. Neither is
-  proved of the further search that `--may-move` makes.
+- The last steps, which close buyers' gaps and settle their times, never lengthen the day or add
+  to their total waiting.
+- No new meeting could go to an earlier slot that's free for both people and hasn't begun, without
+  adding waiting. Nor could all of one buyer's new meetings together, by the same number of slots.
+- The search always ends. It can't crash, unless a total of waiting or of times overflows 64 bits.
+  Neither is proved of the further search that `--may-move` makes.
 
 With `--keep`, all of that holds whatever the plan says, with the old rule starting from the
 appointments that stand. So do these:
@@ -172,6 +196,9 @@ appointments that stand. So do these:
 - The meetings that start before `--now` are exactly the appointments that stand at those times. With
   `--may-move`, that's checked on every run. A past appointment that no longer stands, as when the
   slots or someone's hours have changed, is booked again even if it took place.
+- No moved appointment could go to a slot nearer its old start, or as near and later, that's free for
+  both people and hasn't begun, without adding waiting or lengthening the day. That `--may-move` hands
+  every appointment that it moved to this step is only tested.
 - With `--may-move`, a day that fits without `--keep` is never said not to fit.
 - The cancelled, moved and new appointments are exactly the differences between the plan and the
   timetable. Who is listed for reprinting is only tested.
@@ -210,8 +237,8 @@ that left a meeting out, made a clash or changed a slot that has begun, the comm
   newer ones.
 - That no spelling leads to exit 4. The module is given a code for each text, which is the same for
   spellings that match, so its version of Unicode plays no part.
-- That invisible characters never change who meets whom, or when, and that blank names and requests
-  are refused.
+- That invisible characters and kinds of apostrophe or hyphen never change who meets whom, or when,
+  and that blank names and requests are refused.
 - That a card shows each topic once, in the buyer's first spelling and in the order of the requests.
 - That Python lists its pairs in the order of the requests. The "Old" figures depend on that order.
 - How well the search does when people are away. It matches an exhaustive search on 2,000 small days,
@@ -225,7 +252,11 @@ that left a meeting out, made a clash or changed a slot that has begun, the comm
 - That a mistake in a plan is refused, naming its file, and when `--may-move` is suggested.
 - That `--save` replaces only an empty file or a plan, and that a kill, a power cut, a failing disk or
   a second run never leaves it half written.
+- That putting a plan back leaves the file, and any symbolic link to it, as they were.
 - That waiting is actually reduced.
+- That a new meeting makes way for a moved one, and that `--may-move` moves the appointment that needs
+  to go least far.
 - Speed. A thousand buyers with five meetings each take a few seconds, even if they can't all fit.
   Closing gaps takes longer if each buyer has dozens, and `--may-move` can add a few seconds more.
-  With `--now` as well, refusing such a day can take about fifteen.
+  With `--now` as well, refusing such a day can take about fifteen. Refusals of fifteen buyers are timed
+  with slots of 1 to 30 minutes.

@@ -1,4 +1,6 @@
 # Reviews
+Both bugs below are fixed, and the owner has settled every question. README.md and NOTES.md say what
+holds today.
 
 ## 2027-01-08, after `--now` was added
 One small bug, and six cases for the owner to decide. No run lost a requested meeting, double-booked
