@@ -32,6 +32,9 @@ fn Budget.charge(edit self, steps: Size) { @steps -= min(steps, @steps) }
 
 // Returns false if the search has to give up.
 fn Budget.pay_for_bump(edit self) -> Bool {
+  claim never panics
+  claim if result { 0 <= @bumps < old @bumps }
+
   if @bumps <= 0 or @steps == 0 { return false }
   @bumps -= 1
   @charge(steps_per_bump)

@@ -61,6 +61,7 @@ fn Kept.read(file: cli.File, stand: Stand, day: Day, first_slot: Slot) -> Kept {
     keeping.keeps(result.before, result.plan, stand) and baseline.is_earliest_first(result.before)
   }
 
+  claim if fails Failure.wrong_answer(_) { baseline.book_around failed }
   claim if succeeds { result.before.first_slot == first_slot }
   claim if succeeds {
     any Plan.read returned read_plan { read_plan == result.plan }
@@ -188,6 +189,7 @@ fn explain_no_fit(day: Day, names: [Text], options: Options) -> Text {
 }
 
 fn no_fit(start: Timetable, stand: Stand, options: Options) -> Failure {
+  claim result is :no_fit(_)
   claim before explain_no_fit(rest, _, _) { start.has_left(rest) }
 
   since = if stand.opens_before(options.now.time) { "from {options.now} on, " } else { "" }
