@@ -197,8 +197,8 @@ appointments that stand. So do these:
   `--may-move`, that's checked on every run. A past appointment that no longer stands, as when the
   slots or someone's hours have changed, is booked again even if it took place.
 - No moved appointment could go to a slot nearer its old start, or as near and later, that's free for
-  both people and hasn't begun, without adding waiting or lengthening the day. That `--may-move` hands
-  every appointment that it moved to this step is only tested.
+  both people and hasn't begun, without adding waiting or lengthening the day. With `--may-move`, that
+  covers those that its search says it moved. That it says so of every one is only tested.
 - With `--may-move`, a day that fits without `--keep` is never said not to fit.
 - The cancelled, moved and new appointments are exactly the differences between the plan and the
   timetable. Who is listed for reprinting is only tested.
