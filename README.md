@@ -136,6 +136,8 @@ meeting is new.
 - **A buyer can be kept over a break,** such as lunch, and be shown as not waiting.
 - **Only one run should save to a plan at a time,** since a failed one can undo another's save.
 - **Ctrl-C doesn't put the plan back,** so it may hold a timetable whose cards never came out.
+- **A save parts a hard link from the plan,** and putting the plan back doesn't join them again. The
+  other name keeps the old plan, so use a symbolic link.
 - **Cards that are sent to the plan's own file are lost,** as with `--save out.txt day.json > out.txt`.
 
 ## Limits
