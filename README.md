@@ -215,7 +215,7 @@ And of a run as a whole:
 The proofs don't cover how the files are parsed, or how the timetable, the plan and the changes are
 turned into text. Outside the search they don't rule out a crash, which would print no cards. The main
 claims are in src/main.stet, which uses the terms in src/rules.stet and src/keeping.stet, and in
-src/plan.stet and src/changes.stet.
+src/scheduling.stet and src/changes.stet.
 
 ## What's checked on every run
 Nothing is proved about the Python module. The command exits with 4 unless:

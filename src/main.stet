@@ -17,10 +17,10 @@ import ./keeping
 import ./moving
 import ./obstacle { Obstacle }
 import ./old_times { OldTimes }
-import ./plan
 import ./plan_file { Plan }
 import ./report
 import ./rules
+import ./scheduling
 import ./shifting
 import ./stand { Stand, are_different_people }
 import ./timetable { Timetable }
@@ -139,43 +139,6 @@ fn deliver(output: Str, later: Plan, destination: Destination?) {
   }
 }
 
-// `before` is the old rule's timetable around the standing appointments, and `fresh` is its
-// timetable without them.
-fn schedule(
-  before: Timetable,
-  fresh: Timetable,
-  old_times: OldTimes,
-  may_move: Bool,
-) -> Timetable? {
-  proved require old_times.are_for(before.day)
-  proved require identical(before.day, fresh.day) and before.first_slot == fresh.first_slot
-  claim if result is some(after) { after.has_past_of(before) and after.is_complete() }
-  claim if result is some(after) { shifting.is_settled(after, old_times) }
-  claim if not may_move or fitting.tighten(before) is not none {
-    identical(result, plan.improve(before, old_times))
-  }
-
-  claim if result is some(after) {
-    (after.follows(before) or (may_move and fitting.tighten(before) is none))
-      and (not before.is_complete() or is_no_worse(after, before))
-  }
-
-  claim if is_sure_to_fit(before) or (may_move and is_sure_to_fit(fresh)) { result is not none }
-  claim if fitting.tighten(before) is not none { result is not none }
-  claim if may_move and fitting.tighten(fresh) is not none { result is not none }
-  claim if before.is_unrestricted() and result is some(after) {
-    after.length() == after.ideal_length()
-  }
-
-  if plan.improve(before, old_times) is some(after) { return after }
-  if not may_move { return none }
-  fitted = try moving.make_fit(before, fresh, old_times)
-
-  // An unrestricted day was only refused for having too few slots, which no moving can mend.
-  prove not before.is_unrestricted() by { counting.is_no_shorter_than_ideal(fitted) }
-  plan.improve(fitted, old_times)
-}
-
 fn explain_no_fit(day: Day, names: [Text], options: Options) -> Text {
   // Any obstacle that's named is true of all of these slots.
   claim before Obstacle.describe(reason, _) { reason.is_true_of(day, day.slot_count) }
@@ -194,18 +157,6 @@ fn no_fit(start: Timetable, stand: Stand, options: Options) -> Failure {
 
   since = if stand.opens_before(options.now.time) { "from {options.now} on, " } else { "" }
   :no_fit(since + explain_no_fit(start.rest_of_day(), stand.names(), options))
-}
-
-spec fn is_sure_to_fit(before: Timetable) -> Bool {
-  before.is_complete()
-    or (before.is_unrestricted() and before.ideal_length() <= before.day.slot_count)
-}
-
-// It finishes earlier, or else at the same time with no more waiting.
-spec fn is_no_worse(after: Timetable, before: Timetable) -> Bool {
-  after.length() < before.length()
-    or (after.length() == before.length()
-      and gaps.waiting_of_all(after) <= gaps.waiting_of_all(before))
 }
 
 fn run(options: Options) {
@@ -281,19 +232,19 @@ fn run(options: Options) {
   }
 
   claim before report.comparison(_, before, after) {
-    if before.is_complete() { is_no_worse(after, before) }
+    if before.is_complete() { scheduling.is_no_worse(after, before) }
   }
 
   // A day is never said not to fit if the old rule booked all of it, or if nobody is away, nothing
   // stands and there are enough slots left for the busiest person.
   claim if fails Failure.no_fit(_) {
-    every Kept.read returned kept { not is_sure_to_fit(kept.before) }
+    every Kept.read returned kept { not scheduling.is_sure_to_fit(kept.before) }
   }
 
   // With --may-move, it's only refused if it would be with no plan.
   claim if fails Failure.no_fit(_) and (options.keep is none or options.may_move) {
     every Baseline.of returned fresh {
-      not is_sure_to_fit(fresh.timetable) and fitting.tighten(fresh.timetable) is none
+      not scheduling.is_sure_to_fit(fresh.timetable) and fitting.tighten(fresh.timetable) is none
     }
   }
 
@@ -382,7 +333,7 @@ fn run(options: Options) {
     OldTimes {}
   }
 
-  after = schedule(before, fresh.timetable, old_times, options.may_move)
+  after = scheduling.schedule(before, fresh.timetable, old_times, options.may_move)
     else fail no_fit(before, stand, options)
   proof rules.follow_from_the_day(after, stand)
   cards = report.cards(stand, after, fresh.topics)

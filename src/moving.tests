@@ -1,8 +1,8 @@
-import ./plan
 import ./samples {
   count_moves, day_of, day_without_slack, earliest_around, earliest_first, expect_same_past,
   expect_valid, random_day, random_standing, standing_at,
 }
+import ./scheduling
 
 fn measure(standing: Timetable, after: Timetable) -> (Int, Int, Int) {
   (count_moves(standing, after), after.length(), gaps.total_waiting(after))
@@ -165,7 +165,7 @@ test "the shorter of two long queues moves" {
 test "starting from a fresh timetable, the search brings back what can stand" {
   set_time_limit(120s)
   day = random_day(u64(each(0..3)), 30, 8, 30, meets: 0.45, away: 0.0)
-  var standing = try plan.improve(earliest_first(day))
+  var standing = try scheduling.improve(earliest_first(day))
   standing.fix_bookings()
   var search = Search.of(standing, start: earliest_first(day))
   expect search.moved > 50

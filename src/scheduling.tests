@@ -5,16 +5,16 @@ import ./samples {
 
 test "a day that can't be shortened still has its gap closed" {
   start = earliest_first(day_of(3, 2, 5, [(0, 3), (1, 3), (2, 3), (2, 4)]))
-  plan = try improve(start)
+  after = try improve(start)
   expect (start.length(), gaps.total_waiting(start)) == (3, 1)
-  expect (plan.length(), gaps.total_waiting(plan)) == (3, 0)
+  expect (after.length(), gaps.total_waiting(after)) == (3, 0)
 }
 
 test "gaps are closed after the day is tightened, so that tightening can't open new ones" {
   day = random_day(u64(each(0..5)), 30, 8, 30, meets: 0.45, away: 0.0)
-  plan = try improve(earliest_first(day))
-  expect_valid(plan, day)
-  expect plan.length() == day.heaviest_load() and gaps.total_waiting(plan) == 0
+  after = try improve(earliest_first(day))
+  expect_valid(after, day)
+  expect after.length() == day.heaviest_load() and gaps.total_waiting(after) == 0
 }
 
 test "a new meeting is put next to a late one that stands" {
@@ -26,9 +26,9 @@ test "a new meeting is put next to a late one that stands" {
 test "a standing appointment isn't moved to shorten the day or to close a gap" (seed: u64) {
   day = random_day(seed, 6, 5, 14, meets: 0.6, away: each(0.0, 0.2))
   standing = random_standing(seed, day, 0.5)
-  plan = improve(earliest_around(standing)) else return
-  expect_valid(plan, day)
-  expect count_moves(standing, plan) == 0
+  after = improve(earliest_around(standing)) else return
+  expect_valid(after, day)
+  expect count_moves(standing, after) == 0
 }
 
 test "a gap isn't closed by moving a meeting into a slot that has begun" {
@@ -41,5 +41,5 @@ test "with nothing standing, a day that has begun is booked like one that opens 
   begun = Timetable.empty(day).starting_at(3)
   late = improve(earliest_first(begun.rest_of_day()))
   expect improve(earliest_around(begun))?.diaries
-    == late.map(plan => plan.diaries.map(diary => List<Size?>.filled(3, none) + diary))
+    == late.map(after => after.diaries.map(diary => List<Size?>.filled(3, none) + diary))
 }
