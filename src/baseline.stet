@@ -1,12 +1,12 @@
 // Asks the old module who meets whom, and when. Nothing is proved about Python, so its answers are
 // checked here before anything relies on them.
 import ./day { Day, Meeting, Person, Slot }
+import ./day_file { DayFile }
 import ./hours { Time }
 import ./old_booking { OldBooking, Pair, UnclearRequest }
 import ./requests
 import ./rules
 import ./spelling
-import ./stand { Stand }
 import ./timetable { Timetable }
 
 // The timetable leaves out any meeting that the old rule found no slot for.
@@ -31,32 +31,35 @@ pub table WrongAnswer | message: Str {
   slots               | "the Python module's slots aren't the earliest free ones"
 }
 
-pub fn Baseline.of(stand: Stand, now: Time = 0) -> Baseline {
-  claim if fails BadRequest { .. } { requests.has_unclear_request(stand) }
+pub fn Baseline.of(day_file: DayFile, now: Time = 0) -> Baseline {
+  claim if fails BadRequest { .. } { requests.has_unclear_request(day_file) }
   claim if succeeds {
     is_earliest_first(result.timetable) and result.timetable.stands_within(0)
   }
 
-  claim if succeeds { rules.are_as_requested(result.timetable.day.meetings, stand) }
   claim if succeeds {
-    result.timetable.day.buyer_count == stand.buyers.size
-      and result.timetable.day.slot_count == stand.slots().size
-      and result.timetable.day.availability == stand.availability()
+    rules.are_as_requested(result.timetable.day.meetings, day_file)
   }
 
-  claim if succeeds { rules.is_as_of(result.timetable, stand.slots(), now) }
-  claim if succeeds and rules.everyone_stays_all_day(stand) {
+  claim if succeeds {
+    result.timetable.day.buyer_count == day_file.buyers.size
+      and result.timetable.day.slot_count == day_file.slots().size
+      and result.timetable.day.availability == day_file.availability()
+  }
+
+  claim if succeeds { rules.is_as_of(result.timetable, day_file.slots(), now) }
+  claim if succeeds and rules.everyone_stays_all_day(day_file) {
     result.timetable.day.has_no_absences()
   }
 
-  pairs = pair_up(stand)
-  meetings = meetings_of(pairs, stand)
-  day = Day.of(stand.buyers.size, stand.slots().size, stand.availability(), meetings)
+  pairs = pair_up(day_file)
+  meetings = meetings_of(pairs, day_file)
+  day = Day.of(day_file.buyers.size, day_file.slots().size, day_file.availability(), meetings)
     else fail WrongAnswer.pairs
 
   var topics = Map<Meeting, List<Text>>()
   for at, pair in pairs { topics[meetings[at]] = pair.topics }
-  empty = Timetable.empty(day).starting_at(stand.slots_begun(now))
+  empty = Timetable.empty(day).starting_at(day_file.slots_begun(now))
   Baseline { timetable: book_around(empty), topics }
 }
 
@@ -78,28 +81,28 @@ pub fn book_around(standing: Timetable) -> Timetable {
   )
 }
 
-fn pair_up(stand: Stand) -> List<Pair> {
-  claim if succeeds { requests.are_right_pairs(result, stand) }
+fn pair_up(day_file: DayFile) -> List<Pair> {
+  claim if succeeds { requests.are_right_pairs(result, day_file) }
 
-  wants = stand.buyers.map(buyer => {
+  wants = day_file.buyers.map(buyer => {
     Map.of(buyer.distinct_wants(), request => (spelling.code(request), request))
   })
 
-  subjects = stand.specialists.map(specialist => {
+  subjects = day_file.specialists.map(specialist => {
     (specialist.products + [specialist.name]).map(spelling.code)
   })
 
   var pairs = OldBooking.pair_up(wants.map(by_code => by_code.keys()), subjects) catch coded {
     unclear = UnclearRequest { ..coded, request: as_written(wants, coded.buyer, coded.request) }
-    if not requests.confirm_unclear(unclear, stand) { fail WrongAnswer.pairs }
-    fail with_names(unclear, stand)
+    if not requests.confirm_unclear(unclear, day_file) { fail WrongAnswer.pairs }
+    fail with_names(unclear, day_file)
   }
 
   for edit pair in pairs {
     pair.topics = pair.topics.map(code => as_written(wants, pair.buyer, code))
   }
 
-  if not requests.confirm_pairs(pairs, stand) { fail WrongAnswer.pairs }
+  if not requests.confirm_pairs(pairs, day_file) { fail WrongAnswer.pairs }
   pairs
 }
 
@@ -109,19 +112,22 @@ fn as_written(wants: [Map<Text, Text>], buyer: Size, code: Str) -> Text {
   by_code.get(code) else fail WrongAnswer.pairs
 }
 
-fn with_names(unclear: UnclearRequest, stand: Stand) -> BadRequest {
+fn with_names(unclear: UnclearRequest, day_file: DayFile) -> BadRequest {
   BadRequest {
-    buyer: stand.buyers[unclear.buyer].name,
+    buyer: day_file.buyers[unclear.buyer].name,
     request: unclear.request,
-    specialists: unclear.specialists.map(at => stand.specialists[at].name),
+    specialists: unclear.specialists.map(at => day_file.specialists[at].name),
   }
 }
 
-fn meetings_of(pairs: [Pair], stand: Stand) -> List<Meeting> {
-  proved require requests.are_right_pairs(pairs, stand)
-  claim rules.are_as_requested(result, stand)
+fn meetings_of(pairs: [Pair], day_file: DayFile) -> List<Meeting> {
+  proved require requests.are_right_pairs(pairs, day_file)
+  claim rules.are_as_requested(result, day_file)
 
-  pairs.map(pair => Meeting { buyer: pair.buyer, specialist: stand.buyers.size + pair.specialist })
+  pairs.map(pair => Meeting {
+    buyer: pair.buyer,
+    specialist: day_file.buyers.size + pair.specialist,
+  })
 }
 
 fn free_slots(timetable: Timetable, person: Person) -> List<Slot> {

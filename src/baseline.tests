@@ -1,13 +1,13 @@
 import random { Rng }
 import unicode
+import ./day_file { Buyer, Name, Specialist }
 import ./samples {
   day_of, earliest_around, random_day, random_standing, shapeless_chars, standing_at,
 }
 import ./spelling
-import ./stand { Buyer, Name, Specialist }
 
-fn stand_where_bo_wants(request: Str) -> Stand {
-  Stand.read(
+fn file_where_bo_wants(request: Str) -> DayFile {
+  DayFile.read(
     `
       {
         "hours": ["09:00-10:00"],
@@ -26,25 +26,25 @@ fn stand_where_bo_wants(request: Str) -> Stand {
 }
 
 test "the old module pairs people up, and gives each pair the earliest free slot" {
-  baseline = Baseline.of(stand_where_bo_wants("pumps"))
+  baseline = Baseline.of(file_where_bo_wants("pumps"))
   expect baseline.timetable.diaries
     == [[2, 3, none], [3, none, none], [0, none, none], [1, 0, none]]
   expect baseline.topics.values() == [["Lamps", "bulbs"], ["王芳"], ["pumps"]]
 }
 
 test "a meeting that the old rule can't place is kept, unbooked" {
-  expect Baseline.of(stand_where_bo_wants("lamps")).timetable.unbooked()
+  expect Baseline.of(file_where_bo_wants("lamps")).timetable.unbooked()
     == [Meeting { buyer: 1, specialist: 2 }]
 }
 
 test "a request has to mean exactly one specialist" {
-  expect Baseline.of(stand_where_bo_wants("tea")) fails BadRequest {
+  expect Baseline.of(file_where_bo_wants("tea")) fails BadRequest {
     buyer: "Bo",
     request: "tea",
     specialists: [],
   }
 
-  expect Baseline.of(stand_where_bo_wants("cables")) fails BadRequest {
+  expect Baseline.of(file_where_bo_wants("cables")) fails BadRequest {
     specialists: ["李伟", "王芳"],
     ..,
   }
@@ -57,14 +57,14 @@ fn have_python_answer(pairs: [Pair]) {
 
 // This shows that the tests below are refused for what they change.
 test "right pairs are accepted from a stand-in for Python" {
-  stand = stand_where_bo_wants("pumps")
-  have_python_answer(pair_up(stand))
-  expect Baseline.of(stand) succeeds
+  day_file = file_where_bo_wants("pumps")
+  have_python_answer(pair_up(day_file))
+  expect Baseline.of(day_file) succeeds
 }
 
 test "pairs that lose, repeat or invent a meeting are refused" {
-  stand = stand_where_bo_wants("pumps")
-  var pairs = pair_up(stand)
+  day_file = file_where_bo_wants("pumps")
+  var pairs = pair_up(day_file)
   match each(0..7) {
     0 => _ = pairs.pop()
     1 => pairs.push(pairs[0])
@@ -76,12 +76,12 @@ test "pairs that lose, repeat or invent a meeting are refused" {
   }
 
   have_python_answer(pairs)
-  expect Baseline.of(stand) fails WrongAnswer.pairs
+  expect Baseline.of(day_file) fails WrongAnswer.pairs
 }
 
 test "a pair that names the wrong specialist is refused" {
-  stand = stand_where_bo_wants("pumps")
-  var pairs = pair_up(stand)
+  day_file = file_where_bo_wants("pumps")
+  var pairs = pair_up(day_file)
   match each(0..3) {
     0 => pairs[2].specialist = 0
     1 => for edit pair in pairs { pair.specialist = 1 - pair.specialist }
@@ -92,15 +92,15 @@ test "a pair that names the wrong specialist is refused" {
   }
 
   have_python_answer(pairs)
-  expect Baseline.of(stand) fails WrongAnswer.pairs
+  expect Baseline.of(day_file) fails WrongAnswer.pairs
 }
 
 test "a guess at an unclear request is refused" {
   request = each("cables", "tea")
-  var pairs = pair_up(stand_where_bo_wants("pumps"))
+  var pairs = pair_up(file_where_bo_wants("pumps"))
   pairs[2] = Pair { buyer: 1, specialist: each(0, 1), topics: [request] }
   have_python_answer(pairs)
-  expect Baseline.of(stand_where_bo_wants(request)) fails WrongAnswer.pairs
+  expect Baseline.of(file_where_bo_wants(request)) fails WrongAnswer.pairs
 }
 
 type Complainer { complaint: UnclearRequest }
@@ -123,14 +123,14 @@ test "a false complaint about a request isn't blamed on the input" {
     UnclearRequest { buyer: 2, request: "cables", specialists: [0, 1] },
   )
   with OldBooking = Complainer { complaint } {
-    expect Baseline.of(stand_where_bo_wants("cables")) fails WrongAnswer.pairs
+    expect Baseline.of(file_where_bo_wants("cables")) fails WrongAnswer.pairs
   }
 }
 
 test "slots that clash, are missing, or fall in an absence or after closing are refused" {
   answers: List<List<Slot?>> = [[0, 0, none], [1, 0, 0], [0, 1], [0, 1, 2], [3, 1, 0]]
   OldBooking.earliest_free_slots.answer_next(each(answers))
-  expect Baseline.of(stand_where_bo_wants("pumps")) fails WrongAnswer.slots
+  expect Baseline.of(file_where_bo_wants("pumps")) fails WrongAnswer.slots
 }
 
 test "of all the slots that Python could give, only the earliest free ones are accepted" {
@@ -140,9 +140,9 @@ test "of all the slots that Python could give, only the earliest free ones are a
   answer: List<Slot?> = [each(choices), each(choices), each(choices)]
   OldBooking.earliest_free_slots.answer_next(answer)
   if answer == earliest {
-    expect Baseline.of(stand_where_bo_wants(request)) succeeds
+    expect Baseline.of(file_where_bo_wants(request)) succeeds
   } else {
-    expect Baseline.of(stand_where_bo_wants(request)) fails WrongAnswer.slots
+    expect Baseline.of(file_where_bo_wants(request)) fails WrongAnswer.slots
   }
 }
 
@@ -167,8 +167,8 @@ test "the old module starts at the first slot that hasn't begun, and no earlier 
 }
 
 // Each product has a specialist of its own, and Bo is the only buyer.
-fn stand_selling(products: [Text], wants: [Text]) -> Stand {
-  Stand {
+fn file_selling(products: [Text], wants: [Text]) -> DayFile {
+  DayFile {
     hours: [],
     slot_minutes: 20,
     specialists: List.filled_by(products.size, at => Specialist {
@@ -192,7 +192,7 @@ test "every character is matched by its other case and its plain form, however n
 
   for (one, other) in alike {
     for (product, request) in [("x{one}", "x{other}"), ("x{other}", "x{one}")] {
-      expect pair_up(stand_selling(["tea", product], [request]))
+      expect pair_up(file_selling(["tea", product], [request]))
         == [Pair { buyer: 0, specialist: 1, topics: [request] }]
     }
   }
@@ -219,9 +219,9 @@ test "however requests are spelled, the old module pairs just those whose keys m
     })
 
     products = wants.group_by(request => spelling.key(request)).values().map(same => same[0])
-    expect pair_up(stand_selling(products, wants.reversed())).size == products.size
-    expect pair_up(stand_selling(products[1..], wants)) fails BadRequest { specialists: [], .. }
-    expect pair_up(stand_selling(wants + products, wants)) fails BadRequest {
+    expect pair_up(file_selling(products, wants.reversed())).size == products.size
+    expect pair_up(file_selling(products[1..], wants)) fails BadRequest { specialists: [], .. }
+    expect pair_up(file_selling(wants + products, wants)) fails BadRequest {
       specialists: ["S0", _, ..],
       ..,
     }
@@ -245,7 +245,7 @@ test "invisible characters never change who meets whom, or when" (seed: u64) {
   // Thousands more are reserved above U+FFFF, and would crowd out the ones that people paste.
   strays = shapeless_chars().filter(char => Int(char) <= 0xffff)
   request = each("pumps", "lamps", "李伟", "cables", "tea")
-  clean = stand_where_bo_wants(request)
+  clean = file_where_bo_wants(request)
   var pasted = copy clean
   for edit specialist in pasted.specialists {
     specialist.name = litter(specialist.name, strays, edit rng)

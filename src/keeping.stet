@@ -1,8 +1,8 @@
 // Which of a plan's appointments stand in today's file.
 import ./day { Day, Meeting }
+import ./day_file { DayFile }
 import ./hours { Period }
 import ./plan_file { Plan, pair_key }
-import ./stand { Stand }
 import ./timetable { Timetable }
 
 pub data Clash { name: Text, time: Period }
@@ -12,36 +12,40 @@ pub Clash is Shown {
 }
 
 // The plan has this meeting at exactly this slot's time, and both people are there for it.
-spec fn should_stand(plan: Plan, stand: Stand, meeting: Meeting, slot: Int) -> Bool {
-  time = stand.slots()[slot]
-  plan.lists_at(pair_key(stand.names()[meeting.buyer], stand.names()[meeting.specialist]), time)
-    and stand.is_there_throughout(meeting.buyer, time)
-    and stand.is_there_throughout(meeting.specialist, time)
+spec fn should_stand(plan: Plan, day_file: DayFile, meeting: Meeting, slot: Int) -> Bool {
+  time = day_file.slots()[slot]
+  plan.lists_at(
+    pair_key(day_file.names()[meeting.buyer], day_file.names()[meeting.specialist]),
+    time,
+  )
+    and day_file.is_there_throughout(meeting.buyer, time)
+    and day_file.is_there_throughout(meeting.specialist, time)
 }
 
 // What stands in the timetable, and so is booked at its time, is just what should.
-pub spec fn keeps(timetable: Timetable, plan: Plan, stand: Stand) -> Bool {
+pub spec fn keeps(timetable: Timetable, plan: Plan, day_file: DayFile) -> Bool {
   opaque
   every meeting in timetable.day.meetings {
     every slot in 0..timetable.day.slot_count {
       (timetable.standing[meeting.buyer][slot] == meeting.specialist)
-        == should_stand(plan, stand, meeting, slot)
+        == should_stand(plan, day_file, meeting, slot)
     }
   }
 }
 
 // Returns a timetable in which just the standing appointments are booked.
-pub fn standing(plan: Plan, stand: Stand, day: Day) -> Timetable {
+pub fn standing(plan: Plan, day_file: DayFile, day: Day) -> Timetable {
   proved require plan.has_no_repeats()
-  proved require day.slot_count == stand.slots().size and day.availability == stand.availability()
+  proved require day.slot_count == day_file.slots().size
+    and day.availability == day_file.availability()
   claim if succeeds {
     identical(result.day, Frozen.of(day)) and result.diaries == result.standing.value
   }
 
-  claim if succeeds { keeps(result, plan, stand) }
+  claim if succeeds { keeps(result, plan, day_file) }
 
-  names = stand.names()
-  slots = stand.slots()
+  names = day_file.names()
+  slots = day_file.slots()
   times = plan.times()
   var timetable = Timetable.empty(day)
   for at, meeting in day.meetings {
@@ -50,7 +54,7 @@ pub fn standing(plan: Plan, stand: Stand, day: Day) -> Timetable {
     invariant every done in day.meetings[..at] {
       every slot in 0..day.slot_count {
         (timetable.diaries[done.buyer][slot] == done.specialist)
-          == should_stand(plan, stand, done, slot)
+          == should_stand(plan, day_file, done, slot)
       }
     }
 

@@ -16,9 +16,9 @@ const sample = `
 
 // Each is a buyer, a specialist and a slot.
 fn standing_of(lines: [Str]) -> List<(Int, Int, Int)> {
-  stand = Stand.read(sample)
-  day = Baseline.of(stand).timetable.day
-  timetable = standing(Plan.read(plan_with(lines)), stand, day)
+  day_file = DayFile.read(sample)
+  day = Baseline.of(day_file).timetable.day
+  timetable = standing(Plan.read(plan_with(lines)), day_file, day)
   expect timetable.diaries == timetable.standing.value
   day.meetings.filter_map(meeting => {
     slot = try timetable.standing[meeting.buyer].find(meeting.specialist)

@@ -10,6 +10,7 @@ import ./baseline { BadRequest, Baseline, WrongAnswer }
 import ./changes { Changes }
 import ./counting
 import ./day { Day, Slot }
+import ./day_file { DayFile, are_different_people }
 import ./fitting
 import ./gaps
 import ./hours { ClockTime }
@@ -22,7 +23,6 @@ import ./report
 import ./rules
 import ./scheduling
 import ./shifting
-import ./stand { Stand, are_different_people }
 import ./timetable { Timetable }
 
 // Schedules buyers' meetings with specialists, and prints their appointment cards.
@@ -40,25 +40,27 @@ Options is cli.Cli {
 
 type Failure = no_fit(Text) | bad_input(Text) | output_lost(Text) | wrong_answer(Text)
 
-fn read_stand(file: cli.File?) -> Stand {
+fn read_day_file(file: cli.File?) -> DayFile {
   claim if succeeds { are_different_people(result.names()) }
 
   input = io.reader_or_stdin(file?.path())
-  Stand.read(input.read_all())
+  DayFile.read(input.read_all())
 }
 
 // The plan that --keep names, and the old rule's timetable around its standing appointments.
 data Kept { plan: Plan, before: Timetable }
 
-fn Kept.read(file: cli.File, stand: Stand, day: Day, first_slot: Slot) -> Kept {
+fn Kept.read(file: cli.File, day_file: DayFile, day: Day, first_slot: Slot) -> Kept {
   proved require first_slot <= day.slot_count
-  proved require day.slot_count == stand.slots().size and day.availability == stand.availability()
+  proved require day.slot_count == day_file.slots().size
+    and day.availability == day_file.availability()
   claim if succeeds {
     identical(result.before.day, Frozen.of(day)) and result.plan.has_no_repeats()
   }
 
   claim if succeeds {
-    keeping.keeps(result.before, result.plan, stand) and baseline.is_earliest_first(result.before)
+    keeping.keeps(result.before, result.plan, day_file)
+      and baseline.is_earliest_first(result.before)
   }
 
   claim if fails Failure.wrong_answer(_) { baseline.book_around failed }
@@ -70,7 +72,7 @@ fn Kept.read(file: cli.File, stand: Stand, day: Day, first_slot: Slot) -> Kept {
   source = io.reader(file.path()).read_all() catch e { fail Failure.bad_input("{e}") }
   earlier = Plan.read(source) catch e { fail mistake_in(file, "{e}") }
   earlier.refuse_repeats() catch e { fail mistake_in(file, "{e}") }
-  standing = keeping.standing(earlier, stand, day) catch e { fail mistake_in(file, "{e}") }
+  standing = keeping.standing(earlier, day_file, day) catch e { fail mistake_in(file, "{e}") }
   start = standing.starting_at(first_slot)
   before = baseline.book_around(start) catch e { fail Failure.wrong_answer(e.message) }
   Kept { plan: earlier, before }
@@ -151,47 +153,48 @@ fn explain_no_fit(day: Day, names: [Text], options: Options) -> Text {
   "found no way to fit every meeting into the hours when people are there"
 }
 
-fn no_fit(start: Timetable, stand: Stand, options: Options) -> Failure {
+fn no_fit(start: Timetable, day_file: DayFile, options: Options) -> Failure {
   claim result is :no_fit(_)
   claim before explain_no_fit(rest, _, _) { start.has_left(rest) }
 
-  since = if stand.opens_before(options.now.time) { "from {options.now} on, " } else { "" }
-  :no_fit(since + explain_no_fit(start.rest_of_day(), stand.names(), options))
+  since = if day_file.opens_before(options.now.time) { "from {options.now} on, " } else { "" }
+  :no_fit(since + explain_no_fit(start.rest_of_day(), day_file.names(), options))
 }
 
 fn run(options: Options) {
   // The cards are printed from a timetable that keeps the rules, whatever Python answered.
-  claim before report.cards(stand, shown, _) {
-    rules.every_request_is_met_once(shown, stand) and rules.nobody_meets_unasked(shown, stand)
+  claim before report.cards(day_file, shown, _) {
+    rules.every_request_is_met_once(shown, day_file) and rules.nobody_meets_unasked(shown, day_file)
   }
 
-  claim before report.cards(stand, shown, _) {
-    are_different_people(stand.names())
-      and rules.nobodys_meetings_overlap(shown, stand.slots())
-      and rules.everyone_can_attend(shown, stand, stand.slots())
+  claim before report.cards(day_file, shown, _) {
+    are_different_people(day_file.names())
+      and rules.nobodys_meetings_overlap(shown, day_file.slots())
+      and rules.everyone_can_attend(shown, day_file, day_file.slots())
   }
 
-  claim before report.cards(stand, shown, _) {
-    if rules.everyone_stays_all_day(stand)
+  claim before report.cards(day_file, shown, _) {
+    if rules.everyone_stays_all_day(day_file)
         and every Kept.read returned kept { kept.before.stands_within(0) } {
-      rules.is_as_of(shown, stand.slots(), options.now.time)
+      rules.is_as_of(shown, day_file.slots(), options.now.time)
         and shown.length() == shown.ideal_length()
     }
   }
 
   // Nobody is booked into a slot that has begun, or moved out of one, even by --may-move.
-  claim before report.cards(stand, shown, _) {
-    (options.keep is not none or rules.nobody_meets_before(shown, stand.slots(), options.now.time))
+  claim before report.cards(day_file, shown, _) {
+    (options.keep is not none
+        or rules.nobody_meets_before(shown, day_file.slots(), options.now.time))
       and every Kept.read returned kept {
-        rules.past_is_unchanged(shown, kept.before, stand.slots(), options.now.time)
+        rules.past_is_unchanged(shown, kept.before, day_file.slots(), options.now.time)
       }
   }
 
   // Standing appointments only move with --may-move, on a day that would be refused without it.
-  claim before report.cards(stand, shown, _) {
+  claim before report.cards(day_file, shown, _) {
     (options.keep is not none) == (Kept.read returned _)
       and every Kept.read returned kept {
-        keeping.keeps(shown, kept.plan, stand)
+        keeping.keeps(shown, kept.plan, day_file)
           or (options.may_move and fitting.tighten(kept.before) is none)
       }
   }
@@ -205,8 +208,8 @@ fn run(options: Options) {
     }
   }
 
-  claim before OldTimes.of(earlier, stand, day) {
-    read_stand(options.file) returned stand
+  claim before OldTimes.of(earlier, day_file, day) {
+    read_day_file(options.file) returned day_file
       and any Kept.read returned kept {
         kept.plan == earlier and kept.before.day.meetings == day.meetings
       }
@@ -219,15 +222,15 @@ fn run(options: Options) {
       and any report.cards(_, shown, _) returned _ { identical(shown, after) }
   }
 
-  claim before report.comparison(stand, before, _) {
-    rules.is_as_of(before, stand.slots(), options.now.time)
+  claim before report.comparison(day_file, before, _) {
+    rules.is_as_of(before, day_file.slots(), options.now.time)
   }
 
-  claim before report.comparison(stand, before, _) {
+  claim before report.comparison(day_file, before, _) {
     if options.keep is none {
       before.stands_within(0)
     } else {
-      any Kept.read returned kept { keeping.keeps(before, kept.plan, stand) }
+      any Kept.read returned kept { keeping.keeps(before, kept.plan, day_file) }
     }
   }
 
@@ -250,7 +253,7 @@ fn run(options: Options) {
 
   // The input is only blamed if a file was refused, or there's a request that's unclear.
   claim if fails Failure.bad_input(_) {
-    read_stand failed
+    read_day_file failed
       or Baseline.of failed BadRequest { .. }
       or Kept.read failed Failure.bad_input(_)
       or Destination.check failed Failure.bad_input(_)
@@ -262,8 +265,8 @@ fn run(options: Options) {
 
   // The changes are those from the plan that was kept to the cards, and it's the cards that are
   // saved.
-  claim before Plan.of(stand, booked) {
-    any report.cards(named, shown, _) returned _ { named == stand and identical(shown, booked) }
+  claim before Plan.of(day_file, booked) {
+    any report.cards(named, shown, _) returned _ { named == day_file and identical(shown, booked) }
   }
 
   claim before Changes.between(earlier, later) {
@@ -283,8 +286,8 @@ fn run(options: Options) {
   claim before io.write_stdout(_) { options.save is none or io.save returned _ }
 
   // The reports are about the file that was read, and success means that all were written whole.
-  claim before report.cards(stand, _, _) { read_stand(options.file) returned stand }
-  claim before report.comparison(stand, _, _) { read_stand(options.file) returned stand }
+  claim before report.cards(day_file, _, _) { read_day_file(options.file) returned day_file }
+  claim before report.comparison(day_file, _, _) { read_day_file(options.file) returned day_file }
   claim before io.write_stdout(output) {
     any report.cards returned cards {
       any report.comparison returned comparison {
@@ -304,14 +307,14 @@ fn run(options: Options) {
     io.write_stdout failed or io.save failed or read_if_there failed
   }
 
-  stand = read_stand(options.file) catch e { fail Failure.bad_input("{e}") }
+  day_file = read_day_file(options.file) catch e { fail Failure.bad_input("{e}") }
   destination: Destination? = if options.save is some(file) {
     Destination.check(file)
   } else {
     none
   }
 
-  fresh = Baseline.of(stand, options.now.time) catch e {
+  fresh = Baseline.of(day_file, options.now.time) catch e {
     fail match e {
       BadRequest(request) => Failure.bad_input("{request}")
       WrongAnswer(answer) => Failure.wrong_answer(answer.message)
@@ -321,27 +324,27 @@ fn run(options: Options) {
   day = fresh.timetable.day
   first_slot = fresh.timetable.first_slot
   kept: Kept? = if options.keep is some(file) {
-    Kept.read(file, stand, day, first_slot)
+    Kept.read(file, day_file, day, first_slot)
   } else {
     none
   }
 
   before = kept?.before else fresh.timetable
   old_times = if kept?.plan is some(earlier) {
-    OldTimes.of(earlier, stand, day)
+    OldTimes.of(earlier, day_file, day)
   } else {
     OldTimes {}
   }
 
   after = scheduling.schedule(before, fresh.timetable, old_times, options.may_move)
-    else fail no_fit(before, stand, options)
-  proof rules.follow_from_the_day(after, stand)
-  cards = report.cards(stand, after, fresh.topics)
-  comparison = report.comparison(stand, before, after)
-  later = Plan.of(stand, after)
+    else fail no_fit(before, day_file, options)
+  proof rules.follow_from_the_day(after, day_file)
+  cards = report.cards(day_file, after, fresh.topics)
+  comparison = report.comparison(day_file, before, after)
+  later = Plan.of(day_file, after)
   var output = "{cards}\n{comparison}"
   if kept?.plan is some(earlier) {
-    output.add("\n{report.change_list(Changes.between(earlier, later), stand.names())}")
+    output.add("\n{report.change_list(Changes.between(earlier, later), day_file.names())}")
   }
 
   deliver(output, later, destination)

@@ -1,8 +1,8 @@
 // When a kept plan had each meeting, and so which slots suit it best.
 import ./day { Day, Meeting, Slot }
+import ./day_file { DayFile }
 import ./hours { Period, Time, minutes_in_day }
 import ./plan_file { Plan, pair_key }
-import ./stand { Stand }
 
 // With no plan it's empty, and every meeting is new.
 pub data OldTimes { starts: Map<Meeting, Time> = Map(), slots: List<Period> = [] }
@@ -12,32 +12,34 @@ pub spec fn OldTimes.are_for(self, day: Day) -> Bool {
 }
 
 // `found` is when the plan has the meeting start, or none if it doesn't have it.
-spec fn is_start_in(plan: Plan, stand: Stand, meeting: Meeting, found: Time?) -> Bool {
-  pair = pair_key(stand.names()[meeting.buyer], stand.names()[meeting.specialist])
+spec fn is_start_in(plan: Plan, day_file: DayFile, meeting: Meeting, found: Time?) -> Bool {
+  pair = pair_key(day_file.names()[meeting.buyer], day_file.names()[meeting.specialist])
   start = found else return not plan.lists(pair)
   any appointment in plan.meetings {
     appointment.pair() == pair and appointment.time.start == start
   }
 }
 
-pub fn OldTimes.of(plan: Plan, stand: Stand, day: Day) -> OldTimes {
-  claim result.slots == stand.slots()
+pub fn OldTimes.of(plan: Plan, day_file: DayFile, day: Day) -> OldTimes {
+  claim result.slots == day_file.slots()
   claim every meeting in day.meetings {
-    is_start_in(plan, stand, meeting, result.starts.get(meeting))
+    is_start_in(plan, day_file, meeting, result.starts.get(meeting))
   }
 
-  names = stand.names()
+  names = day_file.names()
   times = plan.times()
   var starts = Map<Meeting, Time>()
   for at, meeting in day.meetings {
     invariant every later in day.meetings[at..] { not starts.has(later) }
-    invariant every done in day.meetings[..at] { is_start_in(plan, stand, done, starts.get(done)) }
+    invariant every done in day.meetings[..at] {
+      is_start_in(plan, day_file, done, starts.get(done))
+    }
 
     time = times.get(pair_key(names[meeting.buyer], names[meeting.specialist])) else continue
     starts[meeting] = time.start
   }
 
-  OldTimes { starts, slots: stand.slots() }
+  OldTimes { starts, slots: day_file.slots() }
 }
 
 pub fn OldTimes.is_new(self, meeting: Meeting) -> Bool { not @starts.has(meeting) }

@@ -1,7 +1,7 @@
 // A plan: a timetable by names and clock times, as JSON that staff can edit.
 import json { Json }
+import ./day_file { Name, DayFile, name_key }
 import ./hours { Period }
-import ./stand { Name, Stand, name_key }
 import ./timetable { Timetable }
 
 pub data Appointment { buyer: Name, specialist: Name, time: Period }
@@ -12,62 +12,64 @@ pub Plan is Json { is_saved = true }
 // It has the names and the time of the meeting in this slot of a buyer's diary.
 spec fn Appointment.is_entry(
   self,
-  stand: Stand,
+  day_file: DayFile,
   timetable: Timetable,
   buyer: Int,
   slot: Int,
 ) -> Bool {
   timetable.diaries[buyer][slot] is some(other)
-    and @buyer == stand.buyers[buyer].name
-    and @specialist == stand.specialists[other - stand.buyers.size].name
-    and @time == stand.slots()[slot]
+    and @buyer == day_file.buyers[buyer].name
+    and @specialist == day_file.specialists[other - day_file.buyers.size].name
+    and @time == day_file.slots()[slot]
 }
 
-spec fn is_booked(appointment: Appointment, stand: Stand, timetable: Timetable) -> Bool {
-  any buyer in 0..stand.buyers.size {
-    any slot in 0..timetable.day.slot_count { appointment.is_entry(stand, timetable, buyer, slot) }
+spec fn is_booked(appointment: Appointment, day_file: DayFile, timetable: Timetable) -> Bool {
+  any buyer in 0..day_file.buyers.size {
+    any slot in 0..timetable.day.slot_count {
+      appointment.is_entry(day_file, timetable, buyer, slot)
+    }
   }
 }
 
 spec fn is_listed(
   meetings: [Appointment],
-  stand: Stand,
+  day_file: DayFile,
   timetable: Timetable,
   buyer: Int,
   slot: Int,
 ) -> Bool {
   timetable.diaries[buyer][slot] is none
-    or any appointment in meetings { appointment.is_entry(stand, timetable, buyer, slot) }
+    or any appointment in meetings { appointment.is_entry(day_file, timetable, buyer, slot) }
 }
 
 // Lists the meetings in the order of the buyers' cards. Names are as the day's file has them and
 // not as they're printed, since the � that stands for a control character wouldn't match it.
-pub fn Plan.of(stand: Stand, timetable: Timetable) -> Plan {
-  require timetable.day.buyer_count == stand.buyers.size
-    and timetable.diaries.size == stand.buyers.size + stand.specialists.size
-    and timetable.day.slot_count == stand.slots().size
-  claim every appointment in result.meetings { is_booked(appointment, stand, timetable) }
-  claim every buyer in 0..stand.buyers.size {
+pub fn Plan.of(day_file: DayFile, timetable: Timetable) -> Plan {
+  require timetable.day.buyer_count == day_file.buyers.size
+    and timetable.diaries.size == day_file.buyers.size + day_file.specialists.size
+    and timetable.day.slot_count == day_file.slots().size
+  claim every appointment in result.meetings { is_booked(appointment, day_file, timetable) }
+  claim every buyer in 0..day_file.buyers.size {
     every slot in 0..timetable.day.slot_count {
-      is_listed(result.meetings, stand, timetable, buyer, slot)
+      is_listed(result.meetings, day_file, timetable, buyer, slot)
     }
   }
 
-  slots = stand.slots()
+  slots = day_file.slots()
   var meetings = List<Appointment>()
-  for person, buyer in stand.buyers {
+  for person, buyer in day_file.buyers {
     for slot, entry in timetable.diaries[person] {
-      invariant every appointment in meetings { is_booked(appointment, stand, timetable) }
+      invariant every appointment in meetings { is_booked(appointment, day_file, timetable) }
       invariant every done in 0..person {
         every each in 0..timetable.day.slot_count {
-          is_listed(meetings, stand, timetable, done, each)
+          is_listed(meetings, day_file, timetable, done, each)
         }
       }
 
-      invariant every done in 0..slot { is_listed(meetings, stand, timetable, person, done) }
+      invariant every done in 0..slot { is_listed(meetings, day_file, timetable, person, done) }
 
       other = entry else continue
-      specialist = stand.specialists[other - stand.buyers.size]
+      specialist = day_file.specialists[other - day_file.buyers.size]
       appointment = Appointment {
         buyer: buyer.name,
         specialist: specialist.name,

@@ -3,17 +3,17 @@ import printf
 import unicode
 import ./changes { Changes }
 import ./day { Meeting, Person }
+import ./day_file { DayFile }
 import ./gaps
 import ./hours
 import ./plan_file { Appointment }
 import ./spelling
-import ./stand { Stand }
 import ./timetable { Timetable }
 
 // A card for each buyer and then each specialist, with a blank line between them.
-pub fn cards(stand: Stand, timetable: Timetable, topics: Map<Meeting, List<Text>>) -> Text {
-  names = stand.names()
-  slots = stand.slots()
+pub fn cards(day_file: DayFile, timetable: Timetable, topics: Map<Meeting, List<Text>>) -> Text {
+  names = day_file.names()
+  slots = day_file.slots()
   var all = List<Text>()
   for person, diary in timetable.diaries {
     var rows = List<List<Text>>()
@@ -48,36 +48,36 @@ fn products(topics: [Text], specialist: Str) -> Text {
   topics.filter(topic => spelling.key(topic) != spelling.key(specialist)).join(", ")
 }
 
-pub fn comparison(stand: Stand, before: Timetable, after: Timetable) -> Text {
+pub fn comparison(day_file: DayFile, before: Timetable, after: Timetable) -> Text {
   busiest = after.day.heaviest_load().with_noun("meeting")
-  "{by_buyer(stand, before, after)}\n{totals(stand, before, after)}\nThe busiest person has {busiest}.\n"
+  "{by_buyer(day_file, before, after)}\n{totals(day_file, before, after)}\nThe busiest person has {busiest}.\n"
 }
 
-fn by_buyer(stand: Stand, before: Timetable, after: Timetable) -> Text {
+fn by_buyer(day_file: DayFile, before: Timetable, after: Timetable) -> Text {
   var rows: List<List<Text>> = [["Buyer", "Old finish", "New finish", "Old wait", "New wait"]]
-  for person, buyer in stand.buyers {
+  for person, buyer in day_file.buyers {
     rows.push([
       printable(buyer.name),
-      buyer_finish(stand, before, person),
-      buyer_finish(stand, after, person),
-      minutes(stand, gaps.waiting(before, person)),
-      minutes(stand, gaps.waiting(after, person)),
+      buyer_finish(day_file, before, person),
+      buyer_finish(day_file, after, person),
+      minutes(day_file, gaps.waiting(before, person)),
+      minutes(day_file, gaps.waiting(after, person)),
     ])
   }
 
   unicode.format_table(rows, [:left, :right, :right, :right, :right])
 }
 
-fn totals(stand: Stand, before: Timetable, after: Timetable) -> Text {
+fn totals(day_file: DayFile, before: Timetable, after: Timetable) -> Text {
   rows: List<List<Text>> = [
     ["Whole day", "Old", "New"],
     ["Meetings booked", booked(before), booked(after)],
     ["Slots", "{before.length()}", "{after.length()}"],
-    ["Finish", finish(stand, before.length()), finish(stand, after.length())],
+    ["Finish", finish(day_file, before.length()), finish(day_file, after.length())],
     [
       "Buyers' waiting",
-      minutes(stand, gaps.total_waiting(before)),
-      minutes(stand, gaps.total_waiting(after)),
+      minutes(day_file, gaps.total_waiting(before)),
+      minutes(day_file, gaps.total_waiting(after)),
     ],
   ]
 
@@ -90,19 +90,19 @@ fn booked(timetable: Timetable) -> Text {
 }
 
 // A buyer who is left without a meeting hasn't finished, so no time is shown for them.
-fn buyer_finish(stand: Stand, timetable: Timetable, buyer: Person) -> Text {
+fn buyer_finish(day_file: DayFile, timetable: Timetable, buyer: Person) -> Text {
   diary = timetable.diaries[buyer]
   missed = timetable.day.load(buyer) - diary.count(entry => entry is not none)
   if missed > 0 { return "{missed} unbooked" }
-  finish(stand, diary.find_last_where(entry => entry is not none).map(last => last + 1) else 0)
+  finish(day_file, diary.find_last_where(entry => entry is not none).map(last => last + 1) else 0)
 }
 
 // The time at which the first `length` slots are over.
-fn finish(stand: Stand, length: Size) -> Text {
-  if length == 0 { "-" } else { hours.clock(stand.slots()[length - 1].end) }
+fn finish(day_file: DayFile, length: Size) -> Text {
+  if length == 0 { "-" } else { hours.clock(day_file.slots()[length - 1].end) }
 }
 
-fn minutes(stand: Stand, slots: Int) -> Text { "{slots * stand.slot_minutes} min" }
+fn minutes(day_file: DayFile, slots: Int) -> Text { "{slots * day_file.slot_minutes} min" }
 
 // `names` has everyone with a card, in the cards' order.
 pub fn change_list(changed: Changes, names: [Text]) -> Text {

@@ -1,10 +1,10 @@
 import json
 import random
 import ./baseline { Baseline }
+import ./day_file { Buyer, Name, Specialist }
 import ./fitting
 import ./plan_file { Plan }
 import ./samples { plan_with }
-import ./stand { Buyer, Name, Specialist }
 
 const sample = `
   {
@@ -23,9 +23,9 @@ const sample = `
   `
 
 test "cards line up Chinese names, and a name can't add a line" {
-  stand = Stand.read(sample)
-  Baseline { timetable, topics } = Baseline.of(stand)
-  expect cards(stand, try fitting.tighten(timetable), topics) == """
+  day_file = DayFile.read(sample)
+  Baseline { timetable, topics } = Baseline.of(day_file)
+  expect cards(day_file, try fitting.tighten(timetable), topics) == """
     Buyer: Amara
       09:30-10:00  李伟       lamps, bulbs
       13:00-13:30  Wang Fang
@@ -47,9 +47,9 @@ test "cards line up Chinese names, and a name can't add a line" {
 }
 
 test "the comparison shows what the old rule left out, and lunch isn't waiting" {
-  stand = Stand.read(sample)
-  before = Baseline.of(stand).timetable
-  expect comparison(stand, before, try fitting.tighten(before)) == """
+  day_file = DayFile.read(sample)
+  before = Baseline.of(day_file).timetable
+  expect comparison(day_file, before, try fitting.tighten(before)) == """
     Buyer  Old finish  New finish  Old wait  New wait
     Amara       13:30       13:30    30 min     0 min
     Bo     1 unbooked       09:30     0 min     0 min
@@ -71,9 +71,9 @@ test "a specialist's name isn't shown as a product, however it's spelled" {
 }
 
 fn printed(source: Str) -> Text {
-  stand = Stand.read(source)
-  Baseline { timetable, topics } = Baseline.of(stand)
-  cards(stand, timetable, topics) + comparison(stand, timetable, timetable)
+  day_file = DayFile.read(source)
+  Baseline { timetable, topics } = Baseline.of(day_file)
+  cards(day_file, timetable, topics) + comparison(day_file, timetable, timetable)
 }
 
 test "an Arabic name that ends with a direction mark is printed as it reads" {
@@ -119,11 +119,14 @@ const subjects: List<Subject> = [
 
 test "cards show each buyer's products once, as and when they first asked for them" (seed: u64) {
   var rng = random.new(seed)
-  var stand =
-    Stand.read(`{"hours": ["09:00-12:00"], "slot_minutes": 20, "specialists": [], "buyers": []}`)
+  var day_file =
+    DayFile.read(`{"hours": ["09:00-12:00"], "slot_minutes": 20, "specialists": [], "buyers": []}`)
   for name in ["Li", "Wu"] {
     sold = subjects.filter(subject => subject.specialist == name and subject.is_product)
-    stand.specialists.push(Specialist { name, products: sold.map(subject => subject.spellings[0]) })
+    day_file.specialists.push(Specialist {
+      name,
+      products: sold.map(subject => subject.spellings[0]),
+    })
   }
 
   var expected = Map<(Text, Text), List<Text>>()
@@ -137,10 +140,10 @@ test "cards show each buyer's products once, as and when they first asked for th
       if asked.add(at) and subjects[at].is_product { topics.push(request) }
     }
 
-    stand.buyers.push(Buyer { name, wants })
+    day_file.buyers.push(Buyer { name, wants })
   }
 
-  output = printed(json.encode(stand))
+  output = printed(json.encode(day_file))
   for (buyer, specialist), topics in expected {
     expect topics_on_card(output, buyer).get(specialist) == topics.join(", ")
     expect topics_on_card(output, specialist).get(buyer) == topics.join(", ")

@@ -1,43 +1,43 @@
 // The rules as the people at the stand would put them: in terms of the file's requests and of clock
 // times. main claims them of the timetable that it prints.
 import ./day { Day, Meeting, Person }
+import ./day_file { DayFile }
 import ./hours { Period, Time }
 import ./requests
-import ./stand { Stand }
 import ./timetable { Timetable }
 
 // The meetings are just those that the file asks for.
-pub spec fn are_as_requested(meetings: [Meeting], stand: Stand) -> Bool {
+pub spec fn are_as_requested(meetings: [Meeting], day_file: DayFile) -> Bool {
   opaque
-  (every meeting in meetings { asked_for(stand, meeting.buyer, meeting.specialist) })
-    and every at, buyer in stand.buyers {
+  (every meeting in meetings { asked_for(day_file, meeting.buyer, meeting.specialist) })
+    and every at, buyer in day_file.buyers {
       every request in buyer.wants {
         any meeting in meetings {
-          meeting.buyer == at and means_person(stand, request, meeting.specialist)
+          meeting.buyer == at and means_person(day_file, request, meeting.specialist)
         }
       }
     }
 }
 
-spec fn means_person(stand: Stand, request: Str, person: Person) -> Bool {
-  requests.means(stand, request, person - stand.buyers.size)
+spec fn means_person(day_file: DayFile, request: Str, person: Person) -> Bool {
+  requests.means(day_file, request, person - day_file.buyers.size)
 }
 
-spec fn asked_for(stand: Stand, buyer: Person, specialist: Person) -> Bool {
+spec fn asked_for(day_file: DayFile, buyer: Person, specialist: Person) -> Bool {
   opaque
-  buyer < stand.buyers.size
-    and any request in stand.buyers[buyer].wants { means_person(stand, request, specialist) }
+  buyer < day_file.buyers.size
+    and any request in day_file.buyers[buyer].wants { means_person(day_file, request, specialist) }
 }
 
 spec fn meets_once(timetable: Timetable, person: Person, other: Person) -> Bool {
   person < timetable.diaries.size and timetable.diaries[person].count(entry => entry == other) == 1
 }
 
-pub spec fn every_request_is_met_once(timetable: Timetable, stand: Stand) -> Bool {
-  every at, buyer in stand.buyers {
+pub spec fn every_request_is_met_once(timetable: Timetable, day_file: DayFile) -> Bool {
+  every at, buyer in day_file.buyers {
     every request in buyer.wants {
       any specialist in 0..timetable.diaries.size {
-        means_person(stand, request, specialist)
+        means_person(day_file, request, specialist)
           and meets_once(timetable, at, specialist)
           and meets_once(timetable, specialist, at)
       }
@@ -45,11 +45,11 @@ pub spec fn every_request_is_met_once(timetable: Timetable, stand: Stand) -> Boo
   }
 }
 
-pub spec fn nobody_meets_unasked(timetable: Timetable, stand: Stand) -> Bool {
+pub spec fn nobody_meets_unasked(timetable: Timetable, day_file: DayFile) -> Bool {
   every person, diary in timetable.diaries {
     every entry in diary {
       if entry is some(other) {
-        asked_for(stand, person, other) or asked_for(stand, other, person)
+        asked_for(day_file, person, other) or asked_for(day_file, other, person)
       }
     }
   }
@@ -67,14 +67,14 @@ pub spec fn nobodys_meetings_overlap(timetable: Timetable, times: [Period]) -> B
 }
 
 // For the whole of each meeting, the stand is open and both people are there.
-pub spec fn everyone_can_attend(timetable: Timetable, stand: Stand, times: [Period]) -> Bool {
+pub spec fn everyone_can_attend(timetable: Timetable, day_file: DayFile, times: [Period]) -> Bool {
   times.size == timetable.day.slot_count
-    and timetable.diaries.size == stand.person_count()
+    and timetable.diaries.size == day_file.person_count()
     and every person, diary in timetable.diaries {
       every slot, time in times {
         if diary[slot] is not none {
-          stand.is_there_throughout(person, time)
-            and any open in stand.hours { time.is_inside(open) }
+          day_file.is_there_throughout(person, time)
+            and any open in day_file.hours { time.is_inside(open) }
         }
       }
     }
@@ -109,20 +109,20 @@ pub spec fn past_is_unchanged(
     }
 }
 
-pub spec fn everyone_stays_all_day(stand: Stand) -> Bool {
-  every person in 0..stand.person_count() {
-    every open in stand.hours { stand.is_there_throughout(person, open) }
+pub spec fn everyone_stays_all_day(day_file: DayFile) -> Bool {
+  every person in 0..day_file.person_count() {
+    every open in day_file.hours { day_file.is_there_throughout(person, open) }
   }
 }
 
-pub proof fn follow_from_the_day(timetable: Timetable, stand: Stand) {
-  require are_as_requested(timetable.day.meetings, stand) and timetable.is_complete()
-  claim every_request_is_met_once(timetable, stand) and nobody_meets_unasked(timetable, stand)
+pub proof fn follow_from_the_day(timetable: Timetable, day_file: DayFile) {
+  require are_as_requested(timetable.day.meetings, day_file) and timetable.is_complete()
+  claim every_request_is_met_once(timetable, day_file) and nobody_meets_unasked(timetable, day_file)
 
   prove every meeting in timetable.day.meetings {
-    asked_for(stand, meeting.buyer, meeting.specialist)
+    asked_for(day_file, meeting.buyer, meeting.specialist)
   } by {
-    unfold are_as_requested(timetable.day.meetings, stand)
+    unfold are_as_requested(timetable.day.meetings, day_file)
   }
 
   prove every meeting in timetable.day.meetings {

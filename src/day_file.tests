@@ -13,14 +13,14 @@ const sample = `
   `
 
 fn refusal(from: Str, to: Str) -> Text {
-  _ = Stand.read(sample.replace(from, to)) catch e { return "{e}" }
+  _ = DayFile.read(sample.replace(from, to)) catch e { return "{e}" }
   "accepted"
 }
 
 test "a file says who is there in each slot" {
-  stand = Stand.read(sample)
-  expect stand.names() == ["Amara", "Bo", "李伟"]
-  expect stand.availability() == [[false, true, true], [false, false, false], [true, true, true]]
+  day_file = DayFile.read(sample)
+  expect day_file.names() == ["Amara", "Bo", "李伟"]
+  expect day_file.availability() == [[false, true, true], [false, false, false], [true, true, true]]
 }
 
 test "a mistake in the file is named" {
@@ -45,11 +45,11 @@ test "one name can't be listed in two spellings" {
     ("Πα\u{390}σιος", "ΠΑ\u{3aa}\u{301}ΣΙΟΣ"),
   )
   source = sample.replace("Amara", one).replace(each("Bo", "李伟"), other)
-  expect Stand.read(source) fails ListedTwice { .. }
+  expect DayFile.read(source) fails ListedTwice { .. }
 }
 
 test "a name that was pasted with a zero-width space is still the same name" {
-  expect Stand.read(sample.replace("Bo", "Amara\u{200b}")) fails ListedTwice { .. }
+  expect DayFile.read(sample.replace("Bo", "Amara\u{200b}")) fails ListedTwice { .. }
 }
 
 test "no character without a shape tells two names apart, wherever it is" {
@@ -80,8 +80,8 @@ test "every name and request needs something to read" {
 }
 
 test "a slot has begun only once its start has passed" {
-  stand = Stand.read(sample)
+  day_file = DayFile.read(sample)
   (now, begun) =
     each((0, 0), (540, 0), (541, 1), (570, 1), (571, 2), (720, 2), (780, 2), (781, 3), (1440, 3))
-  expect stand.slots_begun(now) == begun and stand.opens_before(now) == (now > 540)
+  expect day_file.slots_begun(now) == begun and day_file.opens_before(now) == (now > 540)
 }

@@ -1,4 +1,4 @@
-// The input file: the stand's hours, its specialists and the buyers' requests.
+// The day's file: the opening hours, the specialists and the buyers' requests.
 import json { Json }
 import unicode
 import ./hours { Period, SlotMinutes, Time }
@@ -36,14 +36,14 @@ pub fn Buyer.distinct_wants(self) -> List<Text> {
 pub type OpeningHours = List<Period>
   where every i in 1..it.size { it[i - 1].end <= it[i].start }, "must be in order, and not overlap"
 
-pub data Stand {
+pub data DayFile {
   hours: OpeningHours,
   slot_minutes: SlotMinutes,
   specialists: List<Specialist>,
   buyers: List<Buyer>,
 }
 
-pub Stand is Json
+pub DayFile is Json
 
 // One person who was listed twice would get two cards, whose times could clash.
 pub data ListedTwice { name: Text }
@@ -52,12 +52,12 @@ pub ListedTwice is Shown {
   fn text(self) -> Text { "{@name} is listed twice" }
 }
 
-pub fn Stand.read(source: [u8]) -> Stand {
+pub fn DayFile.read(source: [u8]) -> DayFile {
   claim if succeeds { are_different_people(result.names()) }
 
-  stand = json.decode_strict<Stand>(source)
-  refuse_repeats(stand.names())
-  stand
+  day_file = json.decode_strict<DayFile>(source)
+  refuse_repeats(day_file.names())
+  day_file
 }
 
 // A request can tell any two of these names apart.
@@ -88,11 +88,11 @@ fn person_key(request_key: Str) -> Text { unicode.name_key(request_key) }
 pub fn name_key(name: Str) -> Text { person_key(spelling.key(name)) }
 
 // Lists everyone, with the buyers first. A position here is that person's number everywhere else.
-pub fn Stand.names(self) -> List<Text> {
+pub fn DayFile.names(self) -> List<Text> {
   @buyers.map(buyer => buyer.name) + @specialists.map(specialist => specialist.name)
 }
 
-pub fn Stand.slots(self) -> List<Period> {
+pub fn DayFile.slots(self) -> List<Period> {
   claim every slot in result {
     slot.end - slot.start == @slot_minutes and any period in @hours { slot.is_inside(period) }
   }
@@ -111,7 +111,7 @@ pub fn Stand.slots(self) -> List<Period> {
 }
 
 // The number of slots that have begun. One that starts just now hasn't.
-pub fn Stand.slots_begun(self, now: Time) -> Size {
+pub fn DayFile.slots_begun(self, now: Time) -> Size {
   claim result <= @slots().size
   claim every at, slot in @slots() { (at < result) == (slot.start < now) }
   claim @opens_before(now) or result == 0
@@ -120,12 +120,12 @@ pub fn Stand.slots_begun(self, now: Time) -> Size {
   slots.find_where(slot => slot.start >= now) else slots.size
 }
 
-pub fn Stand.opens_before(self, now: Time) -> Bool { @hours.any(period => period.start < now) }
+pub fn DayFile.opens_before(self, now: Time) -> Bool { @hours.any(period => period.start < now) }
 
-pub spec fn Stand.person_count(self) -> Int { @buyers.size + @specialists.size }
+pub spec fn DayFile.person_count(self) -> Int { @buyers.size + @specialists.size }
 
 // What the file says about a person in the minute that begins at this time.
-pub spec fn Stand.is_there(self, person: Int, minute: Int) -> Bool {
+pub spec fn DayFile.is_there(self, person: Int, minute: Int) -> Bool {
   available = if person < @buyers.size {
     @buyers[person].available
   } else {
@@ -136,12 +136,12 @@ pub spec fn Stand.is_there(self, person: Int, minute: Int) -> Bool {
   any period in periods { period.includes(minute) }
 }
 
-pub spec fn Stand.is_there_throughout(self, person: Int, period: Period) -> Bool {
+pub spec fn DayFile.is_there_throughout(self, person: Int, period: Period) -> Bool {
   every minute in period.start..period.end { @is_there(person, minute) }
 }
 
 // Says for each person, and then each slot, whether they're there for the whole of it.
-pub fn Stand.availability(self) -> List<List<Bool>> {
+pub fn DayFile.availability(self) -> List<List<Bool>> {
   claim result.size == @person_count() and every row in result { row.size == @slots().size }
   claim every person in 0..result.size {
     every at, slot in @slots() { result[person][at] == @is_there_throughout(person, slot) }
