@@ -1,7 +1,7 @@
 // The differences between two plans.
-import ./day_file { name_key }
 import ./hours { Period }
 import ./plan_file { Appointment, Plan }
+import ./spelling { name_key }
 
 pub data Move { from: Period, to: Appointment }
 

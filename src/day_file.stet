@@ -1,6 +1,5 @@
 // The day's file: the opening hours, the specialists and the buyers' requests.
 import json { Json }
-import unicode
 import ./hours { Period, SlotMinutes, Time }
 import ./spelling
 
@@ -72,20 +71,14 @@ fn refuse_repeats(names: [Text]) {
 
   var seen = Set<Text>()
   for at, name in names {
-    invariant every earlier in names[..at] { seen.has(person_key(spelling.key(earlier))) }
+    invariant every earlier in names[..at] { seen.has(spelling.name_key(earlier)) }
 
-    // Names with one request key have one person key, so `seen` would have caught a repeat.
+    // Names with one `key` have one `name_key`, so `seen` would have caught a repeat.
     invariant are_different_people(names[..at])
 
-    if not seen.add(person_key(spelling.key(name))) { fail ListedTwice { name } }
+    if not seen.add(spelling.name_key(name)) { fail ListedTwice { name } }
   }
 }
-
-// This ignores more than a request does: the case of a few accented Greek letters.
-fn person_key(request_key: Str) -> Text { unicode.name_key(request_key) }
-
-// Two names are one person's if their keys are the same.
-pub fn name_key(name: Str) -> Text { person_key(spelling.key(name)) }
 
 // Lists everyone, with the buyers first. A position here is that person's number everywhere else.
 pub fn DayFile.names(self) -> List<Text> {

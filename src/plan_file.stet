@@ -1,7 +1,8 @@
 // A plan: a timetable by names and clock times, as JSON that staff can edit.
 import json { Json }
-import ./day_file { Name, DayFile, name_key }
+import ./day_file { DayFile, Name }
 import ./hours { Period }
+import ./spelling { name_key }
 import ./timetable { Timetable }
 
 pub data Appointment { buyer: Name, specialist: Name, time: Period }

@@ -1,5 +1,5 @@
 // What the buyers' requests mean, for checking the old module's pairs against.
-import ./day_file { Specialist, DayFile }
+import ./day_file { DayFile, Specialist }
 import ./old_booking { Pair, UnclearRequest }
 import ./spelling
 

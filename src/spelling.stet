@@ -2,12 +2,17 @@
 import codec
 import unicode
 
-// Ignores case, extra spaces, full-width letters, kinds of apostrophe and hyphen, and invisible
-// characters. Those go first, since one could keep an accent from joining its letter.
+// A request matches a product or a name if their keys are the same. A key ignores case, extra
+// spaces, full-width letters, kinds of apostrophe and hyphen, and invisible characters. Those go
+// first, since one could keep an accent from joining its letter.
 pub fn key(text: Str) -> Text {
   folded = with_plain_marks(unicode.fold_full(unicode.nfkc(without_invisible(text))))
   unicode.split_where(folded, is_space).filter(word => not word.is_empty()).join(" ")
 }
+
+// Two names, in the day's file or in a plan, are one person's if this is the same for both. It
+// ignores all that `key` does, and also the case of a few accented Greek letters.
+pub fn name_key(name: Str) -> Text { unicode.name_key(key(name)) }
 
 // What the old module is given in place of a text. It would fold even a key again, by its own
 // version of Unicode, and could come to another answer. It can't mistake hex digits.
