@@ -64,21 +64,18 @@ pub fn Baseline.of(day_file: DayFile, now: Time = 0) -> Baseline {
 }
 
 // Has the old module book every meeting that doesn't stand, in the slots that are left.
-pub fn book_around(standing: Timetable) -> Timetable {
-  proved require standing.diaries == standing.standing.value
-  claim if succeeds { result.follows(standing) and is_earliest_first(result) }
+pub fn book_around(start: Timetable) -> Timetable {
+  proved require start.has_only_standing()
+  claim if succeeds { result.follows(start) and is_earliest_first(result) }
 
   // It doesn't look at topics to choose a slot.
-  buyer_count = standing.day.buyer_count
-  pairs = standing.movable().map(meeting => {
+  buyer_count = start.day.buyer_count
+  pairs = start.movable().map(meeting => {
     Pair { buyer: meeting.buyer, specialist: meeting.specialist - buyer_count, topics: [] }
   })
 
-  open = List.filled_by(standing.diaries.size, person => free_slots(standing, person))
-  book_all(
-    standing,
-    OldBooking.earliest_free_slots(pairs, open[..buyer_count], open[buyer_count..]),
-  )
+  open = List.filled_by(start.diaries.size, person => free_slots(start, person))
+  book_all(start, OldBooking.earliest_free_slots(pairs, open[..buyer_count], open[buyer_count..]))
 }
 
 fn pair_up(day_file: DayFile) -> List<Pair> {
@@ -166,22 +163,22 @@ spec fn is_booked_in(timetable: Timetable, meeting: Meeting, slot: Int) -> Bool 
 
 // `slots` has one for each meeting that doesn't stand. It has to be the earliest that's free, and
 // may only be none if none is.
-fn book_all(standing: Timetable, slots: [Slot?]) -> Timetable {
-  proved require standing.diaries == standing.standing.value
-  claim if succeeds { result.follows(standing) and is_earliest_first(result) }
+fn book_all(start: Timetable, slots: [Slot?]) -> Timetable {
+  proved require start.has_only_standing()
+  claim if succeeds { result.follows(start) and is_earliest_first(result) }
 
-  if slots.size != standing.movable().size { fail WrongAnswer.slots }
+  if slots.size != start.movable().size { fail WrongAnswer.slots }
 
-  var timetable = copy standing, next = 0
-  for at, meeting in standing.day.meetings {
-    invariant timetable.follows(standing)
-    invariant every later in standing.day.meetings[at..] {
-      timetable.has(later) == standing.stands(later)
+  var timetable = copy start, next = 0
+  for at, meeting in start.day.meetings {
+    invariant timetable.follows(start)
+    invariant every later in start.day.meetings[at..] {
+      timetable.has(later) == start.stands(later)
     }
 
     invariant every done in 0..at { had_its_turn(timetable, done) }
 
-    if standing.stands(meeting) { continue }
+    if start.stands(meeting) { continue }
     if slots[next] != earliest_free_slot(timetable, meeting) { fail WrongAnswer.slots }
     proof taken_by_earlier(timetable, at)
     spec before = timetable

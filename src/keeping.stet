@@ -34,12 +34,12 @@ pub spec fn keeps(timetable: Timetable, plan: Plan, day_file: DayFile) -> Bool {
 }
 
 // Returns a timetable in which just the standing appointments are booked.
-pub fn standing(plan: Plan, day_file: DayFile, day: Day) -> Timetable {
+pub fn book_standing(plan: Plan, day_file: DayFile, day: Day) -> Timetable {
   proved require plan.has_no_repeats()
   proved require day.slot_count == day_file.slots().size
     and day.availability == day_file.availability()
   claim if succeeds {
-    identical(result.day, Frozen.of(day)) and result.diaries == result.standing.value
+    identical(result.day, Frozen.of(day)) and result.has_only_standing()
   }
 
   claim if succeeds { keeps(result, plan, day_file) }

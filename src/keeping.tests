@@ -18,7 +18,7 @@ const sample = `
 fn standing_of(lines: [Str]) -> List<(Int, Int, Int)> {
   day_file = DayFile.read(sample)
   day = Baseline.of(day_file).timetable.day
-  timetable = standing(Plan.read(plan_with(lines)), day_file, day)
+  timetable = book_standing(Plan.read(plan_with(lines)), day_file, day)
   expect timetable.diaries == timetable.standing.value
   day.meetings.filter_map(meeting => {
     slot = try timetable.standing[meeting.buyer].find(meeting.specialist)

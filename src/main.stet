@@ -72,7 +72,7 @@ fn Kept.read(file: cli.File, day_file: DayFile, day: Day, first_slot: Slot) -> K
   source = io.reader(file.path()).read_all() catch e { fail Failure.bad_input("{e}") }
   earlier = Plan.read(source) catch e { fail mistake_in(file, "{e}") }
   earlier.refuse_repeats() catch e { fail mistake_in(file, "{e}") }
-  standing = keeping.standing(earlier, day_file, day) catch e { fail mistake_in(file, "{e}") }
+  standing = keeping.book_standing(earlier, day_file, day) catch e { fail mistake_in(file, "{e}") }
   start = standing.starting_at(first_slot)
   before = baseline.book_around(start) catch e { fail Failure.wrong_answer(e.message) }
   Kept { plan: earlier, before }

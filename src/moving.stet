@@ -24,9 +24,9 @@ table Aim      | measures: Size | max_steps: Int {
 // On a small day, this ends the search for each aim sooner.
 const tries_per_meeting = 1_000
 
-// A try gives up once it has put too many meetings anywhere but in their standing slots. It may
-// match those that are moved already, since it might bring them all back, and add this many more.
-const spare_detours = 12
+// A meeting is displaced if it's put anywhere but in a slot where it stood. A try may displace as
+// many as are moved already, since it might bring those all back, and this many more.
+const extra_displaced = 12
 
 // A meeting's position in the day's list.
 type Number = Size
@@ -158,14 +158,14 @@ fn Search.is_worth_trying(self, number: Number, aim: Aim) -> Bool {
 
 fn Search.try_to_move(edit self, first: Number, aim: Aim) {
   before = @score()
-  max_detours = @moved + spare_detours
+  max_displaced = @moved + extra_displaced
   limit = if aim is :all_booked | :few_moves { @day.slot_count } else { @length() }
 
   // Each meeting that the try has taken out, in order, with the slot that it had.
   var taken: List<Number> = [first], had = Map.of_pairs([(first, @slots[first])])
   @unbook(first)
-  var next = 0, detours = 0
-  while next < taken.size and detours < max_detours {
+  var next = 0, displaced = 0
+  while next < taken.size and displaced < max_displaced {
     number = taken[next]
     next += 1
     slot = @choose_slot(number, limit, had) else break
@@ -177,7 +177,7 @@ fn Search.try_to_move(edit self, first: Number, aim: Aim) {
     }
 
     @book(number, slot)
-    if not @is_home(number) { detours += 1 }
+    if not @is_home(number) { displaced += 1 }
   }
 
   if @score()[..aim.measures] <= before[..aim.measures] { return }

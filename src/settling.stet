@@ -80,8 +80,8 @@ fn stir(edit timetable: Timetable, old_times: OldTimes, edit rng: Rng) {
     }
 
     added = timetable.chain(meeting.buyer, slot, other).sum(person => {
-      detour(timetable, person, slot, other, old_times)
-        + detour(timetable, person, other, slot, old_times)
+      added_penalty(timetable, person, slot, other, old_times)
+        + added_penalty(timetable, person, other, slot, old_times)
     })
 
     if added <= 0 {
@@ -92,7 +92,13 @@ fn stir(edit timetable: Timetable, old_times: OldTimes, edit rng: Rng) {
 
 // If this is a buyer with a moved appointment in one slot, what going to another adds to its
 // penalty.
-fn detour(timetable: Timetable, person: Person, from: Slot, to: Slot, old_times: OldTimes) -> Int {
+fn added_penalty(
+  timetable: Timetable,
+  person: Person,
+  from: Slot,
+  to: Slot,
+  old_times: OldTimes,
+) -> Int {
   if not timetable.day.is_buyer(person) or timetable.is_free(person, from) { return 0 }
   meeting = timetable.meeting_at(person, from)
   if old_times.is_new(meeting) { return 0 }

@@ -90,6 +90,9 @@ pub spec fn Timetable.stands_within(self, limit: Int) -> Bool {
   }
 }
 
+// Nothing is booked but the appointments that stand.
+pub spec fn Timetable.has_only_standing(self) -> Bool { @diaries == @standing.value }
+
 // Nobody is away and nothing stands, so any meeting could have any slot that hasn't begun.
 pub spec fn Timetable.is_unrestricted(self) -> Bool { @day.has_no_absences() and @stands_within(0) }
 
@@ -135,7 +138,7 @@ pub fn Timetable.empty(day: Day) -> Timetable {
 
 // Makes everything that's booked so far stand.
 pub fn Timetable.fix_bookings(edit self) {
-  claim identical(@day, old @day) and @diaries == old @diaries and @standing.value == @diaries
+  claim identical(@day, old @day) and @diaries == old @diaries and @has_only_standing()
 
   @standing_length = @length()
   @standing = Frozen.of(@diaries)
@@ -143,7 +146,7 @@ pub fn Timetable.fix_bookings(edit self) {
 
 // The same standing appointments, once the slots before `first_slot` have begun.
 pub fn Timetable.starting_at(take self, first_slot: Slot) -> Timetable {
-  proved require first_slot <= @day.slot_count and @diaries == @standing.value
+  proved require first_slot <= @day.slot_count and @has_only_standing()
   claim identical(result.day, @day) and identical(result.standing, @standing)
   claim result.diaries == @diaries and result.first_slot == first_slot
 
