@@ -1,26 +1,24 @@
 // fair [--keep PLAN [--may-move]] [--save PLAN] [--now TIME] [FILE]
 //
-// Exits with 1 if the meetings don't fit, 2 for a mistake in the input, 3 if output was lost, and 4
-// if the Python module gave a wrong answer.
+// Exits with 1 if the meetings don't fit, 2 for a mistake in the input, 3 if the plan can't be
+// saved or the output is lost, and 4 if the Python module gave a wrong answer.
 import cli
-import file_details
 import io
 import system
 import ./baseline { BadRequest, Baseline, WrongAnswer }
 import ./changes { Changes }
-import ./counting
 import ./day { Day, Slot }
 import ./day_file { DayFile, are_different_people }
+import ./failure { Failure }
 import ./fitting
-import ./gaps
 import ./hours { ClockTime }
 import ./keeping
-import ./moving
 import ./obstacle { Obstacle }
 import ./old_times { OldTimes }
 import ./plan_file { Plan }
 import ./report
 import ./rules
+import ./saving { Destination }
 import ./scheduling
 import ./shifting
 import ./timetable { Timetable }
@@ -37,8 +35,6 @@ data Options {
 Options is cli.Cli {
   file as "FILE", keep as "--keep PLAN", save as "--save PLAN", now as "--now TIME"
 }
-
-type Failure = no_fit(Text) | bad_input(Text) | output_lost(Text) | wrong_answer(Text)
 
 fn read_day_file(file: cli.File?) -> DayFile {
   claim if succeeds { are_different_people(result.names()) }
@@ -79,67 +75,6 @@ fn Kept.read(file: cli.File, day_file: DayFile, day: Day, first_slot: Slot) -> K
 }
 
 fn mistake_in(file: cli.File, message: Str) -> Failure { :bad_input("{file}: {message}") }
-
-// The file that a plan is to be saved in, and what it holds until then.
-data Destination { path: Path, contents: List<u8>? }
-
-// Fails unless the file is missing, is empty or holds a plan.
-fn Destination.check(file: cli.File) -> Destination {
-  claim if succeeds and result.contents is some(held) {
-    held.is_empty() or Plan.read(held) returns _
-  }
-
-  path = file.path()
-  contents = read_if_there(path) catch e { fail cannot_save(e) }
-  if contents is some(held) and not held.is_empty() {
-    _ = Plan.read(held) catch e {
-      fail Failure.bad_input("{file} isn't a plan, so it won't be replaced: {e}")
-    }
-  }
-
-  Destination { path, contents }
-}
-
-// A pipe or a device holds nothing to lose, and reading it might never end.
-fn read_if_there(path: Path) -> List<u8>? {
-  found = try io.stat(path)
-  if found.kind is :file { io.read(path) } else { List<u8>() }
-}
-
-fn cannot_save(error: io.Error) -> Failure { :output_lost("the plan can't be saved: {error}") }
-
-// A save follows a link, but a removal would take the link and leave the plan.
-fn Destination.put_back(self) {
-  if @contents is some(held) {
-    io.save(@path, held)
-  } else {
-    io.remove(file_details.resolve_link(@path))
-  }
-}
-
-// The plan is saved first, so that there are no cards without it. If they're then lost, it's put
-// back, so that a second try starts from the cards that people really have.
-fn deliver(output: Str, later: Plan, destination: Destination?) {
-  claim if fails { fails Failure.output_lost(_) }
-  claim before io.write_stdout(_) {
-    destination is none or any io.save(_, saved) returned _ { saved == later.written().bytes }
-  }
-
-  if destination is some(file) {
-    io.save(file.path, later.written()) catch e { fail cannot_save(e) }
-  }
-
-  io.write_stdout(output) catch lost {
-    message = "the output is incomplete: {lost}"
-    if destination is some(file) {
-      file.put_back() catch e {
-        fail Failure.output_lost("{message}, and the new plan couldn't be taken back: {e}")
-      }
-    }
-
-    fail Failure.output_lost(message)
-  }
-}
 
 fn explain_no_fit(day: Day, names: [Text], options: Options) -> Text {
   // Any obstacle that's named is true of all of these slots.
@@ -274,12 +209,12 @@ fn run(options: Options) {
   }
 
   claim before report.change_list(changed, _) { Changes.between returned changed }
-  claim before deliver(_, saved, _) { Plan.of returned saved }
+  claim before saving.deliver(_, saved, _) { Plan.of returned saved }
 
   // No file is touched until it has been checked, or in a run that's refused. No card is printed
   // until the plan is saved.
   claim before io.save(_, _) { Destination.check returned _ }
-  claim if fails and not fails Failure.output_lost(_) {
+  claim if fails and not fails Failure.cannot_write(_) {
     io.save never called and io.remove never called
   }
 
@@ -303,8 +238,8 @@ fn run(options: Options) {
   }
 
   claim if succeeds { io.write_stdout returned _ }
-  claim if fails Failure.output_lost(_) {
-    io.write_stdout failed or io.save failed or read_if_there failed
+  claim if fails Failure.cannot_write(_) {
+    io.write_stdout failed or io.save failed or saving.read_if_there failed
   }
 
   day_file = read_day_file(options.file) catch e { fail Failure.bad_input("{e}") }
@@ -347,7 +282,7 @@ fn run(options: Options) {
     output.add("\n{report.change_list(Changes.between(earlier, later), day_file.names())}")
   }
 
-  deliver(output, later, destination)
+  saving.deliver(output, later, destination)
 }
 
 fn report_error(exit_code: u8, message: Str) -> u8 {
@@ -360,7 +295,7 @@ fn main() -> u8 {
     return match failure {
       :no_fit(message) => report_error(1, message)
       :bad_input(message) => report_error(2, message)
-      :output_lost(message) => report_error(3, message)
+      :cannot_write(message) => report_error(3, message)
       :wrong_answer(message) => report_error(4, message)
     }
   }
