@@ -13,9 +13,9 @@ import ./failure { Failure }
 import ./fitting
 import ./hours { ClockTime }
 import ./keeping
-import ./obstacle { Obstacle }
 import ./old_times { OldTimes }
 import ./plan_file { Plan }
+import ./refusal
 import ./report
 import ./rules
 import ./saving { Destination }
@@ -75,26 +75,6 @@ fn Kept.read(file: cli.File, day_file: DayFile, day: Day, first_slot: Slot) -> K
 }
 
 fn mistake_in(file: cli.File, message: Str) -> Failure { :bad_input("{file}: {message}") }
-
-fn explain_no_fit(day: Day, names: [Text], options: Options) -> Text {
-  // Any obstacle that's named is true of all of these slots.
-  claim before Obstacle.describe(reason, _) { reason.is_true_of(day, day.slot_count) }
-
-  if Obstacle.find(day, day.slot_count) is some(reason) { return reason.describe(names) }
-  if options.keep is not none and not options.may_move {
-    return "found no way to fit every meeting around the appointments that stand; try --may-move"
-  }
-
-  "found no way to fit every meeting into the hours when people are there"
-}
-
-fn no_fit(start: Timetable, day_file: DayFile, options: Options) -> Failure {
-  claim result is :no_fit(_)
-  claim before explain_no_fit(rest, _, _) { start.has_left(rest) }
-
-  since = if day_file.opens_before(options.now.time) { "from {options.now} on, " } else { "" }
-  :no_fit(since + explain_no_fit(start.rest_of_day(), day_file.names(), options))
-}
 
 fn run(options: Options) {
   // The cards are printed from a timetable that keeps the rules, whatever Python answered.
@@ -271,8 +251,11 @@ fn run(options: Options) {
     OldTimes {}
   }
 
-  after = scheduling.schedule(before, fresh.timetable, old_times, options.may_move)
-    else fail no_fit(before, day_file, options)
+  after = scheduling.schedule(before, fresh.timetable, old_times, options.may_move) else {
+    suggests_moving = options.keep is not none and not options.may_move
+    fail Failure.no_fit(refusal.explain(before, day_file, options.now.time, suggests_moving))
+  }
+
   proof rules.follow_from_the_day(after, day_file)
   cards = report.cards(day_file, after, fresh.topics)
   comparison = report.comparison(day_file, before, after)
