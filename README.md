@@ -214,7 +214,7 @@ And of a run as a whole:
 
 The proofs don't cover how the files are parsed, or how the timetable, the plan and the changes are
 turned into text. Outside the search they don't rule out a crash, which would print no cards. The main
-claims are in src/main.stet, which uses the terms in src/rules.stet and src/keeping.stet, and in
+claims are in src/outcome.stet, which uses the terms in src/rules.stet and src/keeping.stet, and in
 src/scheduling.stet and src/changes.stet.
 
 ## What's checked on every run

@@ -37,20 +37,8 @@ pub fn Baseline.of(day_file: DayFile, now: Time = 0) -> Baseline {
     is_earliest_first(result.timetable) and result.timetable.stands_within(0)
   }
 
-  claim if succeeds {
-    rules.are_as_requested(result.timetable.day.meetings, day_file)
-  }
-
-  claim if succeeds {
-    result.timetable.day.buyer_count == day_file.buyers.size
-      and result.timetable.day.slot_count == day_file.slots().size
-      and result.timetable.day.availability == day_file.availability()
-  }
-
+  claim if succeeds { rules.is_day_of(result.timetable.day, day_file) }
   claim if succeeds { rules.is_as_of(result.timetable, day_file.slots(), now) }
-  claim if succeeds and rules.everyone_stays_all_day(day_file) {
-    result.timetable.day.has_no_absences()
-  }
 
   pairs = pair_up(day_file)
   meetings = meetings_of(pairs, day_file)

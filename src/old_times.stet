@@ -20,11 +20,13 @@ spec fn is_start_in(plan: Plan, day_file: DayFile, meeting: Meeting, found: Time
   }
 }
 
+pub spec fn OldTimes.are_from(self, plan: Plan, day_file: DayFile, day: Day) -> Bool {
+  @slots == day_file.slots()
+    and every meeting in day.meetings { is_start_in(plan, day_file, meeting, @starts.get(meeting)) }
+}
+
 pub fn OldTimes.of(plan: Plan, day_file: DayFile, day: Day) -> OldTimes {
-  claim result.slots == day_file.slots()
-  claim every meeting in day.meetings {
-    is_start_in(plan, day_file, meeting, result.starts.get(meeting))
-  }
+  claim result.are_from(plan, day_file, day)
 
   names = day_file.names()
   times = plan.times()

@@ -6,12 +6,50 @@ import ./day { Meeting, Person }
 import ./day_file { DayFile }
 import ./gaps
 import ./hours
-import ./plan_file { Appointment }
+import ./outcome { Outcome }
+import ./plan_file { Appointment, Plan }
 import ./spelling
 import ./timetable { Timetable }
 
+// All that a run prints. `later` is the outcome as a plan.
+pub fn whole(outcome: Outcome, later: Plan) -> Text {
+  claim before cards(day_file, shown, _) { is_of(outcome, day_file, shown) }
+  claim before comparison(day_file, before, after) {
+    is_of(outcome, day_file, after) and identical(before, outcome.given.before.value)
+  }
+
+  claim before Changes.between(from, to) { from == outcome.given.kept and to == later }
+  claim before change_list(changed, _) { Changes.between returned changed }
+  claim has_each_report(result, outcome)
+
+  given = outcome.given
+  var output = cards(given.day_file, outcome.after, given.topics)
+  output.add("\n{comparison(given.day_file, given.before, outcome.after)}")
+  if given.kept is some(earlier) {
+    output.add("\n{change_list(Changes.between(earlier, later), given.day_file.names())}")
+  }
+
+  output
+}
+
+spec fn is_of(outcome: Outcome, day_file: DayFile, timetable: Timetable) -> Bool {
+  day_file == outcome.given.day_file and identical(timetable, outcome.after)
+}
+
+spec fn has_each_report(output: Str, outcome: Outcome) -> Bool {
+  any cards returned printed {
+    any comparison returned compared {
+      if outcome.given.kept is none {
+        output == "{printed}\n{compared}"
+      } else {
+        any change_list returned changed { output == "{printed}\n{compared}\n{changed}" }
+      }
+    }
+  }
+}
+
 // A card for each buyer and then each specialist, with a blank line between them.
-pub fn cards(day_file: DayFile, timetable: Timetable, topics: Map<Meeting, List<Text>>) -> Text {
+fn cards(day_file: DayFile, timetable: Timetable, topics: Map<Meeting, List<Text>>) -> Text {
   names = day_file.names()
   slots = day_file.slots()
   var all = List<Text>()
@@ -48,7 +86,7 @@ fn products(topics: [Text], specialist: Str) -> Text {
   topics.filter(topic => spelling.key(topic) != spelling.key(specialist)).join(", ")
 }
 
-pub fn comparison(day_file: DayFile, before: Timetable, after: Timetable) -> Text {
+fn comparison(day_file: DayFile, before: Timetable, after: Timetable) -> Text {
   busiest = after.day.heaviest_load().with_noun("meeting")
   "{by_buyer(day_file, before, after)}\n{totals(day_file, before, after)}\nThe busiest person has {busiest}.\n"
 }
@@ -105,7 +143,7 @@ fn finish(day_file: DayFile, length: Size) -> Text {
 fn minutes(day_file: DayFile, slots: Int) -> Text { "{slots * day_file.slot_minutes} min" }
 
 // `names` has everyone with a card, in the cards' order.
-pub fn change_list(changed: Changes, names: [Text]) -> Text {
+fn change_list(changed: Changes, names: [Text]) -> Text {
   var lines = changed.cancelled.map(each => "Cancelled: {who(each)}, {each.time}\n")
     + changed.moved.map(move => "Moved: {who(move.to)}, {move.from} to {move.to.time}\n")
     + changed.added.map(each => "New: {who(each)}, {each.time}\n")

@@ -1,10 +1,20 @@
 // The rules as the people at the stand would put them: in terms of the file's requests and of clock
-// times. main claims them of the timetable that it prints.
+// times. Outcome claims them of the timetable that's printed.
 import ./day { Day, Meeting, Person }
 import ./day_file { DayFile }
 import ./hours { Period, Time }
 import ./requests
 import ./timetable { Timetable }
+
+// It has the file's meetings, people and slots, and says who is there as the file does.
+pub spec fn is_day_of(day: Day, day_file: DayFile) -> Bool {
+  are_as_requested(day.meetings, day_file)
+    and day.buyer_count == day_file.buyers.size
+    and day.person_count() == day_file.person_count()
+    and day.slot_count == day_file.slots().size
+    and day.availability == day_file.availability()
+    and (not everyone_stays_all_day(day_file) or day.has_no_absences())
+}
 
 // The meetings are just those that the file asks for.
 pub spec fn are_as_requested(meetings: [Meeting], day_file: DayFile) -> Bool {
