@@ -1,5 +1,5 @@
 import ./baseline { Baseline }
-import ./samples { plan_with }
+import ./files { plan_json }
 
 // The slots start at 09:00, 09:20, 09:40 and 13:00.
 const sample = `
@@ -18,7 +18,7 @@ const sample = `
 fn standing_of(lines: [Str]) -> List<(Int, Int, Int)> {
   day_file = DayFile.read(sample)
   day = Baseline.of(day_file).timetable.day
-  timetable = book_standing(Plan.read(plan_with(lines)), day_file, day)
+  timetable = book_standing(Plan.read(plan_json(lines)), day_file, day)
   expect timetable.diaries == timetable.standing.value
   day.meetings.filter_map(meeting => {
     slot = try timetable.standing[meeting.buyer].find(meeting.specialist)

@@ -1,29 +1,17 @@
 // These tests run the real main, and the real Python module, on a simulated machine.
 import random
 import server/scenarios { CommandResult, read_file, run_command, start_command, write_file }
+import ./files { buyer, day_json, li, plan_json, specialist, tangled_day, wu }
 import ./old_booking
-import ./samples { plan_with }
 
-const sample = `
-  {
-    "hours": ["09:00-12:00"],
-    "slot_minutes": 20,
-    "specialists": [{"name": "Li", "products": ["lamps"]}, {"name": "Wu", "products": ["pumps"]}],
-    "buyers": [
-      {"name": "Amara", "wants": ["lamps"]},
-      {"name": "Bo", "wants": ["pumps"]},
-      {"name": "Cy", "wants": ["Li", "Wu"]}
-    ]
-  }
-  `
+// For tests that aren't about the day itself. The old rule takes three slots, where two will do.
+const any_day = day_json(
+  ["09:00-12:00"],
+  [li, wu],
+  [buyer("Amara", ["lamps"]), buyer("Bo", ["fans"]), buyer("Cy", ["Li", "Wu"])],
+)
 
-fn with_tool(scene: fn()) {
-  scenarios.run(main, autostart: false, files: [("day.json", sample)], scene)
-}
-
-fn run_changed(from: Str, to: Str) -> CommandResult {
-  run_command("", input: sample.replace(from, to))
-}
+fn with_tool(scene: fn()) { scenarios.run(main, autostart: false, scene) }
 
 fn refusal(exit_code: u8, message: Str) -> CommandResult {
   CommandResult { exit_code, stderr: "fair: {message}\n" }
@@ -31,55 +19,65 @@ fn refusal(exit_code: u8, message: Str) -> CommandResult {
 
 test "a file and standard input give the same cards, in a shorter day" with scenarios {
   with_tool(() => {
+    write_file("day.json", any_day)
     output = run_command("day.json").stdout
     expect output.starts_with("Buyer: Amara\n")
       and output.contains("Finish            10:00   09:40\n")
-    expect run_command("", input: sample) == CommandResult { stdout: output }
+    expect run_command("", input: any_day) == CommandResult { stdout: output }
   })
 }
 
 test "a day with nobody in it takes no slots" with scenarios {
   with_tool(() => {
-    ran = run_command(
-      "",
-      input: `{"hours": [], "slot_minutes": 5, "specialists": [], "buyers": []}`,
-    )
+    ran = run_command("", input: day_json([], [], [], slot_minutes: 5))
     expect ran.exit_code == 0 and ran.stdout.contains("Slots                 0       0\n")
   })
 }
 
 test "a mistake in the input prints no cards" with scenarios {
+  two_cys = day_json(["09:00-12:00"], [li, wu], [buyer("Cy", ["fans"]), buyer("Cy", ["Li", "Wu"])])
+  no_tea = day_json(["09:00-12:00"], [li, wu], [buyer("Bo", ["fans"]), buyer("Cy", ["Li", "tea"])])
+  both_have_lamps = day_json(
+    ["09:00-12:00"],
+    [li, specialist("Wu", ["lamps"])],
+    [buyer("Amara", ["lamps"]), buyer("Bo", ["fans"])],
+  )
   with_tool(() => {
     expect run_command("x") == refusal(2, `"x": no such file or folder`)
-    expect run_changed("Bo", "Cy") == refusal(2, "Cy is listed twice")
-    expect run_changed(`"Wu"]`, `"tea"]`)
+    expect run_command("", input: two_cys) == refusal(2, "Cy is listed twice")
+    expect run_command("", input: no_tea)
       == refusal(2, `Cy asks for "tea", which isn't a specialist or a product`)
-    expect run_changed(`"products": ["pumps"`, `"products": ["lamps"`)
+    expect run_command("", input: both_have_lamps)
       == refusal(2, `Amara asks for "lamps", which could mean Li or Wu`)
   })
 }
 
 test "meetings that don't fit print no cards" with scenarios {
+  (amara, cy) = (buyer("Amara", ["lamps"]), buyer("Cy", ["Li", "Wu"]))
+  one_slot = day_json(["09:00-09:20"], [li, wu], [amara, buyer("Bo", ["fans"]), cy])
+  late_bo = buyer("Bo", ["fans"], available: ["14:00-15:00"])
   with_tool(() => {
-    expect run_changed("12:00", "09:20")
+    expect run_command("", input: one_slot)
       == refusal(1, "Cy has 2 meetings, but only 1 slot for them")
-    expect run_changed(`"Bo"`, `"Bo", "available": ["14:00-15:00"]`)
+    expect run_command("", input: day_json(["09:00-12:00"], [li, wu], [amara, late_bo, cy]))
       == refusal(1, "Bo and Wu have no slot in common")
-
-    // Amara and Bo take the first slot, which leaves Cy just the second for both specialists.
-    early = `, "available": ["09:00-09:20"]`
-    tangled = sample
-      .replace("12:00", "09:40")
-      .replace(`"Amara"`, `"Amara"` + early)
-      .replace(`"Bo"`, `"Bo"` + early)
-    expect run_command("", input: tangled)
+    expect run_command("", input: tangled_day)
       == refusal(1, "found no way to fit every meeting into the hours when people are there")
   })
 }
 
 test "a day that only just fits around an absence isn't refused" with scenarios {
+  input = day_json(
+    ["09:00-12:00"],
+    [li, wu],
+    [
+      buyer("Amara", ["lamps"]),
+      buyer("Bo", ["fans"]),
+      buyer("Cy", ["Li", "Wu"], available: ["11:20-12:00"]),
+    ],
+  )
   with_tool(() => {
-    ran = run_changed(`"Cy"`, `"Cy", "available": ["11:20-12:00"]`)
+    ran = run_command("", input: input)
     expect ran.exit_code == 0 and ran.stdout.contains("Finish            12:00   12:00\n")
   })
 }
@@ -87,7 +85,7 @@ test "a day that only just fits around an absence isn't refused" with scenarios 
 test "a wrong answer from Python prints no cards" with scenarios {
   old_booking.OldBooking.pair_up.answer_next([])
   with_tool(() => {
-    expect run_command("day.json")
+    expect run_command("", input: any_day)
       == refusal(4, "the Python module's pairs don't match the requests")
   })
 }
@@ -95,31 +93,32 @@ test "a wrong answer from Python prints no cards" with scenarios {
 test "late slots from Python print no comparison" with scenarios {
   old_booking.OldBooking.earliest_free_slots.answer_next([0, 0, 1, 8])
   with_tool(() => {
-    expect run_command("day.json")
+    expect run_command("", input: any_day)
       == refusal(4, "the Python module's slots aren't the earliest free ones")
   })
 }
 
 test "lost output is reported" with scenarios {
   with_tool(() => {
+    write_file("day.json", any_day)
     process = start_command("day.json")
     process.close_output()
     expect process.wait_for_exit(1m) == 3
   })
 }
 
-// Runs a day of one hour. The arguments are the items of its two lists of people, as JSON.
-fn run_with(specialists: Str, buyers: Str) -> CommandResult {
-  people = "\"specialists\": [{specialists}], \"buyers\": [{buyers}]"
-  run_command("", input: `{"hours": ["09:00-10:00"], "slot_minutes": 20, ` + people + "}")
-}
-
 test "a name doesn't win over another specialist's product" with scenarios {
+  specialists = [specialist("Jade", ["lamps"]), specialist("Wu", ["jade"])]
   with_tool(() => {
-    specialists = `{"name": "Jade", "products": ["lamps"]}, {"name": "Wu", "products": ["jade"]}`
-    expect run_with(specialists, `{"name": "Bo", "wants": ["Jade"]}`)
+    expect run_command("", input: day_json(["09:00-10:00"], specialists, [buyer("Bo", ["Jade"])]))
       == refusal(2, `Bo asks for "Jade", which could mean Jade or Wu`)
   })
+}
+
+// Runs a day that has only these two people.
+fn bo_visits_li(products: [Text], wants: [Text]) -> CommandResult {
+  input = day_json(["09:00-10:00"], [specialist("Li", products)], [buyer("Bo", wants)])
+  run_command("", input: input)
 }
 
 // All that's printed if Bo and Li have the day's only meeting.
@@ -148,41 +147,39 @@ fn bo_meets_li(topics: Str) -> CommandResult {
 
 test "a topic that's asked for in two spellings is shown once" with scenarios {
   with_tool(() => {
-    li = `{"name": "Li", "products": ["lamps", "bulbs"]}`
-    expect run_with(li, `{"name": "Bo", "wants": ["lamps", "Lamps"]}`) == bo_meets_li("lamps")
-    wants = `["Lamps", "bulbs", "lamps", "ＢＵＬＢＳ", "lam\u00adps"]`
-    expect run_with(li, `{"name": "Bo", "wants": ` + wants + "}") == bo_meets_li("Lamps, bulbs")
+    products: List<Text> = ["lamps", "bulbs"]
+    expect bo_visits_li(products, wants: ["lamps", "Lamps"]) == bo_meets_li("lamps")
+    expect bo_visits_li(products, wants: ["Lamps", "bulbs", "lamps", "ＢＵＬＢＳ", "lam\u{ad}ps"])
+      == bo_meets_li("Lamps, bulbs")
   })
 }
 
 test "a letter that's newer than Python's tables is matched in either case" with scenarios {
   with_tool(() => {
-    expect run_with(`{"name": "Li", "products": ["\ua7cc"]}`, `{"name": "Bo", "wants": ["\ua7cd"]}`)
-      == bo_meets_li("\u{a7cd}")
+    expect bo_visits_li(products: ["\u{a7cc}"], wants: ["\u{a7cd}"]) == bo_meets_li("\u{a7cd}")
   })
 }
 
 test "a request that reads like a product is matched, and a tab is still a space" with scenarios {
   with_tool(() => {
-    expect run_with(
-      `{"name": "Li", "products": ["lamps\u200b", "solar\tpanels"]}`,
-      `{"name": "Bo", "wants": ["lamps", "solar panels"]}`,
-    ) == bo_meets_li("lamps, solar panels")
-    expect run_with(
-      `{"name": "Li", "products": ["LED lamps"]}`,
-      `{"name": "Bo", "wants": ["\u202aLED lamps\u202c"]}`,
-    ) == bo_meets_li("LED lamps")
+    expect bo_visits_li(products: ["lamps\u{200b}", "solar\tpanels"], wants: [
+      "lamps", "solar panels",
+    ]) == bo_meets_li("lamps, solar panels")
+    expect bo_visits_li(products: ["LED lamps"], wants: ["\u{202a}LED lamps\u{202c}"])
+      == bo_meets_li("LED lamps")
   })
 }
 
 test "a name is matched, and adds no topic, whatever invisible characters it has" with scenarios {
   with_tool(() => {
-    specialists =
-      `{"name": "عمر\u200f", "products": ["dates"]}, {"name": "Li", "products": ["lamps"]}`
-    buyers = `
-      {"name": "Bo", "wants": ["عمر"], "available": ["09:00-09:20"]},
-      {"name": "Ana", "wants": ["L\u200bi\ufeff"], "available": ["09:20-09:40"]}
-      `
+    input = day_json(
+      ["09:00-10:00"],
+      [specialist("عمر\u{200f}", ["dates"]), li],
+      [
+        buyer("Bo", ["عمر"], available: ["09:00-09:20"]),
+        buyer("Ana", ["L\u{200b}i\u{feff}"], available: ["09:20-09:40"]),
+      ],
+    )
     stdout = """
       Buyer: Bo
         09:00-09:20  عمر
@@ -209,15 +206,14 @@ test "a name is matched, and adds no topic, whatever invisible characters it has
       The busiest person has 1 meeting.
 
       """
-    expect run_with(specialists, buyers) == CommandResult { stdout }
+    expect run_command("", input: input) == CommandResult { stdout }
   })
 }
 
 test "an invisible character doesn't choose between two specialists" with scenarios {
+  specialists = [specialist("Li", ["lamps\u{200b}"]), specialist("Wu", ["lamps"])]
   with_tool(() => {
-    specialists =
-      `{"name": "Li", "products": ["lamps\u200b"]}, {"name": "Wu", "products": ["lamps"]}`
-    expect run_with(specialists, `{"name": "Bo", "wants": ["lamps"]}`)
+    expect run_command("", input: day_json(["09:00-10:00"], specialists, [buyer("Bo", ["lamps"])]))
       == refusal(2, `Bo asks for "lamps", which could mean Li or Wu`)
   })
 }
@@ -225,10 +221,8 @@ test "an invisible character doesn't choose between two specialists" with scenar
 test "a zero-width space isn't a space, and a refusal quotes the request as written"
     with scenarios {
   with_tool(() => {
-    expect run_with(
-      `{"name": "Li", "products": ["solar panels"]}`,
-      `{"name": "Bo", "wants": ["solar\u200bpanels"]}`,
-    ) == refusal(2, "Bo asks for \"solar\u{200b}panels\", which isn't a specialist or a product")
+    expect bo_visits_li(products: ["solar panels"], wants: ["solar\u{200b}panels"])
+      == refusal(2, "Bo asks for \"solar\u{200b}panels\", which isn't a specialist or a product")
   })
 }
 
@@ -239,8 +233,11 @@ fn Span.overlaps(self, other: Span) -> Bool { @from < other.to and other.from < 
 
 fn hh_mm(minute: Int) -> Text { "{(minute / 60).zero_pad(2)}:{(minute % 60).zero_pad(2)}" }
 
-fn as_json(spans: [Span]) -> Text {
-  "[{spans.map(span => "\"{hh_mm(span.from)}-{hh_mm(span.to)}\"").join(", ")}]"
+fn Span.written(self) -> Text { "{hh_mm(@from)}-{hh_mm(@to)}" }
+
+// The rest of the 24 hours, with the later part first.
+fn all_but(away: Span) -> List<Text> {
+  [Span { from: away.to, to: 1440 }.written(), Span { from: 0, to: away.from }.written()]
 }
 
 fn minute_of(time: Str) -> Int {
@@ -266,19 +263,22 @@ test "the printed times keep to odd hours and to everyone's breaks" (seed: u64) 
   afternoon = Span { from: morning.to + rng.below(30), to: 900 }
 
   // Everyone takes one break, which needn't begin or end with a slot.
-  var input = sample
-    .replace(`["09:00-12:00"]`, as_json([morning, afternoon]))
-    .replace(`"slot_minutes": 20`, "\"slot_minutes\": {minutes}")
   var breaks = Map<Text, Span>()
   for name in ["Amara", "Bo", "Cy", "Li", "Wu"] {
     leaves = rng.between(530, 620)
-    away = Span { from: leaves, to: leaves + rng.between(1, 45) }
-    breaks[name] = away
-    available = as_json([Span { from: away.to, to: 1440 }, Span { from: 0, to: away.from }])
-    field = "\"name\": \"{name}\""
-    input = input.replace(field, "{field}, \"available\": {available}")
+    breaks[name] = Span { from: leaves, to: leaves + rng.between(1, 45) }
   }
 
+  specialists = [
+    specialist("Li", ["lamps"], available: all_but(breaks["Li"])),
+    specialist("Wu", ["fans"], available: all_but(breaks["Wu"])),
+  ]
+  buyers = [
+    buyer("Amara", ["lamps"], available: all_but(breaks["Amara"])),
+    buyer("Bo", ["fans"], available: all_but(breaks["Bo"])),
+    buyer("Cy", ["Li", "Wu"], available: all_but(breaks["Cy"])),
+  ]
+  input = day_json([morning.written(), afternoon.written()], specialists, buyers, minutes)
   with_tool(() => {
     output = run_command("", input: input).stdout
     for (name, others) in [
@@ -302,27 +302,19 @@ test "the printed times keep to odd hours and to everyone's breaks" (seed: u64) 
   })
 }
 
-// A day with Li, who sells lamps, and Wu, who sells fans. `buyers` has that list's items, as JSON.
-fn day_with(buyers: Str) -> Text {
-  specialists = `[{"name": "Li", "products": ["lamps"]}, {"name": "Wu", "products": ["fans"]}]`
-  `{"hours": ["09:00-11:00"], "slot_minutes": 20, `
-    + "\"specialists\": {specialists}, \"buyers\": [{buyers}]}"
-}
-
-const bo_and_ana = `
-  {"name": "Bo", "wants": ["lamps", "fans"]},
-  {"name": "Ana", "wants": ["lamps"], "available": ["09:20-09:40"]}
-  `
+const bo = buyer("Bo", ["lamps", "fans"])
+const ana = buyer("Ana", ["lamps"], available: ["09:20-09:40"])
+const first_day = day_json(["09:00-11:00"], [li, wu], [bo, ana])
 
 fn saved_plan() -> Text? {
   read_file("plan.json").map(text => text.words().list().join(""))
 }
 
-const first_plan = plan_with(["Bo Li 09:00-09:20", "Bo Wu 09:20-09:40", "Ana Li 09:20-09:40"])
+const first_plan = plan_json(["Bo Li 09:00-09:20", "Bo Wu 09:20-09:40", "Ana Li 09:20-09:40"])
 
 test "a saved plan has the meetings in the order of the buyers' cards" with scenarios {
   with_tool(() => {
-    write_file("day.json", day_with(bo_and_ana))
+    write_file("day.json", first_day)
     stdout = """
       Buyer: Bo
         09:00-09:20  Li  lamps
@@ -357,10 +349,10 @@ test "a saved plan has the meetings in the order of the buyers' cards" with scen
 }
 
 test "an empty file or a plan is replaced" with scenarios {
-  held: Text = each("", plan_with([]), plan_with(["Dee Li 08:00-08:05"]))
+  held: Text = each("", plan_json([]), plan_json(["Dee Li 08:00-08:05"]))
   with_tool(() => {
     write_file("plan.json", held)
-    expect run_command("--save plan.json", input: day_with(bo_and_ana)).exit_code == 0
+    expect run_command("--save plan.json", input: first_day).exit_code == 0
     expect saved_plan() == first_plan
   })
 }
@@ -371,38 +363,43 @@ fn expect_refusal(ran: CommandResult, exit_code: Int, mention: Str) {
 
 test "a file that holds anything else isn't replaced" with scenarios {
   held: Text =
-    each(sample, "\n", "\{}", "[]", `{"meetings": [], "note": "call Bo"}`, first_plan[..30])
+    each(any_day, "\n", "\{}", "[]", `{"meetings": [], "note": "call Bo"}`, first_plan[..30])
   with_tool(() => {
     write_file("plan.json", held)
-    expect_refusal(run_command("--save plan.json day.json"), 2, "plan.json")
+    expect_refusal(run_command("--save plan.json", input: any_day), 2, "plan.json")
     expect read_file("plan.json") == held
   })
 }
 
 test "the day's file isn't replaced by its own plan" with scenarios {
   with_tool(() => {
-    write_file("day.json", day_with(bo_and_ana))
+    write_file("day.json", first_day)
     expect_refusal(run_command("--save day.json day.json"), 2, "day.json")
-    expect read_file("day.json") == day_with(bo_and_ana)
+    expect read_file("day.json") == first_day
   })
 }
 
 test "a refused run leaves the plan untouched" with scenarios {
-  (from, to, exit_code) = each(("12:00", "09:20", 1), (`"Wu"]`, `"tea"]`, 2), ("hours", "days", 2))
+  (input, exit_code): (Text, Int) = each(
+    (day_json(["09:00-09:20"], [li, wu], [buyer("Cy", ["Li", "Wu"])]), 1),
+    (day_json(["09:00-12:00"], [li, wu], [buyer("Cy", ["Li", "tea"])]), 2),
+    (`{"days": ["09:00-12:00"], "slot_minutes": 20, "specialists": [], "buyers": []}`, 2),
+  )
   held: Text? = each(none, some(first_plan))
   with_tool(() => {
     if held is some(text) { write_file("plan.json", text) }
-    expect_refusal(run_command("--save plan.json", input: sample.replace(from, to)), exit_code, "")
+    expect_refusal(run_command("--save plan.json", input: input), exit_code, "")
     expect read_file("plan.json") == held
   })
 }
 
 test "no cards are printed if the plan can't be written" with scenarios {
   with_tool(() => {
-    expect_refusal(run_command("--save nowhere/plan.json day.json"), 3, "nowhere/plan.json")
+    ran = run_command("--save nowhere/plan.json", input: any_day)
+    expect_refusal(ran, 3, "nowhere/plan.json")
     write_file("plan.json", first_plan)
     scenarios.set_disk_fault(:full)
-    expect_refusal(run_command("--save plan.json day.json"), 3, "plan.json")
+    expect_refusal(run_command("--save plan.json", input: any_day), 3, "plan.json")
     expect read_file("plan.json") == first_plan
   })
 }
@@ -411,6 +408,7 @@ test "the plan is put back if the cards are lost" with scenarios {
   held: Text? = each(none, some(first_plan))
   with_tool(() => {
     if held is some(text) { write_file("plan.json", text) }
+    write_file("day.json", any_day)
     process = start_command("--save plan.json day.json")
     process.close_output()
     expect process.wait_for_exit(1m) == 3 and read_file("plan.json") == held
@@ -420,18 +418,18 @@ test "the plan is put back if the cards are lost" with scenarios {
 test "a plan is never left half written" with scenarios {
   with_tool(() => {
     write_file("plan.json", first_plan)
+    write_file("day.json", any_day)
     scenarios.check_all_or_nothing("--save plan.json day.json")
   })
 }
 
 test "two runs that save at once leave the plan of one" with scenarios {
   with_tool(() => {
-    write_file("other.json", day_with(bo_and_ana))
+    write_file("day.json", any_day)
+    write_file("other.json", first_day)
     scenarios.check_concurrent("--save plan.json day.json", "--save plan.json other.json")
   })
 }
-
-const cy_bo_and_ana = `{"name": "Cy", "wants": ["fans", "lamps"]}, ` + bo_and_ana
 
 const cards_with_cy = """
   Buyer: Cy
@@ -471,12 +469,13 @@ const cards_with_cy = """
 
 test "a late buyer is fitted around the plan, which is saved over" with scenarios {
   option = each("", "--may-move")
+  input = day_json(["09:00-11:00"], [li, wu], [buyer("Cy", ["fans", "lamps"]), bo, ana])
   with_tool(() => {
     write_file("plan.json", first_plan)
     changes = "New: Cy with Wu, 09:00-09:20\nNew: Cy with Li, 09:40-10:00\nReprint: Cy, Li, Wu\n"
-    expect run_command("--keep plan.json --save plan.json", input: day_with(cy_bo_and_ana))
+    expect run_command("--keep plan.json --save plan.json", input: input)
       == CommandResult { stdout: "{cards_with_cy}\n{changes}" }
-    expect run_command("--keep plan.json {option}", input: day_with(cy_bo_and_ana))
+    expect run_command("--keep plan.json {option}", input: input)
       == CommandResult { stdout: "{cards_with_cy}\nNo changes.\n" }
   })
 }
@@ -488,18 +487,18 @@ test "a mistake in the plan names its file" with scenarios {
     (first_plan[..30], ""),
     ("\{}", "meetings"),
     (first_plan.replace(`"time"`, `"note":"","time"`), "the name at column 46 isn't allowed here"),
-    (plan_with(["Bo Li 09:00"]), "must be a period"),
-    (plan_with(["\u{200b} Li 09:00-09:20"]), "can't be blank"),
-    (plan_with(["Bo Li 09:00-09:20", "BO li 09:40-10:00"]), "BO with li is listed twice"),
-    (plan_with(["Dee Li 09:00-09:20", "Dee Li 09:00-09:20"]), "Dee with Li is listed twice"),
+    (plan_json(["Bo Li 09:00"]), "must be a period"),
+    (plan_json(["\u{200b} Li 09:00-09:20"]), "can't be blank"),
+    (plan_json(["Bo Li 09:00-09:20", "BO li 09:40-10:00"]), "BO with li is listed twice"),
+    (plan_json(["Dee Li 09:00-09:20", "Dee Li 09:00-09:20"]), "Dee with Li is listed twice"),
     (
-      plan_with(["Bo Li 09:20-09:40", "Ana LI 09:20-09:40"]),
+      plan_json(["Bo Li 09:20-09:40", "Ana LI 09:20-09:40"]),
       "Li has two appointments at 09:20-09:40",
     ),
   )
   with_tool(() => {
     write_file("edited.json", edited)
-    ran = run_command("--keep edited.json --save plan.json {option}", input: day_with(bo_and_ana))
+    ran = run_command("--keep edited.json --save plan.json {option}", input: first_day)
     expect_refusal(ran, 2, "edited.json")
     expect ran.stderr.contains(mention) and read_file("plan.json") is none
   })
@@ -507,28 +506,34 @@ test "a mistake in the plan names its file" with scenarios {
 
 test "a missing plan isn't taken for an empty one" with scenarios {
   with_tool(() => {
-    expect run_command("--keep plan.json --save plan.json day.json")
+    expect run_command("--keep plan.json --save plan.json", input: any_day)
       == refusal(2, `"plan.json": no such file or folder`)
   })
 }
 
 // Cy can only come when Bo has Li.
-const tight_day = `
-  {
-    "hours": ["09:00-10:20"],
-    "slot_minutes": 20,
-    "specialists": [{"name": "Li", "products": ["lamps"]}],
-    "buyers": [
-      {"name": "Bo", "wants": ["lamps"], "available": ["09:00-09:40", "10:00-10:20"]},
-      {"name": "Ana", "wants": ["lamps"]},
-      {"name": "Cy", "wants": ["lamps"], "available": ["09:00-09:20"]}
-    ]
-  }
-  `
+const tight_day = day_json(
+  ["09:00-10:20"],
+  [li],
+  [
+    buyer("Bo", ["lamps"], available: ["09:00-09:40", "10:00-10:20"]),
+    buyer("Ana", ["lamps"]),
+    buyer("Cy", ["lamps"], available: ["09:00-09:20"]),
+  ],
+)
 
-const tight_plan = plan_with(["Bo Li 09:00-09:20", "Ana Li 09:20-09:40"])
+const tight_plan = plan_json(["Bo Li 09:00-09:20", "Ana Li 09:20-09:40"])
 
 test "--may-move is suggested, unless no timetable could fit" with scenarios {
+  cy_comes_too_early = day_json(
+    ["09:00-10:20"],
+    [li],
+    [
+      buyer("Bo", ["lamps"]),
+      buyer("Ana", ["lamps"]),
+      buyer("Cy", ["lamps"], available: ["08:00-08:20"]),
+    ],
+  )
   with_tool(() => {
     write_file("plan.json", tight_plan)
     expect run_command("--keep plan.json --save plan.json", input: tight_day) == refusal(
@@ -536,20 +541,20 @@ test "--may-move is suggested, unless no timetable could fit" with scenarios {
       "found no way to fit every meeting around the appointments that stand; try --may-move",
     )
     expect read_file("plan.json") == tight_plan
-    expect run_command("--keep plan.json", input: tight_day.replace("09:00-09:20", "08:00-08:20"))
+    expect run_command("--keep plan.json", input: cy_comes_too_early)
       == refusal(1, "Cy and Li have no slot in common")
   })
 }
 
 test "an edited plan's appointments are cancelled, moved or left standing" with scenarios {
-  buyers = `
-    {"name": "Ana", "wants": ["fans"], "available": ["09:00-09:40"]},
-    {"name": "Bo", "wants": ["lamps"]},
-    {"name": "Cy", "wants": ["lamps"], "available": ["09:20-09:50"]},
-    {"name": "Eve", "wants": []}
-    `
-  input = day_with(buyers).replace(`"name": "Wu"`, `"name": "Wu", "available": ["09:20-10:00"]`)
-  edited = plan_with([
+  specialists = [li, specialist("Wu", ["fans"], available: ["09:20-10:00"])]
+  input = day_json(["09:00-11:00"], specialists, [
+    buyer("Ana", ["fans"], available: ["09:00-09:40"]),
+    buyer("Bo", ["lamps"]),
+    buyer("Cy", ["lamps"], available: ["09:20-09:50"]),
+    buyer("Eve", []),
+  ])
+  edited = plan_json([
     "Eve Wu 09:40-10:00",
     "Cy Li 09:30-09:50",
     "BO li 10:20-10:40",
@@ -604,9 +609,10 @@ test "an edited plan's appointments are cancelled, moved or left standing" with 
 }
 
 test "a plan that was just saved gives the same cards, however odd the names" with scenarios {
-  name = each(`B\u0007o`, `B\to`, `\u202bعمر\u202c`, `\"B\\o\"`, "Παΐσιος", `B\ufffdo`)
+  name = each("B\u{7}o", "B\to", "\u{202b}عمر\u{202c}", `"B\o"`, "Παΐσιος", "B\u{fffd}o")
+  buyers = [buyer("Amara", ["lamps"]), buyer(name, ["fans"]), buyer("Cy", ["Li", "Wu"])]
   with_tool(() => {
-    write_file("day.json", sample.replace("Bo", name))
+    write_file("day.json", day_json(["09:00-12:00"], [li, wu], buyers))
     saved = run_command("--save plan.json day.json")
     kept = run_command("--keep plan.json day.json")
     expect (saved.exit_code, kept.exit_code) == (0, 0)
@@ -616,9 +622,10 @@ test "a plan that was just saved gives the same cards, however odd the names" wi
 }
 
 test "a change of topics alone isn't listed" with scenarios {
+  input = day_json(["09:00-11:00"], [li, wu], [buyer("Bo", ["lamps", "Wu"]), ana])
   with_tool(() => {
     write_file("plan.json", first_plan)
-    ran = run_command("--keep plan.json", input: day_with(bo_and_ana.replace("fans", "Wu")))
+    ran = run_command("--keep plan.json", input: input)
     expect ran.stdout.ends_with("\n\nNo changes.\n")
   })
 }
@@ -664,8 +671,10 @@ test "--may-move moves one appointment, though moving two would finish earlier" 
 }
 
 test "--may-move moves nothing just to shorten the day" with scenarios {
+  buyers = [buyer("Amara", ["lamps"]), buyer("Bo", ["fans"]), buyer("Cy", ["Li", "Wu"])]
   with_tool(() => {
-    write_file("plan.json", plan_with(["Amara Li 11:40-12:00"]))
+    write_file("day.json", day_json(["09:00-12:00"], [li, wu], buyers))
+    write_file("plan.json", plan_json(["Amara Li 11:40-12:00"]))
     ran = run_command("--keep plan.json --may-move day.json")
     expect ran == run_command("--keep plan.json day.json")
     expect ran.stdout.starts_with("Buyer: Amara\n  11:40-12:00  Li")
@@ -673,16 +682,10 @@ test "--may-move moves nothing just to shorten the day" with scenarios {
 }
 
 test "--may-move isn't suggested once it's given" with scenarios {
-  // Bo and Ana take the first slot, which leaves Cy just the second for both specialists.
-  tangled = day_with(`
-    {"name": "Bo", "wants": ["lamps"], "available": ["09:00-09:20"]},
-    {"name": "Ana", "wants": ["fans"], "available": ["09:00-09:20"]},
-    {"name": "Cy", "wants": ["lamps", "fans"], "available": ["09:00-09:40"]}
-    `)
   with_tool(() => {
     write_file("plan.json", first_plan)
-    expect_refusal(run_command("--keep plan.json", input: tangled), 1, "--may-move")
-    expect run_command("--keep plan.json --may-move", input: tangled)
+    expect_refusal(run_command("--keep plan.json", input: tangled_day), 1, "--may-move")
+    expect run_command("--keep plan.json --may-move", input: tangled_day)
       == refusal(1, "found no way to fit every meeting into the hours when people are there")
   })
 }
@@ -690,7 +693,7 @@ test "--may-move isn't suggested once it's given" with scenarios {
 test "--may-move needs --keep" with scenarios {
   with_tool(() => {
     expect_refusal(
-      run_command("--may-move --save plan.json day.json"),
+      run_command("--may-move --save plan.json", input: any_day),
       2,
       "--may-move needs --keep",
     )
@@ -698,11 +701,8 @@ test "--may-move needs --keep" with scenarios {
   })
 }
 
-const bo_and_late_cy = day_with(`
-  {"name": "Bo", "wants": ["lamps"]},
-  {"name": "Cy", "wants": ["lamps", "fans"]}
-  `)
-  .replace("11:00", "12:00")
+const bo_and_late_cy =
+  day_json(["09:00-12:00"], [li, wu], [buyer("Bo", ["lamps"]), buyer("Cy", ["lamps", "fans"])])
 
 test "a late buyer is booked from the first slot that hasn't begun" with scenarios {
   cards = """
@@ -736,7 +736,7 @@ test "a late buyer is booked from the first slot that hasn't begun" with scenari
   changes = "New: Cy with Wu, 10:20-10:40\nNew: Cy with Li, 10:40-11:00\nReprint: Cy, Li, Wu\n"
   with_tool(() => {
     write_file("day.json", bo_and_late_cy)
-    write_file("plan.json", plan_with(["Bo Li 10:20-10:40"]))
+    write_file("plan.json", plan_json(["Bo Li 10:20-10:40"]))
     expect run_command("--keep plan.json --save plan.json --now 10:05 day.json")
       == CommandResult { stdout: "{cards}\n{changes}" }
     for now in ["08:00", "10:20", "10:21", "24:00"] {
@@ -751,7 +751,7 @@ test "--now has to be a time of day" with scenarios {
   with_tool(() => {
     write_file("plan.json", first_plan)
     expect_refusal(
-      run_command("--keep plan.json --save plan.json --now={now} day.json"),
+      run_command("--keep plan.json --save plan.json --now={now}", input: any_day),
       2,
       "--now",
     )
@@ -761,24 +761,22 @@ test "--now has to be a time of day" with scenarios {
 
 test "at or before opening, --now changes no cards and no message" with scenarios {
   now = each("0:00", "08:59", "9:00")
-  input = sample.replace("12:00", each("12:00", "09:20"))
+  input = day_json(
+    [each("09:00-12:00", "09:00-09:20")],
+    [li, wu],
+    [buyer("Amara", ["lamps"]), buyer("Bo", ["fans"]), buyer("Cy", ["Li", "Wu"])],
+  )
   with_tool(() => {
     expect run_command("--now {now}", input: input) == run_command("", input: input)
   })
 }
 
 test "a slot can be booked as it starts, but not a minute later" with scenarios {
-  input = `
-    {
-      "hours": ["09:00-10:00", "13:00-14:00"],
-      "slot_minutes": 20,
-      "specialists": [{"name": "Li", "products": ["lamps"]}],
-      "buyers": [
-        {"name": "Bo", "wants": ["lamps"]},
-        {"name": "Ana", "wants": ["lamps"], "available": ["09:00-10:00"]}
-      ]
-    }
-    `
+  input = day_json(
+    ["09:00-10:00", "13:00-14:00"],
+    [li],
+    [buyer("Bo", ["lamps"]), buyer("Ana", ["lamps"], available: ["09:00-10:00"])],
+  )
   stdout = """
     Buyer: Bo
       13:00-13:20  Li  lamps
@@ -813,9 +811,8 @@ test "a slot can be booked as it starts, but not a minute later" with scenarios 
 }
 
 test "--now may fall in a break, and slots still count from opening" with scenarios {
-  input = day_with(`{"name": "Ana", "wants": ["lamps", "fans"]}`)
-    .replace(`"09:00-11:00"`, `"09:00-12:00", "13:00-15:00"`)
-    .replace(`"name": "Wu"`, `"name": "Wu", "available": ["09:00-13:20"]`)
+  specialists = [li, specialist("Wu", ["fans"], available: ["09:00-13:20"])]
+  input = day_json(["09:00-12:00", "13:00-15:00"], specialists, [buyer("Ana", ["lamps", "fans"])])
   stdout = """
     Buyer: Ana
       13:00-13:20  Wu  fans
@@ -845,22 +842,16 @@ test "--now may fall in a break, and slots still count from opening" with scenar
 
     """
   with_tool(() => {
-    write_file("plan.json", plan_with(["Ana Wu 14:00-14:20", "Dee Li 13:20-13:40"]))
+    write_file("plan.json", plan_json(["Ana Wu 14:00-14:20", "Dee Li 13:20-13:40"]))
     expect run_command("--keep plan.json --now 12:10", input: input) == CommandResult { stdout }
   })
 }
 
-const cy_leaves_early = `
-  {
-    "hours": ["09:00-11:00"],
-    "slot_minutes": 20,
-    "specialists": [{"name": "Li", "products": ["lamps"]}],
-    "buyers": [
-      {"name": "Bo", "wants": ["lamps"]},
-      {"name": "Cy", "wants": ["lamps"], "available": ["09:00-10:20"]}
-    ]
-  }
-  `
+const cy_leaves_early = day_json(
+  ["09:00-11:00"],
+  [li],
+  [buyer("Bo", ["lamps"]), buyer("Cy", ["lamps"], available: ["09:00-10:20"])],
+)
 
 test "--may-move sends nobody back to a slot that has begun" with scenarios {
   stdout = """
@@ -894,7 +885,7 @@ test "--may-move sends nobody back to a slot that has begun" with scenarios {
   reason = "found no way to fit every meeting around the appointments that stand; try --may-move"
   with_tool(() => {
     write_file("day.json", cy_leaves_early)
-    write_file("plan.json", plan_with(["Bo Li 10:00-10:20"]))
+    write_file("plan.json", plan_json(["Bo Li 10:00-10:20"]))
     expect run_command("--keep plan.json --save plan.json --now 09:50 day.json")
       == refusal(1, "from 09:50 on, {reason}")
     expect run_command("--keep plan.json --may-move --now 09:50 day.json")
@@ -904,10 +895,13 @@ test "--may-move sends nobody back to a slot that has begun" with scenarios {
 
 test "--may-move isn't suggested if the slots that are left could never be enough" with scenarios {
   option = each("", "--may-move")
-  crowded =
-    cy_leaves_early.replace(`, "available": ["09:00-10:20"]`, `}, {"name": "Di", "wants": ["Li"]`)
+  crowded = day_json(
+    ["09:00-11:00"],
+    [li],
+    [buyer("Bo", ["lamps"]), buyer("Cy", ["lamps"]), buyer("Di", ["Li"])],
+  )
   with_tool(() => {
-    write_file("plan.json", plan_with(["Bo Li 09:00-09:20"]))
+    write_file("plan.json", plan_json(["Bo Li 09:00-09:20"]))
     expect run_command("--keep plan.json --now 10:01 {option}", input: cy_leaves_early)
       == refusal(1, "from 10:01 on, Cy and Li have no slot in common")
     expect run_command("--keep plan.json --now 10:40 {option}", input: crowded)
@@ -916,9 +910,13 @@ test "--may-move isn't suggested if the slots that are left could never be enoug
 }
 
 test "an appointment that has begun stands, unless its buyer wasn't there for it" with scenarios {
-  came_late = bo_and_late_cy.replace(`"Bo"`, `"Bo", "available": ["11:00-12:00"]`)
+  came_late = day_json(
+    ["09:00-12:00"],
+    [li, wu],
+    [buyer("Bo", ["lamps"], available: ["11:00-12:00"]), buyer("Cy", ["lamps", "fans"])],
+  )
   with_tool(() => {
-    write_file("plan.json", plan_with(["Bo Li 09:00-09:20", "Cy Wu 09:00-09:20"]))
+    write_file("plan.json", plan_json(["Bo Li 09:00-09:20", "Cy Wu 09:00-09:20"]))
     output = run_command("--keep plan.json --now 10:05", input: bo_and_late_cy).stdout
     expect output.starts_with("Buyer: Bo\n  09:00-09:20  Li")
     expect output.contains("Buyers' waiting  60 min  60 min\n")
@@ -929,22 +927,21 @@ test "an appointment that has begun stands, unless its buyer wasn't there for it
 }
 
 test "a buyer can't be listed twice with two kinds of apostrophe" with scenarios {
-  buyers = `{"name": "O'Neil", "wants": ["lamps"]}, {"name": "O’Neil", "wants": ["fans"]}`
+  buyers = [buyer("O'Neil", ["lamps"]), buyer("O’Neil", ["fans"])]
   with_tool(() => {
-    expect run_command("", input: day_with(buyers)) == refusal(2, "O’Neil is listed twice")
+    expect run_command("", input: day_json(["09:00-11:00"], [li, wu], buyers))
+      == refusal(2, "O’Neil is listed twice")
   })
 }
 
 test "apostrophes and hyphens match plain ones, and are printed and saved as typed" with scenarios {
   name = "Jean\u{2011}Luc O’Neil"
-  input = `
-    {
-      "hours": ["09:00-17:00"],
-      "slot_minutes": 20,
-      "specialists": [{"name": "Li", "products": ["men's T-shirts"]}],
-      "buyers": [{"name": "Jean\u2011Luc O\u2019Neil", "wants": ["men\u2019s T\u2013shirts"]}]
-    }
-    `
+  input = day_json(
+    ["09:00-17:00"],
+    [specialist("Li", ["men's T-shirts"])],
+    [buyer(name, ["men\u{2019}s T\u{2013}shirts"])],
+  )
+  kept = `{"meetings": [{"buyer": "Jean-Luc O'Neil", "specialist": "Li", "time": "09:00-09:20"}]}`
   stdout = """
     Buyer: {name}
       09:00-09:20  Li  men’s T–shirts
@@ -967,7 +964,7 @@ test "apostrophes and hyphens match plain ones, and are printed and saved as typ
 
     """
   with_tool(() => {
-    write_file("plan.json", plan_with(["Bo Li 09:00-09:20"]).replace("Bo", "Jean-Luc O'Neil"))
+    write_file("plan.json", kept)
     expect run_command("--keep plan.json --save plan.json --now 14:00", input: input)
       == CommandResult { stdout }
     expect read_file("plan.json") is some(saved) and saved.contains(name)
@@ -990,10 +987,9 @@ fn with_marks(text: Str, marks: [Char], edit rng: random.Rng) -> Text {
 test "no kind of apostrophe or hyphen changes who meets whom, or when" (seed: u64) with scenarios {
   var rng = random.new(seed)
   marks = each(apostrophes, hyphens).char_list()
-  input = day_with(`{"name": "B~o", "wants": ["lamps", "lamps", "Wu"]}`)
-    .replace("lamps", "lamp~s")
-    .replace("Wu", "W~u")
-  kept = plan_with(["B~o W~u 10:00-10:20"])
+  specialists = [specialist("Li", ["lamp~s"]), specialist("W~u", ["fans"])]
+  input = day_json(["09:00-11:00"], specialists, [buyer("B~o", ["lamp~s", "lamp~s", "W~u"])])
+  kept = plan_json(["B~o W~u 10:00-10:20"])
   with_tool(() => {
     write_file("plan.json", with_marks(kept, marks[..1], edit rng))
     plain = run_command("--keep plan.json", input: with_marks(input, marks[..1], edit rng))
@@ -1004,10 +1000,8 @@ test "no kind of apostrophe or hyphen changes who meets whom, or when" (seed: u6
   })
 }
 
-fn long_day_with(buyers: Str) -> Text { day_with(buyers).replace("09:00-11:00", "09:00-17:00") }
-
 const cy_walks_up =
-  long_day_with(`{"name": "Bo", "wants": ["lamps", "fans"]}, {"name": "Cy", "wants": ["lamps"]}`)
+  day_json(["09:00-17:00"], [li, wu], [buyer("Bo", ["lamps", "fans"]), buyer("Cy", ["lamps"])])
 
 test "a buyer who walks up gets the first free slot, though another buyer waits" with scenarios {
   stdout = """
@@ -1042,28 +1036,22 @@ test "a buyer who walks up gets the first free slot, though another buyer waits"
 
     """
   with_tool(() => {
-    write_file("plan.json", plan_with(["Bo Li 09:00-09:20", "Bo Wu 16:40-17:00"]))
+    write_file("plan.json", plan_json(["Bo Li 09:00-09:20", "Bo Wu 16:40-17:00"]))
     expect run_command("--keep plan.json --now 10:00", input: cy_walks_up)
       == CommandResult { stdout }
   })
 }
 
 test "without a plan, no meeting is needlessly late either" with scenarios {
-  input = `
-    {
-      "hours": ["09:00-17:00"],
-      "slot_minutes": 20,
-      "specialists": [
-        {"name": "Li", "products": ["lamps"]},
-        {"name": "Wu", "products": ["fans"], "available": ["09:00-09:20"]},
-        {"name": "Xu", "products": ["cables"], "available": ["16:40-17:00"]}
-      ],
-      "buyers": [
-        {"name": "Bo", "wants": ["fans", "cables"]},
-        {"name": "Cy", "wants": ["lamps"], "available": ["10:00-17:00"]}
-      ]
-    }
-    `
+  specialists = [
+    li,
+    specialist("Wu", ["fans"], available: ["09:00-09:20"]),
+    specialist("Xu", ["cables"], available: ["16:40-17:00"]),
+  ]
+  input = day_json(["09:00-17:00"], specialists, [
+    buyer("Bo", ["fans", "cables"]),
+    buyer("Cy", ["lamps"], available: ["10:00-17:00"]),
+  ])
   stdout = """
     Buyer: Bo
       09:00-09:20  Wu  fans
@@ -1133,7 +1121,7 @@ test "a new meeting is still late if that saves waiting" with scenarios {
 
     """
   with_tool(() => {
-    write_file("plan.json", plan_with(["Bo Wu 16:40-17:00"]))
+    write_file("plan.json", plan_json(["Bo Wu 16:40-17:00"]))
     expect run_command("--keep plan.json --now 10:05", input: cy_walks_up)
       == CommandResult { stdout }
   })
@@ -1141,10 +1129,11 @@ test "a new meeting is still late if that saves waiting" with scenarios {
 
 test "an appointment that makes way goes to the nearest slot that doesn't lengthen the day"
     with scenarios {
-  input = long_day_with(`
-    {"name": "Bo", "wants": ["lamps"]},
-    {"name": "Cy", "wants": ["lamps"], "available": ["16:00-16:20"]}
-    `)
+  input = day_json(
+    ["09:00-17:00"],
+    [li, wu],
+    [buyer("Bo", ["lamps"]), buyer("Cy", ["lamps"], available: ["16:00-16:20"])],
+  )
   stdout = """
     Buyer: Bo
       15:40-16:00  Li  lamps
@@ -1177,7 +1166,7 @@ test "an appointment that makes way goes to the nearest slot that doesn't length
 
     """
   with_tool(() => {
-    write_file("plan.json", plan_with(["Bo Li 16:00-16:20"]))
+    write_file("plan.json", plan_json(["Bo Li 16:00-16:20"]))
     expect run_command("--keep plan.json --may-move --now 10:00", input: input)
       == CommandResult { stdout }
   })
@@ -1185,8 +1174,8 @@ test "an appointment that makes way goes to the nearest slot that doesn't length
 
 test "an appointment that no longer stands takes the later of the two nearest slots"
     with scenarios {
-  input = long_day_with(`{"name": "Bo", "wants": ["lamps"]}, {"name": "Cy", "wants": ["fans"]}`)
-    .replace(`"name": "Li"`, `"name": "Li", "available": ["09:00-16:00", "16:20-17:00"]`)
+  specialists = [specialist("Li", ["lamps"], available: ["09:00-16:00", "16:20-17:00"]), wu]
+  input = day_json(["09:00-17:00"], specialists, [buyer("Bo", ["lamps"]), buyer("Cy", ["fans"])])
   stdout = """
     Buyer: Bo
       16:20-16:40  Li  lamps
@@ -1217,14 +1206,14 @@ test "an appointment that no longer stands takes the later of the two nearest sl
 
     """
   with_tool(() => {
-    write_file("plan.json", plan_with(["Bo Li 16:00-16:20", "Cy Wu 16:40-17:00"]))
+    write_file("plan.json", plan_json(["Bo Li 16:00-16:20", "Cy Wu 16:40-17:00"]))
     expect run_command("--keep plan.json --now 10:00", input: input) == CommandResult { stdout }
   })
 }
 
 // The lines that list the changes to a plan.
 fn changes_to(appointments: [Str], input: Str, options: Str = "") -> List<Text> {
-  write_file("plan.json", plan_with(appointments))
+  write_file("plan.json", plan_json(appointments))
   output = run_command("--keep plan.json {options}", input: input).stdout
   output.lines()
     .filter(line => line.starts_with("Moved") or line.starts_with("New"))
@@ -1232,7 +1221,7 @@ fn changes_to(appointments: [Str], input: Str, options: Str = "") -> List<Text> 
 }
 
 // Zed's appointment keeps the day from finishing any earlier.
-const zed = `, {"name": "Zed", "wants": ["fans"]}`
+const zed = buyer("Zed", ["fans"])
 const zed_is_last = "Zed Wu 16:40-17:00"
 
 test "nearness is by the clock, across a break or from a time that isn't a slot" with scenarios {
@@ -1244,17 +1233,22 @@ test "nearness is by the clock, across a break or from a time that isn't a slot"
     ("10:10-10:30", "10:20-10:40"),
     ("23:00-23:20", "16:40-17:00"),
   )
-  input = long_day_with(
-    `{"name": "Bo", "wants": ["lamps"], "available": ["9:00-14:00", "14:40-17:00"]}` + zed
-  ).replace(`"09:00-17:00"`, `"09:00-12:00", "14:00-17:00"`)
+  input = day_json(
+    ["09:00-12:00", "14:00-17:00"],
+    [li, wu],
+    [buyer("Bo", ["lamps"], available: ["9:00-14:00", "14:40-17:00"]), zed],
+  )
   with_tool(() => {
     expect changes_to(["Bo Li {from}", zed_is_last], input) == ["Moved: Bo with Li, {from} to {to}"]
   })
 }
 
 test "a buyer's new meeting goes late to keep their moved one near its time" with scenarios {
-  input =
-    long_day_with(`{"name": "Bo", "wants": ["fans", "lamps"], "available": ["9:00-15:00"]}` + zed)
+  input = day_json(
+    ["09:00-17:00"],
+    [li, wu],
+    [buyer("Bo", ["fans", "lamps"], available: ["9:00-15:00"]), zed],
+  )
   with_tool(() => {
     expect changes_to(["Bo Li 15:00-15:20", zed_is_last], input)
       == ["Moved: Bo with Li, 15:00-15:20 to 14:40-15:00", "New: Bo with Wu, 14:20-14:40"]
@@ -1262,8 +1256,8 @@ test "a buyer's new meeting goes late to keep their moved one near its time" wit
 }
 
 test "a new meeting makes way for a moved appointment" with scenarios {
-  input = long_day_with(`{"name": "Cy", "wants": ["lamps"]}, {"name": "Bo", "wants": ["lamps"]}`)
-    .replace(`"name": "Li"`, `"name": "Li", "available": ["10:00-17:00"]`)
+  specialists = [specialist("Li", ["lamps"], available: ["10:00-17:00"]), wu]
+  input = day_json(["09:00-17:00"], specialists, [buyer("Cy", ["lamps"]), buyer("Bo", ["lamps"])])
   with_tool(() => {
     expect changes_to(["Bo Li 09:40-10:00"], input)
       == ["Moved: Bo with Li, 09:40-10:00 to 10:00-10:20", "New: Cy with Li, 10:20-10:40"]
@@ -1271,17 +1265,23 @@ test "a new meeting makes way for a moved appointment" with scenarios {
 }
 
 test "of two appointments that could make way, the one that goes less far moves" with scenarios {
-  (available, moved, added) = each(
-    (`"9:00-14:40", "15:40-17:00"`, "Bo with Li, 14:00-14:20 to 13:40-14:00", "14:00-14:20"),
-    (`"9:00-13:00", "14:00-17:00"`, "Di with Li, 14:20-14:40 to 14:40-15:00", "14:20-14:40"),
-    (`"9:00-17:00"`, "Di with Li, 14:20-14:40 to 14:40-15:00", "14:20-14:40"),
+  bo_moves = ("Bo with Li, 14:00-14:20 to 13:40-14:00", "14:00-14:20")
+  di_moves = ("Di with Li, 14:20-14:40 to 14:40-15:00", "14:20-14:40")
+  (available, (moved, added)): (List<Text>, (Str, Str)) = each(
+    (["9:00-14:40", "15:40-17:00"], bo_moves),
+    (["9:00-13:00", "14:00-17:00"], di_moves),
+    (["9:00-17:00"], di_moves),
   )
-  buyers = `
-    {"name": "Bo", "wants": ["lamps"]},
-    {"name": "Di", "wants": ["lamps"]},
-    {"name": "Cy", "wants": ["lamps"], "available": ["14:00-14:40"]}
-    `
-  input = long_day_with(buyers + zed).replace(`"Li"`, "\"Li\", \"available\": [{available}]")
+  input = day_json(
+    ["09:00-17:00"],
+    [specialist("Li", ["lamps"], available), wu],
+    [
+      buyer("Bo", ["lamps"]),
+      buyer("Di", ["lamps"]),
+      buyer("Cy", ["lamps"], available: ["14:00-14:40"]),
+      zed,
+    ],
+  )
   with_tool(() => {
     expect changes_to(["Bo Li 14:00-14:20", "Di Li 14:20-14:40", zed_is_last], input, "--may-move")
       == ["Moved: {moved}", "New: Cy with Li, {added}"]

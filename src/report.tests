@@ -2,9 +2,9 @@ import json
 import random
 import ./baseline { Baseline }
 import ./day_file { Buyer, Name, Specialist }
+import ./files { plan_json }
 import ./fitting
 import ./plan_file { Plan }
-import ./samples { plan_with }
 
 const sample = `
   {
@@ -151,7 +151,7 @@ test "cards show each buyer's products once, as and when they first asked for th
 }
 
 fn changes_from(earlier: [Str], later: [Str], names: [Text]) -> Text {
-  change_list(Changes.between(Plan.read(plan_with(earlier)), Plan.read(plan_with(later))), names)
+  change_list(Changes.between(Plan.read(plan_json(earlier)), Plan.read(plan_json(later))), names)
 }
 
 test "changes are listed by kind, each in the order and spelling of its own source" {

@@ -147,13 +147,3 @@ pub fn shapeless_chars() -> List<Char> {
 
   chars.filter(char => not blank_controls.char_list().has(char))
 }
-
-// A plan's JSON. Each line is a buyer, a specialist and a time, with spaces between them.
-pub fn plan_with(lines: [Str]) -> Text {
-  meetings = lines.map(line => {
-    [buyer, specialist, time] = line.split(' ').list() else panic("not an appointment")
-    "\{\"buyer\":\"{buyer}\",\"specialist\":\"{specialist}\",\"time\":\"{time}\"}"
-  })
-
-  "\{\"meetings\":[{meetings.join(",")}]}"
-}
