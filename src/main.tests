@@ -3,6 +3,7 @@ import random
 import server/scenarios { CommandResult, read_file, run_command, start_command, write_file }
 import ./files { buyer, day_json, li, plan_json, specialist, tangled_day, wu }
 import ./old_booking
+import ./printed { CardLine, read_card }
 
 // For tests that aren't about the day itself. The old rule takes three slots, where two will do.
 const any_day = day_json(
@@ -245,15 +246,8 @@ fn minute_of(time: Str) -> Int {
   digits / 100 * 60 + digits % 100
 }
 
-data Appointment { time: Span, other: Text }
-
-fn read_card(output: Str, name: Str) -> List<Appointment> {
-  rest = output.cut_text(": {name}\n").1 else panic("no card")
-  rest.cut_text("\n\n").0.lines().map(line => {
-    words = line.words().list()
-    time = Span { from: minute_of(words[0][..5]), to: minute_of(words[0][6..]) }
-    Appointment { time, other: words[1] }
-  })
+fn Span.read(time: Str) -> Span {
+  Span { from: minute_of(time[..5]), to: minute_of(time[6..]) }
 }
 
 test "the printed times keep to odd hours and to everyone's breaks" (seed: u64) with scenarios {
@@ -289,14 +283,13 @@ test "the printed times keep to odd hours and to everyone's breaks" (seed: u64) 
       ("Wu", "Bo Cy"),
     ] {
       card = read_card(output, name)
-      away = breaks.get(name) else panic("everyone has a break")
       expect card.map(line => line.other).sorted().join(" ") == others
       for line in card {
-        time = line.time
-        expect time.to - time.from == minutes and not time.overlaps(away)
+        time = Span.read(line.time)
+        expect time.to - time.from == minutes and not time.overlaps(breaks[name])
         expect [morning, afternoon].any(open => open.from <= time.from and time.to <= open.to)
-        expect card.count(another => another.time.overlaps(time)) == 1
-        expect read_card(output, line.other).has(Appointment { time, other: name })
+        expect card.count(another => Span.read(another.time).overlaps(time)) == 1
+        expect read_card(output, line.other).has(CardLine { ..line, other: name })
       }
     }
   })

@@ -5,6 +5,7 @@ import ./day_file { Buyer, Name, Specialist }
 import ./files { plan_json }
 import ./fitting
 import ./plan_file { Plan }
+import ./printed { read_card }
 
 const sample = `
   {
@@ -70,14 +71,14 @@ test "a specialist's name isn't shown as a product, however it's spelled" {
   expect products(["lamps", each("wang fang", "Wang  Fang", "Ｗang Fang")], "Wang Fang") == "lamps"
 }
 
-fn printed(source: Str) -> Text {
+fn output_for(source: Str) -> Text {
   day_file = DayFile.read(source)
   Baseline { timetable, topics } = Baseline.of(day_file)
   cards(day_file, timetable, topics) + comparison(day_file, timetable, timetable)
 }
 
 test "an Arabic name that ends with a direction mark is printed as it reads" {
-  expect printed(sample.replace("Amara", "عمر\u{200f}")).lines()[0] == "Buyer: عمر"
+  expect output_for(sample.replace("Amara", "عمر\u{200f}")).lines()[0] == "Buyer: عمر"
 }
 
 test "no direction mark changes what's printed, in a name or a product" {
@@ -86,21 +87,9 @@ test "no direction mark changes what's printed, in a name or a product" {
   for range in marks.chunks(2) {
     for code in range[0]..=range[1] {
       mark = try Char.of(u32(code))
-      expect printed(sample.replace(word, "{mark}{word}{mark}")) == printed(sample)
+      expect output_for(sample.replace(word, "{mark}{word}{mark}")) == output_for(sample)
     }
   }
-}
-
-// The topics on each line of a person's card, by the other person's name.
-fn topics_on_card(output: Str, name: Str) -> Map<Text, Text> {
-  rest = output.cut_text(": {name}\n").1 else panic("no card")
-  var topics = Map<Text, Text>()
-  for line in rest.cut_text("\n\n").0.lines() {
-    (other, shown) = line["  09:00-09:20  ".size..].cut_text("  ")
-    topics[other] = shown else ""
-  }
-
-  topics
 }
 
 // One of a specialist's products or their name, in spellings that all count as the same.
@@ -143,10 +132,12 @@ test "cards show each buyer's products once, as and when they first asked for th
     day_file.buyers.push(Buyer { name, wants })
   }
 
-  output = printed(json.encode(day_file))
+  output = output_for(json.encode(day_file))
   for (buyer, specialist), topics in expected {
-    expect topics_on_card(output, buyer).get(specialist) == topics.join(", ")
-    expect topics_on_card(output, specialist).get(buyer) == topics.join(", ")
+    for (owner, other) in [(buyer, specialist), (specialist, buyer)] {
+      lines = read_card(output, owner).filter(line => line.other == other)
+      expect lines.map(line => line.topics) == [topics.join(", ")]
+    }
   }
 }
 
