@@ -51,6 +51,18 @@ test "a mistake in the input prints no cards" with scenarios {
   })
 }
 
+test "a misspelled field isn't ignored" with scenarios {
+  input = `
+    {
+      "hours": ["09:00-12:00"],
+      "slot_minutes": 20,
+      "specialists": [{"name": "Li", "products": ["lamps"]}, {"name": "Wu", "products": ["fans"]}],
+      "buyers": [{"name": "Bo", "wants": ["lamps"], "availible": ["10:00-11:00"]}]
+    }
+    `
+  with_tool(() => expect_refusal(run_command("", input: input), 2, "availible"))
+}
+
 test "a wrong answer from Python prints no cards" with scenarios {
   old_booking.OldBooking.pair_up.answer_next([])
   with_tool(() => {

@@ -1,9 +1,57 @@
 // Booking a day, with no options.
 import random
-import server/scenarios { run_command }
+import server/scenarios { CommandResult, run_command }
 import /src/files { buyer, day_json, li, specialist, tangled_day, wu }
 import /src/main { refusal, with_tool }
 import /src/printed { CardLine, read_card }
+
+test "one buyer finishes later than under the old rule, so that the day is shorter" with scenarios {
+  input = day_json(
+    ["09:00-12:00"],
+    [li, wu],
+    [
+      buyer("Ana", ["lamps"], available: ["09:00-09:20"]),
+      buyer("Bo", ["fans"]),
+      buyer("Cy", ["lamps", "fans"]),
+    ],
+  )
+  stdout = """
+    Buyer: Ana
+      09:00-09:20  Li  lamps
+
+    Buyer: Bo
+      09:20-09:40  Wu  fans
+
+    Buyer: Cy
+      09:00-09:20  Wu  fans
+      09:20-09:40  Li  lamps
+
+    Specialist: Li
+      09:00-09:20  Ana  lamps
+      09:20-09:40  Cy   lamps
+
+    Specialist: Wu
+      09:00-09:20  Cy  fans
+      09:20-09:40  Bo  fans
+
+    Buyer  Old finish  New finish  Old wait  New wait
+    Ana         09:20       09:20     0 min     0 min
+    Bo          09:20       09:40     0 min     0 min
+    Cy          10:00       09:40     0 min     0 min
+
+    Whole day           Old     New
+    Meetings booked  4 of 4  4 of 4
+    Slots                 3       2
+    Finish            10:00   09:40
+    Buyers' waiting   0 min   0 min
+
+    The busiest person has 2 meetings.
+
+    """
+  with_tool(() => {
+    expect run_command("", input: input) == CommandResult { stdout }
+  })
+}
 
 test "a day with nobody in it takes no slots" with scenarios {
   with_tool(() => {
@@ -25,6 +73,14 @@ test "a day that only just fits around an absence isn't refused" with scenarios 
   with_tool(() => {
     ran = run_command("", input: input)
     expect ran.exit_code == 0 and ran.stdout.contains("Finish            12:00   12:00\n")
+  })
+}
+
+test "the minutes after the last whole slot hold no meeting" with scenarios {
+  buyers = [buyer("Ana", ["lamps"]), buyer("Bo", ["lamps"]), buyer("Cy", ["lamps"])]
+  with_tool(() => {
+    expect run_command("", input: day_json(["09:00-09:50"], [li, wu], buyers))
+      == refusal(1, "Li has 3 meetings, but only 2 slots for them")
   })
 }
 

@@ -174,6 +174,61 @@ test "--may-move sends nobody back to a slot that has begun" with scenarios {
   })
 }
 
+test "--may-move leaves an appointment that's over, and moves one that's to come" with scenarios {
+  input = day_json(
+    ["09:00-12:00"],
+    [li, wu],
+    [
+      buyer("Bo", ["lamps", "fans"]),
+      buyer("Ana", ["lamps"]),
+      buyer("Cy", ["lamps"], available: ["09:00-10:40"]),
+    ],
+  )
+  stdout = """
+    Buyer: Bo
+      09:00-09:20  Li  lamps
+      10:20-10:40  Wu  fans
+
+    Buyer: Ana
+      10:40-11:00  Li  lamps
+
+    Buyer: Cy
+      10:20-10:40  Li  lamps
+
+    Specialist: Li
+      09:00-09:20  Bo   lamps
+      10:20-10:40  Cy   lamps
+      10:40-11:00  Ana  lamps
+
+    Specialist: Wu
+      10:20-10:40  Bo  fans
+
+    Buyer  Old finish  New finish  Old wait  New wait
+    Bo          10:40       10:40    60 min    60 min
+    Ana         10:40       11:00     0 min     0 min
+    Cy     1 unbooked       10:40     0 min     0 min
+
+    Whole day           Old     New
+    Meetings booked  3 of 4  4 of 4
+    Slots                 5       6
+    Finish            10:40   11:00
+    Buyers' waiting  60 min  60 min
+
+    The busiest person has 3 meetings.
+
+    Moved: Ana with Li, 10:20-10:40 to 10:40-11:00
+    New: Bo with Wu, 10:20-10:40
+    New: Cy with Li, 10:20-10:40
+    Reprint: Bo, Ana, Cy, Li, Wu
+
+    """
+  with_tool(() => {
+    write_file("plan.json", plan_json(["Bo Li 09:00-09:20", "Ana Li 10:20-10:40"]))
+    expect run_command("--keep plan.json --may-move --now 10:05", input: input)
+      == CommandResult { stdout }
+  })
+}
+
 test "an appointment that makes way goes to the nearest slot that doesn't lengthen the day"
     with scenarios {
   input = day_json(

@@ -131,6 +131,15 @@ test "a buyer can't be listed twice with two kinds of apostrophe" with scenarios
   })
 }
 
+test "a plan can't list a pair twice with two kinds of apostrophe" with scenarios {
+  input = day_json(["09:00-12:00"], [li, wu], [buyer("O'Neil", ["lamps"])])
+  with_tool(() => {
+    write_file("plan.json", plan_json(["O'Neil Li 09:00-09:20", `O\u2019Neil Li 10:00-10:20`]))
+    expect run_command("--keep plan.json", input: input)
+      == refusal(2, "plan.json: O’Neil with Li is listed twice")
+  })
+}
+
 test "apostrophes and hyphens match plain ones, and are printed and saved as typed" with scenarios {
   name = "Jean\u{2011}Luc O’Neil"
   input = day_json(

@@ -169,6 +169,58 @@ test "an appointment that no longer stands takes the later of the two nearest sl
   })
 }
 
+test "a moved appointment doesn't go back over lunch to leave its slot to a new one"
+    with scenarios {
+  input = day_json(
+    ["09:00-12:00", "14:00-17:00"],
+    [li, wu],
+    [
+      buyer("Bo", ["lamps"], available: ["09:00-14:00", "14:40-17:00"]),
+      buyer("Cy", ["fans"]),
+      buyer("Di", ["lamps"], available: ["14:40-17:00"]),
+    ],
+  )
+  stdout = """
+    Buyer: Bo
+      14:40-15:00  Li  lamps
+
+    Buyer: Cy
+      16:40-17:00  Wu  fans
+
+    Buyer: Di
+      15:00-15:20  Li  lamps
+
+    Specialist: Li
+      14:40-15:00  Bo  lamps
+      15:00-15:20  Di  lamps
+
+    Specialist: Wu
+      16:40-17:00  Cy  fans
+
+    Buyer  Old finish  New finish  Old wait  New wait
+    Bo          09:20       15:00     0 min     0 min
+    Cy          17:00       17:00     0 min     0 min
+    Di          15:00       15:20     0 min     0 min
+
+    Whole day           Old     New
+    Meetings booked  3 of 3  3 of 3
+    Slots                18      18
+    Finish            17:00   17:00
+    Buyers' waiting   0 min   0 min
+
+    The busiest person has 2 meetings.
+
+    Moved: Bo with Li, 14:00-14:20 to 14:40-15:00
+    New: Di with Li, 15:00-15:20
+    Reprint: Bo, Di, Li
+
+    """
+  with_tool(() => {
+    write_file("plan.json", plan_json(["Bo Li 14:00-14:20", "Cy Wu 16:40-17:00"]))
+    expect run_command("--keep plan.json", input: input) == CommandResult { stdout }
+  })
+}
+
 test "nearness is by the clock, across a break or from a time that isn't a slot" with scenarios {
   (from, to) = each(
     ("14:00-14:20", "14:40-15:00"),
