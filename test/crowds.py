@@ -6,7 +6,7 @@ import sys
 
 sys.dont_write_bytecode = True
 
-from cards import Day, check, run
+from model import Day, check_booking
 
 SLOTS = 120
 
@@ -24,7 +24,7 @@ def crowd(day, specialist):
 day = large_day()
 late = crowd(day, 0)
 day.visits.update({buyer: range(SLOTS - len(late), SLOTS) for buyer in late})
-check(day)
+check_booking(day)
 
 # Any specialist's crowd comes at any time. It has a slot too few, so the day can't fit.
 for seed in range(3):
@@ -33,5 +33,5 @@ for seed in range(3):
     buyers = crowd(day, rng.randrange(len(day.specialists)))
     first = rng.randint(0, SLOTS - len(buyers))
     day.visits.update({buyer: range(first + 1, first + len(buyers)) for buyer in buyers})
-    ran = run(day)
+    ran = day.run()
     assert (ran.returncode, ran.stdout) == (1, "") and "found no way" in ran.stderr, ran.stderr

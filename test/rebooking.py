@@ -1,5 +1,5 @@
 #!/usr/bin/env python3
-"""Has the built program, $PROGRAM, rebook generated days, and checks them by the ticket's words."""
+"""Has the built program, $PROGRAM, rebook generated days, and checks the rules in NOTES.md."""
 
 import json
 import random
@@ -9,7 +9,7 @@ from pathlib import Path
 
 sys.dont_write_bytecode = True
 
-from cards import Day, check_reports, check_times, old_rule, run
+from model import Day, check_booking, check_reports, check_times, old_rule
 
 PLAN = Path("plan.json")
 KEEP = ["--keep", PLAN, "--save", PLAN]
@@ -23,10 +23,7 @@ def check_saved(day, booked):
 
 
 def book(day):
-    ran = run(day, "--save", PLAN)
-    assert ran.returncode == 0, ran.stderr
-    booked = check_reports(day, ran.stdout, standing={})
-    check_times(day, booked, plan={})
+    booked = check_booking(day, "--save", PLAN)
     check_saved(day, booked)
     return booked
 
@@ -77,16 +74,16 @@ def rebook(day, plan):
         pair: slot for pair, slot in plan.items() if pair in pairs and slot in day.visits[pair[0]]
     }
     saved = PLAN.read_bytes()
-    ran = run(day, *KEEP)
+    ran = day.run(*KEEP)
     was_refused = ran.returncode != 0
     if was_refused:
         assert (ran.returncode, ran.stdout, PLAN.read_bytes()) == (1, "", saved), ran.stderr
         assert len(old_rule(day, standing)) < len(pairs)
         assert ("--may-move" in ran.stderr) == ("found no way" in ran.stderr), ran.stderr
-        ran = run(day, *KEEP, "--may-move")
+        ran = day.run(*KEEP, "--may-move")
     if ran.returncode != 0:
         assert (ran.returncode, ran.stdout, PLAN.read_bytes()) == (1, "", saved), ran.stderr
-        assert "--may-move" not in ran.stderr and run(day).returncode == 1
+        assert "--may-move" not in ran.stderr and day.run().returncode == 1
         return None, None
 
     reports, changes = ran.stdout.rsplit("\n\n", 1)
@@ -97,7 +94,7 @@ def rebook(day, plan):
     moves = sum(booked[pair] != slot for pair, slot in standing.items())
     assert was_refused or moves == 0
 
-    again = run(day, *KEEP).stdout.split("\n\n")
+    again = day.run(*KEEP).stdout.split("\n\n")
     assert again[:-4] == reports.split("\n\n")[:-3] and again[-1] == "No changes.\n"
     return booked, moves
 

@@ -4,8 +4,12 @@
 import json
 import os
 import random
-import subprocess
+import sys
 from pathlib import Path
+
+sys.dont_write_bytecode = True
+
+from program import clock, run
 
 # A refusal should take a few seconds. This is the processor's time, and allows for a slow one.
 MAX_SECONDS = 12
@@ -13,7 +17,7 @@ KEEP = ["--keep", "plan.json", "--now", "09:05"]
 
 
 def period(start, end):
-    return "-".join(f"{minutes // 60:02}:{minutes % 60:02}" for minutes in [start, end])
+    return f"{clock(start)}-{clock(end)}"
 
 
 def expect_refusal(minutes, specialists, group, options):
@@ -32,9 +36,7 @@ def expect_refusal(minutes, specialists, group, options):
     ]}))
 
     start = os.times().children_user
-    ran = subprocess.run(
-        [os.environ["PROGRAM"], *options], input=json.dumps(day), capture_output=True, encoding="utf-8",
-    )
+    ran = run(day, *options)
     seconds = os.times().children_user - start
     assert (ran.returncode, ran.stdout) == (1, "") and "found no way" in ran.stderr, ran.stderr
     assert ("09:05" in ran.stderr) == ("--now" in options), ran.stderr

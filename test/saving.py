@@ -1,26 +1,26 @@
 #!/usr/bin/env python3
 """Checks that the built program, $PROGRAM, puts a plan back on a real disk if its cards are lost."""
 
-import json
 import os
-import subprocess
+import sys
 import tempfile
 from pathlib import Path
 
-DAY = json.dumps({
+sys.dont_write_bytecode = True
+
+from program import run
+
+DAY = {
     "hours": ["09:00-17:00"],
     "slot_minutes": 20,
     "specialists": [{"name": "Li"}],
     "buyers": [{"name": "Bo", "wants": ["Li"]}],
-})
+}
 
 
 def save(plan, output):
     with open(output, "w") as cards:
-        return subprocess.run(
-            [os.environ["PROGRAM"], "--save", plan],
-            input=DAY, stdout=cards, stderr=subprocess.PIPE, encoding="utf-8", timeout=60,
-        )
+        return run(DAY, "--save", plan, stdout=cards)
 
 
 # A first save through a link.

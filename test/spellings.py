@@ -3,10 +3,7 @@
 module, and invisible characters and kinds of apostrophe and hyphen too, for every character that
 Python knows."""
 
-import json
-import os
 import re
-import subprocess
 import sys
 import unicodedata
 from collections import defaultdict
@@ -16,6 +13,7 @@ sys.dont_write_bytecode = True
 sys.path.insert(0, str(Path(__file__).resolve().parent.parent / "legacy"))
 
 from booking import _key
+from program import run
 
 # Unicode's control characters and its default ignorable ones, other than spaces.
 INVISIBLE = re.compile(
@@ -43,5 +41,6 @@ day = {
     ],
     "buyers": [{"name": "Bo", "wants": [spelling for product in products for spelling in product]}],
 }
-output = subprocess.check_output(os.environ["PROGRAM"], input=json.dumps(day), encoding="utf-8")
-assert output.endswith(f"The busiest person has {SPECIALISTS} meetings.\n")
+ran = run(day)
+assert ran.returncode == 0, ran.stderr
+assert ran.stdout.endswith(f"The busiest person has {SPECIALISTS} meetings.\n")
