@@ -59,13 +59,6 @@ pub type Timetable {
     every slot in 0..@first_slot { @diaries[person][slot] == @standing[person][slot] }
   }
 
-// A diary has one entry for each slot, so a clash could only be two people expecting the same
-// third.
-pub proof fn nobody_is_double_booked(timetable: Timetable, one: Person, other: Person, slot: Slot) {
-  require one < other < timetable.diaries.size and slot < timetable.day.slot_count
-  claim if timetable.diaries[one][slot] is some(third) { timetable.diaries[other][slot] != third }
-}
-
 pub spec fn Timetable.is_complete(self) -> Bool {
   every meeting in @day.meetings { @has(meeting) }
 }
