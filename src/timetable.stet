@@ -1,5 +1,7 @@
 // Everyone's diary for one day. The type's claims hold for every timetable that the program makes,
 // even one that's only partly filled in.
+part chains, standing
+
 import ./day { Day, Meeting, Person, Slot }
 
 // `diaries[person][slot]` is whom that person meets then. `standing` has just the entries that may
@@ -76,31 +78,12 @@ pub spec fn Timetable.is_empty_before(self, first: Int) -> Bool {
   }
 }
 
-// Nothing stands after the first `limit` slots.
-pub spec fn Timetable.stands_within(self, limit: Int) -> Bool {
-  every person in 0..@diaries.size {
-    every slot in 0..@day.slot_count { slot < limit or @standing[person][slot] is none }
-  }
-}
-
-// Nothing is booked but the appointments that stand.
-pub spec fn Timetable.has_only_standing(self) -> Bool { @diaries == @standing.value }
-
 // Nobody is away and nothing stands, so any meeting could have any slot that hasn't begun.
 pub spec fn Timetable.is_unrestricted(self) -> Bool { @day.has_no_absences() and @stands_within(0) }
 
 // The day's length if the busiest person's meetings fill the first slots that haven't begun.
 pub spec fn Timetable.ideal_length(self) -> Int {
   if @day.heaviest_load() == 0 { 0 } else { @first_slot + @day.heaviest_load() }
-}
-
-// It's for the same day, and the same slots have begun, with the same meetings in them.
-pub spec fn Timetable.has_past_of(self, other: Timetable) -> Bool {
-  identical(@day, other.day)
-    and @first_slot == other.first_slot
-    and every person in 0..@diaries.size {
-      every slot in 0..@first_slot { @diaries[person][slot] == other.diaries[person][slot] }
-    }
 }
 
 // It's for the same day, the same slots have begun, and the same appointments stand.
@@ -127,86 +110,6 @@ pub fn Timetable.empty(day: Day) -> Timetable {
     standing_length: 0,
     first_slot: 0,
   }
-}
-
-// Makes everything that's booked so far stand.
-pub fn Timetable.fix_bookings(edit self) {
-  claim identical(@day, old @day) and @diaries == old @diaries and @has_only_standing()
-
-  @standing_length = @length()
-  @standing = Frozen.of(@diaries)
-}
-
-// The same standing appointments, once the slots before `first_slot` have begun.
-pub fn Timetable.starting_at(take self, first_slot: Slot) -> Timetable {
-  proved require first_slot <= @day.slot_count and @has_only_standing()
-  claim identical(result.day, @day) and identical(result.standing, @standing)
-  claim result.diaries == @diaries and result.first_slot == first_slot
-
-  Timetable { ..self, first_slot }
-}
-
-pub fn Timetable.has_begun(self, meeting: Meeting) -> Bool {
-  @standing[meeting.buyer][..@first_slot].has(meeting.specialist)
-}
-
-// Just the appointments that have begun, which still stand.
-pub fn Timetable.past(self) -> Timetable {
-  claim result.has_past_of(self) and result.is_within(@first_slot)
-
-  var past = Timetable.empty(@day)
-  past.diaries = @diaries.map(diary => cleared_from(diary, @first_slot))
-  past.fix_bookings()
-  past.starting_at(@first_slot)
-}
-
-// `rest` has just the meetings and the slots that haven't begun, as a day of their own.
-pub spec fn Timetable.has_left(self, rest: Day) -> Bool {
-  rest.meetings == @day.meetings.filter(meeting => not @has_begun(meeting))
-    and rest.person_count() == @day.person_count()
-    and rest.slot_count == @day.slot_count - @first_slot
-    and every person in 0..@diaries.size {
-      every slot in 0..rest.slot_count {
-        rest.is_available(person, slot) == @day.is_available(person, @first_slot + slot)
-      }
-    }
-}
-
-pub fn Timetable.rest_of_day(self) -> Day {
-  claim @has_left(result)
-  claim if @is_unrestricted() {
-    result.has_no_absences() and result.heaviest_load() == @day.heaviest_load()
-  }
-
-  @day.rest(@first_slot, @day.meetings.filter(meeting => not @has_begun(meeting)))
-}
-
-// This entry of the diary can't change, since its slot has begun or its appointment stands.
-pub fn Timetable.is_fixed(self, person: Person, slot: Slot) -> Bool {
-  // Testing the length spares the search a lookup, above all when nothing stands.
-  slot < @first_slot or (slot < @standing_length and @standing[person][slot] is not none)
-}
-
-pub fn Timetable.stands(self, meeting: Meeting) -> Bool {
-  @standing[meeting.buyer].has(meeting.specialist)
-}
-
-// The meetings that don't stand, whether or not they're booked.
-pub fn Timetable.movable(self) -> List<Meeting> {
-  @day.meetings.filter(meeting => not @stands(meeting))
-}
-
-// The slot hasn't begun, both people are there, and whatever they have booked then could make way.
-pub fn Timetable.is_open(self, meeting: Meeting, slot: Slot) -> Bool {
-  claim result
-    == (slot >= @first_slot
-      and @day.allows(meeting, slot)
-      and @standing[meeting.buyer][slot] is none
-      and @standing[meeting.specialist][slot] is none)
-
-  @day.allows(meeting, slot)
-    and not @is_fixed(meeting.buyer, slot)
-    and not @is_fixed(meeting.specialist, slot)
 }
 
 pub fn Timetable.is_free(self, person: Person, slot: Slot) -> Bool {
@@ -292,154 +195,6 @@ fn cleared_from(diary: [Person?], limit: Size) -> List<Person?> {
   List.filled_by(diary.size, slot => if slot < limit { diary[slot] } else { none })
 }
 
-// Nobody is listed twice, and nobody meets an outsider in either slot.
-pub spec fn Timetable.is_closed(self, people: [Person], one: Slot, other: Slot) -> Bool {
-  one < @day.slot_count
-    and other < @day.slot_count
-    and people.all_distinct(person => person)
-    and every person in people {
-      person < @diaries.size
-        and @stays_among(people, person, one)
-        and @stays_among(people, person, other)
-    }
-}
-
-spec fn Timetable.stays_among(self, people: [Person], person: Person, slot: Slot) -> Bool {
-  if @diaries[person][slot] is some(partner) { people.has(partner) } else { true }
-}
-
-// Everyone who is linked to `start` by meetings in these two slots. Each person has at most one
-// meeting in each, so they form a path or a ring whose meetings alternate between the slots.
-pub fn Timetable.chain(self, start: Person, one: Slot, other: Slot) -> List<Person> {
-  require start < @diaries.size and one < @day.slot_count and other < @day.slot_count
-  claim result.has(start) and @is_closed(result, one, other)
-
-  // This is the heart of König's theorem. A path that leaves `start` by slot `one` always crosses
-  // to the far side by that slot, so it can't reach anyone there who has it free.
-  claim if @is_free(start, other) {
-    every person in result {
-      @day.is_buyer(person) == @day.is_buyer(start) or not @is_free(person, one)
-    }
-  }
-
-  var people: List<Person> = [start], visited = 0
-  while visited < people.size {
-    decreases @diaries.size - visited
-
-    // The partners of everyone who has been visited are already listed.
-    invariant every at in 0..visited {
-      @stays_among(people, people[at], one) and @stays_among(people, people[at], other)
-    }
-
-    invariant if @is_free(start, other) {
-      every member in people {
-        if @day.is_buyer(member) == @day.is_buyer(start) {
-          @stays_among(people, member, other)
-        } else {
-          not @is_free(member, one) and @stays_among(people, member, one)
-        }
-      }
-    }
-
-    proof pigeonhole_in_range(people, member => member, 0, @diaries.size)
-    person = people[visited]
-    if @diaries[person][one] is some(partner) { people.push_unique(partner) }
-    if @diaries[person][other] is some(partner) { people.push_unique(partner) }
-    visited += 1
-  }
-
-  people
-}
-
-pub spec fn Timetable.swap_is_allowed(self, people: [Person], one: Slot, other: Slot) -> Bool {
-  every person in people {
-    (@diaries[person][one] is none or @day.availability[person][other])
-      and (@diaries[person][other] is none or @day.availability[person][one])
-      and @standing[person][one] is none
-      and @standing[person][other] is none
-      and @first_slot <= min(one, other)
-  }
-}
-
-// False if swapping would move a standing appointment, or move someone's meeting to a time when
-// they're away or that has passed.
-// It's inline because a crowded day's search is about a tenth slower otherwise.
-pub inline fn Timetable.can_swap(self, chain: [Person], one: Slot, other: Slot) -> Bool {
-  proved require @is_closed(chain, one, other)
-  claim result == @swap_is_allowed(chain, one, other)
-
-  chain.all(
-    person => (@is_free(person, one) or @day.is_available(person, other))
-      and (@is_free(person, other) or @day.is_available(person, one))
-  ) and not @has_fixed(chain, one, other)
-}
-
-fn Timetable.has_fixed(self, people: [Person], one: Slot, other: Slot) -> Bool {
-  people.any(person => @is_fixed(person, one) or @is_fixed(person, other))
-}
-
-spec fn swapped(diary: [Person?], one: Slot, other: Slot) -> [Person?] {
-  diary.with_item_at(one, diary[other]).with_item_at(other, diary[one])
-}
-
-// Recolors a chain: its meetings in each of the two slots move to the other.
-pub fn Timetable.swap(edit self, chain: [Person], one: Slot, other: Slot) {
-  proved require @is_closed(chain, one, other) and @swap_is_allowed(chain, one, other)
-  claim @rearranges(old self)
-  claim every person in 0..@diaries.size {
-    @diaries[person]
-      == if chain.has(person) {
-        swapped((old @diaries)[person], one, other)
-      } else {
-        (old @diaries)[person]
-      }
-  }
-
-  claim every limit: Int {
-    if one < limit and other < limit and (old self).is_within(limit) { @is_within(limit) }
-  }
-
-  for at, member in chain {
-    invariant @diaries.size == (old @diaries).size
-    invariant every person in 0..@diaries.size {
-      @diaries[person]
-        == if chain[..at].has(person) {
-          swapped((old @diaries)[person], one, other)
-        } else {
-          (old @diaries)[person]
-        }
-    }
-
-    @diaries[member].swap(one, other)
-  }
-}
-
-// The person has the slot free, and so does everyone on the other side who had it free before.
-pub spec fn Timetable.has_made_room(self, before: Timetable, person: Person, slot: Slot) -> Bool {
-  @is_free(person, slot) and every other in 0..@diaries.size {
-    if @day.is_buyer(other) != @day.is_buyer(person) and before.is_free(other, slot) {
-      @is_free(other, slot)
-    }
-  }
-}
-
-// Frees a person's slot, by swapping it along their chain with a slot that they have spare.
-// Returns false if an absence or a standing appointment prevents that.
-pub fn Timetable.vacate(edit self, person: Person, slot: Slot, spare: Slot) -> Bool {
-  proved require person < @diaries.size and spare < @day.slot_count and @is_free(person, spare)
-  claim @rearranges(old self)
-  claim if result { @has_made_room(old self, person, slot) } else { identical(self, old self) }
-  claim if @is_unrestricted() and @first_slot <= min(slot, spare) { result }
-  claim every limit: Int {
-    if slot < limit and spare < limit and (old self).is_within(limit) { @is_within(limit) }
-  }
-
-  chain = @chain(person, slot, spare)
-  if not @can_swap(chain, slot, spare) { return false }
-  @swap(chain, slot, spare)
-  true
-}
-
 // A buyer's meetings in these slots all go `offset` slots later, or earlier if that's negative.
 pub data Shift { buyer: Person, slots: [Slot], offset: Int }
 
@@ -462,10 +217,6 @@ pub fn Timetable.booked_slots(self, person: Person) -> List<Slot> {
 
 pub fn Timetable.meeting_at(self, buyer: Person, slot: Slot) -> Meeting {
   Meeting { buyer, specialist: @diaries[buyer][slot] else panic("the slot is booked") }
-}
-
-pub fn Timetable.is_movable(self, person: Person, slot: Slot) -> Bool {
-  not @is_free(person, slot) and not @is_fixed(person, slot)
 }
 
 // These are different slots, in each of which the buyer has a meeting that may move.
