@@ -1,6 +1,7 @@
-// Counting arguments about a person's diary, for the proofs of how many slots a day takes.
+// Counting arguments for the proofs: each meeting takes exactly one slot in each of its diaries, so
+// a person's meetings and free slots limit each other.
 import ./day { Day, Meeting, Person, Slot }
-import ./timetable { Timetable, shifted }
+import ./timetable { Timetable }
 
 // Someone who still has a meeting to book has a free slot among any number that's enough for them,
 // counting from the first that hasn't begun.
@@ -98,82 +99,4 @@ spec fn slot_of(timetable: Timetable, meeting: Meeting) -> Int {
 
 pub spec fn slots_until(timetable: Timetable, meeting: Meeting) -> Int {
   slot_of(timetable, meeting) - timetable.first_slot
-}
-
-// Adds up an amount for each meeting in a diary, by whom it's with and its slot.
-pub spec fn total(diary: [Person?], amount: fn(Person, Int) -> Int) -> Int {
-  amounts(diary, amount).sum()
-}
-
-// The same for just the meetings in these slots, if they were `offset` slots later.
-pub spec fn subtotal(
-  diary: [Person?],
-  slots: [Slot],
-  offset: Int,
-  amount: fn(Person, Int) -> Int,
-) -> Int {
-  slots.sum(from => amount_of(diary.get(from) else none, from + offset, amount))
-}
-
-spec fn amounts(diary: [Person?], amount: fn(Person, Int) -> Int) -> [Int] {
-  range_list(0, diary.size).map(slot => amount_of(diary[slot], slot, amount))
-}
-
-pub spec fn amount_of(entry: Person?, slot: Int, amount: fn(Person, Int) -> Int) -> Int {
-  if entry is some(other) { amount(other, slot) } else { 0 }
-}
-
-// A shift changes such a total just by the meetings that it moves.
-pub proof fn shift_changes(
-  timetable: Timetable,
-  buyer: Person,
-  slots: [Slot],
-  offset: Int,
-  amount: fn(Person, Int) -> Int,
-) {
-  require timetable.has_room(buyer, slots, offset, timetable.day.slot_count)
-
-  spec diary = timetable.diaries[buyer]
-  claim total(diary, amount) - total(shifted(diary, slots, offset), amount)
-    == subtotal(diary, slots, 0, amount) - subtotal(diary, slots, offset, amount)
-
-  // Each diary is compared with one that has none of those meetings.
-  before = amounts(diary, amount)
-  after = amounts(shifted(diary, slots, offset), amount)
-  without = range_list(0, diary.size).map(slot => if slots.has(slot) { 0 } else { before[slot] })
-  lists_differ(slots, before, without)
-  lists_differ(offset_by(slots, offset), after, without)
-  prove before.sum() - without.sum() == subtotal(diary, slots, 0, amount)
-  prove offset_by(slots, offset).sum(at => without[at]) == 0
-  prove offset_by(slots, offset).map(at => after[at])
-    == slots.map(from => amount_of(diary.get(from) else none, from + offset, amount))
-}
-
-spec fn offset_by(places: [Size], offset: Int) -> [Int] { places.map(at => at + offset) }
-
-// If two amounts differ only for some people, their totals over everyone differ by those people's.
-pub proof fn only_these_differ(
-  people: [Person],
-  count: Size,
-  before: fn(Int) -> Int,
-  after: fn(Int) -> Int,
-) {
-  require count <= Size.max_items()
-  require people.all_distinct(person => person), every person in people { person < count }
-  require every person in 0..count { people.has(person) or before(person) == after(person) }
-  claim range_list(0, count).sum(before) - range_list(0, count).sum(after)
-    == people.sum(person => before(person)) - people.sum(person => after(person))
-
-  lists_differ(people, range_list(0, count).map(before), range_list(0, count).map(after))
-}
-
-proof fn lists_differ(places: [Int], before: [Int], after: [Int]) {
-  require places.all_distinct(at => at), every at in places { 0 <= at < before.size }
-  require before.size == after.size,
-    every at in 0..before.size { places.has(at) or before[at] == after[at] }
-  claim before.sum() - after.sum() == places.sum(at => before[at]) - places.sum(at => after[at])
-
-  if places.last() is some(last) {
-    lists_differ(places[..places.size - 1], before.with_item_at(last, after[last]), after)
-  }
 }

@@ -1,8 +1,8 @@
 // Reduces the time that buyers wait between their meetings, by swapping chains within the day's
 // length.
 import random
-import ./counting
 import ./day { Person, Slot }
+import ./sums
 import ./timetable { Timetable }
 
 // How long to search while anyone still waits.
@@ -114,7 +114,7 @@ pub fn try_swap(edit timetable: Timetable, buyer: Person, one: Slot, other: Slot
   before = chain.sum(person => waiting(timetable, person))
   timetable.swap(chain, one, other)
   saved = before - chain.sum(person => waiting(timetable, person))
-  proof counting.only_these_differ(
+  proof sums.only_these_differ(
     chain,
     timetable.diaries.size,
     person => waiting(old timetable, person),

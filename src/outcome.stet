@@ -7,7 +7,7 @@ import ./plan_file { Plan }
 import ./refusal
 import ./rules
 import ./scheduling { is_no_worse, is_sure_to_fit }
-import ./shifting
+import ./shifts/shifting
 import ./situation { Situation }
 import ./timetable { Timetable }
 

@@ -6,7 +6,7 @@ import ./gaps
 import ./moving
 import ./old_times { OldTimes }
 import ./settling
-import ./shifting
+import ./shifts/shifting
 import ./timetable { Timetable }
 
 // `before` is the old rule's timetable around the standing appointments, and `fresh` is its

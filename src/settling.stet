@@ -4,7 +4,7 @@ import random { Rng }
 import ./day { Person, Slot }
 import ./gaps
 import ./old_times { OldTimes }
-import ./shifting
+import ./shifts/shifting
 import ./timetable { Timetable }
 
 // How long to stir. A step is one slot of a diary that's read, and `max_steps` take under half a

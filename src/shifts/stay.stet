@@ -1,9 +1,9 @@
 // Tells what a shift would do to a buyer's waiting, without reading their whole diary each time.
 // Their number of meetings doesn't change, so it only depends on when the first and last are.
-import ./counting
-import ./day { Person, Slot }
-import ./gaps
-import ./timetable { Shift, Timetable, shifted }
+import ../day { Person, Slot }
+import ../gaps
+import ../timetable { Shift, Timetable, shifted }
+import ./totals
 
 pub type Stay {
   booked: List<Slot>,
@@ -63,7 +63,7 @@ pub fn Stay.waiting_saved(self, timetable: Timetable, shift: Shift) -> Int {
   after = @booked.map(slot => shift.destination(slot))
   spec diary = timetable.diaries[shift.buyer]
   spec availability = timetable.day.availability[shift.buyer]
-  proof counting.shift_changes(timetable, shift.buyer, shift.slots, shift.offset, (_, _) => 1)
+  proof totals.shift_changes(timetable, shift.buyer, shift.slots, shift.offset, (_, _) => 1)
   proof waits_or_meets(diary, availability, @booked)
   proof waits_or_meets(shifted(diary, shift.slots, shift.offset), availability, after)
   @span(@booked) - @span(after)
@@ -83,7 +83,7 @@ proof fn waits_or_meets(diary: [Person?], availability: [Bool], booked: [Slot]) 
     (any each in booked { each == slot }) == (diary[slot] is not none)
   }
 
-  claim gaps.idle_count(diary, availability) + counting.total(diary, (_, _) => 1)
+  claim gaps.idle_count(diary, availability) + totals.total(diary, (_, _) => 1)
     == if booked.min() is some(first) and booked.max() is some(last) {
       slots_there(availability, last) - slots_there(availability, first) + 1
     } else {
@@ -111,7 +111,7 @@ proof fn waits_or_meets_until(
   }
 
   claim range_list(0, limit).count(slot => gaps.is_idle(diary, availability, slot))
-      + range_list(0, limit).sum(slot => counting.amount_of(diary[slot], slot, (_, _) => 1))
+      + range_list(0, limit).sum(slot => totals.amount_of(diary[slot], slot, (_, _) => 1))
     == slots_there(availability, min(limit, last + 1))
       - slots_there(availability, min(limit, first))
 

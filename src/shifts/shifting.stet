@@ -1,10 +1,11 @@
 // Shifts one of a buyer's meetings to a free slot, or several together, until no shift helps.
-import ./counting
-import ./day { Meeting, Person, Slot }
-import ./gaps
-import ./old_times { OldTimes }
+import ../day { Meeting, Person, Slot }
+import ../gaps
+import ../old_times { OldTimes }
+import ../sums
+import ../timetable { Shift, Timetable, shifted }
 import ./stay { Stay, waiting_saved_by }
-import ./timetable { Shift, Timetable, shifted }
+import ./totals
 
 // Short of lengthening the day or adding waiting, no buyer could have better times.
 pub spec fn is_settled(timetable: Timetable, old_times: OldTimes) -> Bool {
@@ -69,7 +70,7 @@ spec fn penalty_of(timetable: Timetable, buyer: Person, old_times: OldTimes) -> 
   claim result >= 0
 
   diary = timetable.diaries.get(buyer) else return 0
-  counting.total(
+  totals.total(
     diary,
     (specialist, slot) => old_times.penalty_if_any(Meeting { buyer, specialist }, slot),
   )
@@ -222,7 +223,7 @@ spec fn penalty_at(
   offset: Int,
   old_times: OldTimes,
 ) -> Int {
-  counting.subtotal(
+  totals.subtotal(
     diary,
     slots,
     offset,
@@ -393,7 +394,7 @@ proof fn helps_the_day(
   saved = penalty_at(diary, buyer, slots, 0, old_times)
     - penalty_at(diary, buyer, slots, offset, old_times)
   prove penalty_of(before, buyer, old_times) - penalty_of(after, buyer, old_times) == saved by {
-    counting.shift_changes(
+    totals.shift_changes(
       before,
       buyer,
       slots,
@@ -403,7 +404,7 @@ proof fn helps_the_day(
   }
 
   prove penalty_of_all(before, old_times) - penalty_of_all(after, old_times) == saved by {
-    counting.only_these_differ(
+    sums.only_these_differ(
       [buyer],
       before.day.buyer_count,
       person => penalty_of(before, person, old_times),
@@ -413,7 +414,7 @@ proof fn helps_the_day(
 
   prove gaps.waiting_of_all(before) - gaps.waiting_of_all(after)
       == waiting_saved_by(before, buyer, slots, offset) by {
-    counting.only_these_differ(
+    sums.only_these_differ(
       [buyer],
       before.diaries.size,
       person => gaps.waiting(before, person),

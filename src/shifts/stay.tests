@@ -1,5 +1,5 @@
-import ./gaps
-import ./samples { earliest_around, random_day, random_standing }
+import ../gaps
+import ../samples { earliest_around, random_day, random_standing }
 
 test "a shift saves just the waiting that it's said to" (seed: u64) {
   day = random_day(seed, 3, 5, 12, meets: 0.7, away: 0.2)
