@@ -3,7 +3,7 @@
 // Think of people as a graph's vertices, meetings as its edges, and slots as their colors. To move
 // a meeting to another slot, whatever its two people have in that slot must move the other way, and
 // so on along a chain. Swapping the two slots for the whole chain makes no clash, and leaves
-// everyone else alone. fitting.stet does that to make room, and gaps.stet to reduce waiting.
+// everyone else alone. fitting.stet does that to make room, and swapping.stet to reduce waiting.
 part of timetable
 
 // Nobody is listed twice, and nobody meets an outsider in either slot.

@@ -7,6 +7,7 @@ import ./moving
 import ./old_times { OldTimes }
 import ./settling
 import ./shifts/shifting
+import ./swapping
 import ./timetable { Timetable }
 
 // `before` is the old rule's timetable around the standing appointments, and `fresh` is its
@@ -112,7 +113,7 @@ pub fn improve(start: Timetable, old_times: OldTimes = OldTimes {}) -> Timetable
   claim if result is some(after) { shifting.is_settled(after, old_times) }
 
   var timetable = try fitting.tighten(start)
-  gaps.reduce(edit timetable)
+  swapping.close_gaps(edit timetable)
   settling.settle(edit timetable, old_times)
 
   proof counting.meets_once(timetable)

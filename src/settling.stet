@@ -1,16 +1,16 @@
 // Chooses among timetables that finish as early, with as little waiting. Moved appointments go as
 // near their old times as they can, and then new meetings go as early.
-import random { Rng }
-import ./day { Person, Slot }
+import random
+import ./day { Person }
 import ./gaps
 import ./old_times { OldTimes }
 import ./shifts/shifting
+import ./swapping
 import ./timetable { Timetable }
 
 // How long to stir. A step is one slot of a diary that's read, and `max_steps` take under half a
 // second, so a large day gets fewer rounds or none.
 const max_rounds = 20
-const tries_per_meeting = 50
 const max_steps = 20_000_000
 
 // A shift can't reorder a buyer's meetings, or have another buyer make way. So it also stirs the
@@ -27,14 +27,15 @@ pub fn settle(edit timetable: Timetable, old_times: OldTimes) {
 
   // The seed is fixed, so that the same files always give the same cards.
   var rng = random.new(1)
-  diaries_per_round = tries_per_meeting * movable.size + timetable.diaries.size
+  tries = swapping.tries_per_meeting(:stir(old_times)) * movable.size
+  diaries_per_round = tries + timetable.diaries.size
   for _ in 0..min(max_rounds, max_steps / diaries_per_round / timetable.day.slot_count) {
     invariant timetable.rearranges(old timetable) and timetable.length() <= (old timetable).length()
     invariant gaps.waiting_of_all(timetable) <= gaps.waiting_of_all(old timetable)
     invariant shifting.is_settled(timetable, old_times)
 
     var stirred = copy timetable
-    stir(edit stirred, old_times, edit rng)
+    swapping.swap_at_random(edit stirred, :stir(old_times), edit rng)
     shifting.shift_all(edit stirred, old_times)
     if score(stirred, old_times) < score(timetable, old_times) { timetable = stirred }
   }
@@ -54,53 +55,4 @@ fn penalty_of(timetable: Timetable, buyer: Person, old_times: OldTimes) -> Int {
 
   timetable.booked_slots(buyer)
     .sum(slot => old_times.penalty(timetable.meeting_at(buyer, slot), slot))
-}
-
-// Swaps random chains within the day's length, unless that adds waiting or takes moved appointments
-// further from their times. New meetings may go anywhere, and so get out of their way.
-fn stir(edit timetable: Timetable, old_times: OldTimes, edit rng: Rng) {
-  proved require timetable.is_complete() and old_times.are_for(timetable.day)
-  claim timetable.rearranges(old timetable) and timetable.length() <= (old timetable).length()
-  claim gaps.waiting_of_all(timetable) <= gaps.waiting_of_all(old timetable)
-
-  length = timetable.length()
-  movable = timetable.movable()
-  for _ in 0..tries_per_meeting * movable.size {
-    invariant timetable.rearranges(old timetable) and timetable.is_within(length)
-    invariant gaps.waiting_of_all(timetable) <= gaps.waiting_of_all(old timetable)
-
-    meeting = movable[rng.below(movable.size)]
-    slot = timetable.slot_of(meeting)
-
-    // In a quiet day, a random slot would seldom have a meeting to change places with.
-    other = if rng.below(2) == 0 {
-      timetable.slot_of(movable[rng.below(movable.size)])
-    } else {
-      timetable.first_slot + rng.below(length - timetable.first_slot)
-    }
-
-    added = timetable.chain(meeting.buyer, slot, other).sum(person => {
-      added_penalty(timetable, person, slot, other, old_times)
-        + added_penalty(timetable, person, other, slot, old_times)
-    })
-
-    if added <= 0 {
-      _ = gaps.try_swap(edit timetable, meeting.buyer, slot, other)
-    }
-  }
-}
-
-// If this is a buyer with a moved appointment in one slot, what going to another adds to its
-// penalty.
-fn added_penalty(
-  timetable: Timetable,
-  person: Person,
-  from: Slot,
-  to: Slot,
-  old_times: OldTimes,
-) -> Int {
-  if not timetable.day.is_buyer(person) or timetable.is_free(person, from) { return 0 }
-  meeting = timetable.meeting_at(person, from)
-  if old_times.is_new(meeting) { return 0 }
-  old_times.penalty(meeting, to) - old_times.penalty(meeting, from)
 }
