@@ -4,21 +4,18 @@
 // try is undone if it leaves the day worse. Nothing is proved about these steps, so the answer is
 // checked as it's booked into a Timetable.
 import random { Rng }
+import ./aims { Aim, Score }
 import ./day { Day, Slot }
 import ./fitting
 import ./gaps
 import ./old_times { OldTimes }
 import ./timetable { Timetable }
 
-// The search takes these in turn. Each judges a try by the first few measures of `Search.score`, so
-// it wanders freely among timetables that only differ in the later ones.
-// A step is a slot that's considered for a meeting, and a hundred million take about a second.
-table Aim      | measures: Size | max_steps: Int {
-  all_booked   | 1              | 100_000_000
-  few_moves    | 2              | 100_000_000
-  early_finish | 3              | 100_000_000
-  less_waiting | 4              | 100_000_000
-  better_times | 5              | 20_000_000
+// The search takes the aims in turn, and wanders freely among timetables that only differ in later
+// ones. A step is a slot that's considered for a meeting. A hundred million take about a second.
+table max_steps(aim: Aim) -> Int {
+  :all_booked or :few_moves or :early_finish or :less_waiting => 100_000_000
+  :better_times => 20_000_000
 }
 
 // On a small day, this ends the search for each aim sooner.
@@ -60,7 +57,7 @@ pub fn make_fit(before: Timetable, fresh: Timetable, old_times: OldTimes) -> Tim
     search = Search.of(before, start: try start_over(before, fresh), old_times: old_times)
   }
 
-  for aim in [Aim.few_moves, :early_finish, :less_waiting, :better_times] { search.pursue(aim) }
+  for aim in Aim.all.filter(each => each != :all_booked) { search.pursue(aim) }
   search.timetable(before)
 }
 
@@ -101,8 +98,15 @@ fn Search.of(before: Timetable, start: Timetable, old_times: OldTimes = OldTimes
   search
 }
 
-// Lower is better, and each measure outranks those after it.
-fn Search.score(self) -> [Int; 5] { [@unbooked, @moved, @length(), @waiting, @penalty] }
+fn Search.score(self) -> Score {
+  Score {
+    unbooked: @unbooked,
+    moved: @moved,
+    length: @length(),
+    waiting: @waiting,
+    penalty: @penalty,
+  }
+}
 
 fn Search.length(self) -> Size {
   @booked_in.find_last_where(count => count > 0).map(last => last + 1) else 0
@@ -142,7 +146,7 @@ fn Search.pursue(edit self, aim: Aim) {
   @steps = 0
   for _ in 0..tries_per_meeting {
     for number in 0..@slots.size {
-      if @steps > aim.max_steps { return }
+      if @steps > max_steps(aim) { return }
       if @is_worth_trying(number, aim) { @try_to_move(number, aim) }
     }
   }
@@ -180,7 +184,7 @@ fn Search.try_to_move(edit self, first: Number, aim: Aim) {
     if not @is_home(number) { displaced += 1 }
   }
 
-  if @score()[..aim.measures] <= before[..aim.measures] { return }
+  if not before.beats(@score(), up_to: aim) { return }
   for number in taken { @unbook(number) }
   for number, slot in had {
     if slot is some(earlier) { @book(number, earlier) }

@@ -1,6 +1,7 @@
 // Chooses among timetables that finish as early, with as little waiting. Moved appointments go as
 // near their old times as they can, and then new meetings go as early.
 import random
+import ./aims { Score }
 import ./day { Person }
 import ./gaps
 import ./old_times { OldTimes }
@@ -26,7 +27,7 @@ pub fn settle(edit timetable: Timetable, old_times: OldTimes) {
   if movable.is_empty() { return }
 
   // The seed is fixed, so that the same files always give the same cards.
-  var rng = random.new(1)
+  var rng = random.new(1), best = score(timetable, old_times)
   tries = swapping.tries_per_meeting(:stir(old_times)) * movable.size
   diaries_per_round = tries + timetable.diaries.size
   for _ in 0..min(max_rounds, max_steps / diaries_per_round / timetable.day.slot_count) {
@@ -37,17 +38,22 @@ pub fn settle(edit timetable: Timetable, old_times: OldTimes) {
     var stirred = copy timetable
     swapping.swap_at_random(edit stirred, :stir(old_times), edit rng)
     shifting.shift_all(edit stirred, old_times)
-    if score(stirred, old_times) < score(timetable, old_times) { timetable = stirred }
+    found = score(stirred, old_times)
+    if found.beats(best, up_to: :better_times) {
+      timetable = stirred
+      best = found
+    }
   }
 }
 
-// Lower is better, and each measure outranks those after it.
-fn score(timetable: Timetable, old_times: OldTimes) -> (Int, Int, Int) {
+// By now every meeting is booked, and no standing appointment can move.
+fn score(timetable: Timetable, old_times: OldTimes) -> Score {
   proved require old_times.are_for(timetable.day)
 
   penalties =
     List.filled_by(timetable.day.buyer_count, buyer => penalty_of(timetable, buyer, old_times))
-  (timetable.length(), gaps.total_waiting(timetable), penalties.sum())
+  waiting = gaps.total_waiting(timetable)
+  Score { unbooked: 0, moved: 0, length: timetable.length(), waiting, penalty: penalties.sum() }
 }
 
 fn penalty_of(timetable: Timetable, buyer: Person, old_times: OldTimes) -> Int {
