@@ -25,6 +25,11 @@ const tries_per_meeting = 1_000
 // many as are moved already, since it might bring those all back, and this many more.
 const extra_displaced = 12
 
+// In choosing a slot, bumping an appointment from where it stood is worse than bumping both
+// people's other meetings, since those can go anywhere without adding a move.
+const bump_cost = 1
+const move_cost = 2 * bump_cost + 1
+
 // A meeting's position in the day's list.
 type Number = Size
 
@@ -220,12 +225,13 @@ fn Search.choose_slot(edit self, number: Number, limit: Size, had: Map<Number, S
   @rng.choice(best)
 }
 
-// Each meeting that's bumped counts for 1, and each standing appointment that's moved for 2 more.
+// Each meeting that's bumped adds to the cost. An appointment that goes back to where it stood
+// undoes a move, and so earns back what that cost.
 fn Search.disturbance(self, number: Number, slot: Slot) -> Int {
-  var cost = if @homes[number] == slot { -3 } else { 0 }
+  var cost = if @homes[number] == slot { -move_cost } else { 0 }
   for other in @in_the_way(number, slot) {
     if other is some(bumped) {
-      cost += if @homes[bumped] == slot { 3 } else { 1 }
+      cost += if @homes[bumped] == slot { move_cost } else { bump_cost }
     }
   }
 

@@ -63,7 +63,11 @@ const moved_weight = minutes_in_day * minutes_in_day
 pub fn OldTimes.penalty(self, meeting: Meeting, slot: Slot) -> Size {
   old_start = @starts.get(meeting) else return slot
   delay = @slots[slot].start - old_start
-  moved_weight * if delay >= 0 { 2 * delay } else { 1 - 2 * delay }
+
+  // The distance is in half minutes, and an earlier start counts as one more. So the later of two
+  // slots that are equally near wins, but never over one that's a whole minute nearer.
+  half_minutes = 2 * delay.abs() + if delay < 0 { 1 } else { 0 }
+  moved_weight * half_minutes
 }
 
 // Unlike `penalty`, this can be asked about a slot that doesn't exist.
