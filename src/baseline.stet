@@ -31,7 +31,7 @@ pub table WrongAnswer | message: Str {
   slots               | "the Python module's slots aren't the earliest free ones"
 }
 
-pub fn Baseline.of(day_file: DayFile, now: Time = 0) -> Baseline {
+pub fn Baseline.of(day_file: DayFile, now: Time) -> Baseline {
   claim if fails BadRequest { .. } { requests.has_unclear_request(day_file) }
   claim if succeeds {
     is_earliest_first(result.timetable) and result.timetable.stands_within(0)

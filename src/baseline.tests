@@ -26,25 +26,25 @@ fn file_where_bo_wants(request: Str) -> DayFile {
 }
 
 test "the old module pairs people up, and gives each pair the earliest free slot" {
-  baseline = Baseline.of(file_where_bo_wants("pumps"))
+  baseline = Baseline.of(file_where_bo_wants("pumps"), now: 0)
   expect baseline.timetable.diaries
     == [[2, 3, none], [3, none, none], [0, none, none], [1, 0, none]]
   expect baseline.topics.values() == [["Lamps", "bulbs"], ["王芳"], ["pumps"]]
 }
 
 test "a meeting that the old rule can't place is kept, unbooked" {
-  expect Baseline.of(file_where_bo_wants("lamps")).timetable.unbooked()
+  expect Baseline.of(file_where_bo_wants("lamps"), now: 0).timetable.unbooked()
     == [Meeting { buyer: 1, specialist: 2 }]
 }
 
 test "a request has to mean exactly one specialist" {
-  expect Baseline.of(file_where_bo_wants("tea")) fails BadRequest {
+  expect Baseline.of(file_where_bo_wants("tea"), now: 0) fails BadRequest {
     buyer: "Bo",
     request: "tea",
     specialists: [],
   }
 
-  expect Baseline.of(file_where_bo_wants("cables")) fails BadRequest {
+  expect Baseline.of(file_where_bo_wants("cables"), now: 0) fails BadRequest {
     specialists: ["李伟", "王芳"],
     ..,
   }
@@ -59,7 +59,7 @@ fn have_python_answer(pairs: [Pair]) {
 test "right pairs are accepted from a stand-in for Python" {
   day_file = file_where_bo_wants("pumps")
   have_python_answer(pair_up(day_file))
-  expect Baseline.of(day_file) succeeds
+  expect Baseline.of(day_file, now: 0) succeeds
 }
 
 test "pairs that lose, repeat or invent a meeting are refused" {
@@ -76,7 +76,7 @@ test "pairs that lose, repeat or invent a meeting are refused" {
   }
 
   have_python_answer(pairs)
-  expect Baseline.of(day_file) fails WrongAnswer.pairs
+  expect Baseline.of(day_file, now: 0) fails WrongAnswer.pairs
 }
 
 test "a pair that names the wrong specialist is refused" {
@@ -92,7 +92,7 @@ test "a pair that names the wrong specialist is refused" {
   }
 
   have_python_answer(pairs)
-  expect Baseline.of(day_file) fails WrongAnswer.pairs
+  expect Baseline.of(day_file, now: 0) fails WrongAnswer.pairs
 }
 
 test "a guess at an unclear request is refused" {
@@ -100,7 +100,7 @@ test "a guess at an unclear request is refused" {
   var pairs = pair_up(file_where_bo_wants("pumps"))
   pairs[2] = Pair { buyer: 1, specialist: each(0, 1), topics: [request] }
   have_python_answer(pairs)
-  expect Baseline.of(file_where_bo_wants(request)) fails WrongAnswer.pairs
+  expect Baseline.of(file_where_bo_wants(request), now: 0) fails WrongAnswer.pairs
 }
 
 type Complainer { complaint: UnclearRequest }
@@ -123,14 +123,14 @@ test "a false complaint about a request isn't blamed on the input" {
     UnclearRequest { buyer: 2, request: "cables", specialists: [0, 1] },
   )
   with OldBooking = Complainer { complaint } {
-    expect Baseline.of(file_where_bo_wants("cables")) fails WrongAnswer.pairs
+    expect Baseline.of(file_where_bo_wants("cables"), now: 0) fails WrongAnswer.pairs
   }
 }
 
 test "slots that clash, are missing, or fall in an absence or after closing are refused" {
   answers: List<List<Slot?>> = [[0, 0, none], [1, 0, 0], [0, 1], [0, 1, 2], [3, 1, 0]]
   OldBooking.earliest_free_slots.answer_next(each(answers))
-  expect Baseline.of(file_where_bo_wants("pumps")) fails WrongAnswer.slots
+  expect Baseline.of(file_where_bo_wants("pumps"), now: 0) fails WrongAnswer.slots
 }
 
 test "of all the slots that Python could give, only the earliest free ones are accepted" {
@@ -140,9 +140,9 @@ test "of all the slots that Python could give, only the earliest free ones are a
   answer: List<Slot?> = [each(choices), each(choices), each(choices)]
   OldBooking.earliest_free_slots.answer_next(answer)
   if answer == earliest {
-    expect Baseline.of(file_where_bo_wants(request)) succeeds
+    expect Baseline.of(file_where_bo_wants(request), now: 0) succeeds
   } else {
-    expect Baseline.of(file_where_bo_wants(request)) fails WrongAnswer.slots
+    expect Baseline.of(file_where_bo_wants(request), now: 0) fails WrongAnswer.slots
   }
 }
 
@@ -258,8 +258,8 @@ test "invisible characters never change who meets whom, or when" (seed: u64) {
   }
 
   match request {
-    "tea" => expect Baseline.of(pasted) fails BadRequest { specialists: [], .. }
-    "cables" => expect Baseline.of(pasted) fails BadRequest { specialists: [_, _], .. }
-    else => expect Baseline.of(pasted).timetable == Baseline.of(clean).timetable
+    "tea" => expect Baseline.of(pasted, now: 0) fails BadRequest { specialists: [], .. }
+    "cables" => expect Baseline.of(pasted, now: 0) fails BadRequest { specialists: [_, _], .. }
+    else => expect Baseline.of(pasted, now: 0).timetable == Baseline.of(clean, now: 0).timetable
   }
 }

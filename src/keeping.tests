@@ -17,7 +17,7 @@ const sample = `
 // Each is a buyer, a specialist and a slot.
 fn standing_of(lines: [Str]) -> List<(Int, Int, Int)> {
   day_file = DayFile.read(sample)
-  day = Baseline.of(day_file).timetable.day
+  day = Baseline.of(day_file, now: 0).timetable.day
   timetable = book_standing(Plan.read(plan_json(lines)), day_file, day)
   expect timetable.diaries == timetable.standing.value
   day.meetings.filter_map(meeting => {

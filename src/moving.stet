@@ -75,7 +75,7 @@ fn start_over(before: Timetable, fresh: Timetable) -> Timetable? {
 }
 
 // Each meeting is where `start` has it, unless it has begun.
-fn Search.of(before: Timetable, start: Timetable, old_times: OldTimes = OldTimes {}) -> Search {
+fn Search.of(before: Timetable, start: Timetable, old_times: OldTimes) -> Search {
   day = before.day
   homes: List<Slot?> = day.meetings.map(each => before.standing[each.buyer].find(each.specialist))
 

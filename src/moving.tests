@@ -114,7 +114,8 @@ test "starting over, a meeting that has begun needs no other slot" {
 test "starting from a fresh timetable, a meeting that has begun is put back" {
   before = standing_at(day_of(2, 1, 3, [(0, 2), (1, 2)]), [(0, 2, 0)]).starting_at(1)
   fresh = earliest_around(Timetable.empty(before.day).starting_at(1))
-  expect Search.of(before, start: fresh).timetable(before).diaries[2] == [0, none, 1]
+  expect Search.of(before, start: fresh, old_times: OldTimes {}).timetable(before).diaries[2]
+    == [0, none, 1]
 }
 
 test "a day that no timetable fits is refused" {
@@ -165,9 +166,9 @@ test "the shorter of two long queues moves" {
 test "starting from a fresh timetable, the search brings back what can stand" {
   set_time_limit(120s)
   day = random_day(u64(each(0..3)), 30, 8, 30, meets: 0.45, away: 0.0)
-  var standing = try scheduling.improve(earliest_first(day))
+  var standing = try scheduling.improve(earliest_first(day), OldTimes {})
   standing.fix_bookings()
-  var search = Search.of(standing, start: earliest_first(day))
+  var search = Search.of(standing, start: earliest_first(day), old_times: OldTimes {})
   expect search.moved > 50
   search.pursue(:few_moves)
   expect search.timetable(standing).diaries == standing.diaries
@@ -178,7 +179,7 @@ test "a day with no slot to spare fits whatever stands, though the search alone 
   seed = u64(each(0, 1))
   day = day_without_slack(seed)
   standing = random_standing(seed, day, 1.0)
-  var search = Search.of(standing, start: earliest_around(standing))
+  var search = Search.of(standing, start: earliest_around(standing), old_times: OldTimes {})
   search.pursue(:all_booked)
   expect search.unbooked > 0
   expect_valid(try rebooked(standing), day)

@@ -25,7 +25,7 @@ const sample = `
 
 test "cards line up Chinese names, and a name can't add a line" {
   day_file = DayFile.read(sample)
-  Baseline { timetable, topics } = Baseline.of(day_file)
+  Baseline { timetable, topics } = Baseline.of(day_file, now: 0)
   expect cards(day_file, try fitting.tighten(timetable), topics) == """
     Buyer: Amara
       09:30-10:00  李伟       lamps, bulbs
@@ -49,7 +49,7 @@ test "cards line up Chinese names, and a name can't add a line" {
 
 test "the comparison shows what the old rule left out, and lunch isn't waiting" {
   day_file = DayFile.read(sample)
-  before = Baseline.of(day_file).timetable
+  before = Baseline.of(day_file, now: 0).timetable
   expect comparison(day_file, before, try fitting.tighten(before)) == """
     Buyer  Old finish  New finish  Old wait  New wait
     Amara       13:30       13:30    30 min     0 min
@@ -73,7 +73,7 @@ test "a specialist's name isn't shown as a product, however it's spelled" {
 
 fn output_for(source: Str) -> Text {
   day_file = DayFile.read(source)
-  Baseline { timetable, topics } = Baseline.of(day_file)
+  Baseline { timetable, topics } = Baseline.of(day_file, now: 0)
   cards(day_file, timetable, topics) + comparison(day_file, timetable, timetable)
 }
 

@@ -61,7 +61,7 @@ pub spec fn is_no_worse(after: Timetable, before: Timetable) -> Bool {
 
 // Tightens the old rule's timetable, closes its gaps, and then settles its times. Returns none if
 // it finds no way to book every meeting around those that stand.
-pub fn improve(start: Timetable, old_times: OldTimes = OldTimes {}) -> Timetable? {
+pub fn improve(start: Timetable, old_times: OldTimes) -> Timetable? {
   proved require old_times.are_for(start.day)
   claim (result is none) == (fitting.tighten(start) is none)
   claim terminates
