@@ -67,6 +67,11 @@ fn Visits.of(timetable: Timetable, limit: Size) -> Visits {
   Visits { limit, slots }
 }
 
+// Every meeting is booked already, or chains can always make room and there are enough slots.
+pub spec fn is_sure_to_fit(start: Timetable) -> Bool {
+  start.is_complete() or (start.is_unrestricted() and start.ideal_length() <= start.day.slot_count)
+}
+
 // Returns none if it finds no way to book every meeting.
 pub fn tighten(start: Timetable) -> Timetable? {
   claim if result is some(tight) { tight.follows(start) and tight.is_complete() }

@@ -54,7 +54,9 @@ type Search {
 pub fn make_fit(before: Timetable, fresh: Timetable, old_times: OldTimes) -> Timetable? {
   proved require identical(before.day, fresh.day) and before.first_slot == fresh.first_slot
   claim if result is some(fitted) { fitted.has_past_of(before) and fitted.is_complete() }
-  claim if result is none { fitting.tighten(fresh) is none }
+  claim if result is none {
+    fitting.tighten(fresh) is none and not fitting.is_sure_to_fit(fresh)
+  }
 
   var search = Search.of(before, start: before, old_times: old_times)
   search.pursue(:all_booked)

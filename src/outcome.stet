@@ -1,12 +1,12 @@
 // The timetable that a run prints and saves. Its claims are the program's main promises, and hold
 // whatever Python answered and whatever the plan says.
 import ./failure { Failure }
-import ./fitting
+import ./fitting { is_sure_to_fit }
 import ./keeping
 import ./plan_file { Plan }
 import ./refusal
 import ./rules
-import ./scheduling { is_no_worse, is_sure_to_fit }
+import ./scheduling { is_no_worse }
 import ./shifts/shifting
 import ./situation { Situation }
 import ./timetable { Timetable }

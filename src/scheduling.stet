@@ -1,7 +1,7 @@
 // The new rule, from start to end. It fits the meetings into as few slots as it can, closes the
 // buyers' gaps and settles their times. With --may-move, a day that doesn't fit gets a second try.
 import ./counting
-import ./fitting
+import ./fitting { is_sure_to_fit }
 import ./gaps
 import ./moving
 import ./old_times { OldTimes }
@@ -45,11 +45,6 @@ pub fn schedule(
   // An unrestricted day was only refused for having too few slots, which no moving can mend.
   prove not before.is_unrestricted() by { counting.is_no_shorter_than_ideal(fitted) }
   improve(fitted, old_times)
-}
-
-pub spec fn is_sure_to_fit(before: Timetable) -> Bool {
-  before.is_complete()
-    or (before.is_unrestricted() and before.ideal_length() <= before.day.slot_count)
 }
 
 // It finishes earlier, or else at the same time with no more waiting.

@@ -29,6 +29,7 @@ pub fn swap_at_random(edit timetable: Timetable, purpose: Purpose, edit rng: Rng
   proved require if purpose is :stir(old_times) { old_times.are_for(timetable.day) }
   claim timetable.rearranges(old timetable) and timetable.length() <= (old timetable).length()
   claim gaps.waiting_of_all(timetable) <= gaps.waiting_of_all(old timetable)
+  claim never panics except [gaps.total_waiting, prelude.Slice.sum]
 
   length = timetable.length()
   movable = timetable.movable()
@@ -101,6 +102,9 @@ fn takes_further(
   other: Slot,
   old_times: OldTimes,
 ) -> Bool {
+  proved require buyer < timetable.diaries.size and max(one, other) < timetable.day.slot_count
+  proved require old_times.are_for(timetable.day)
+
   added = timetable.chain(buyer, one, other).sum(person => {
     added_penalty(timetable, person, one, other, old_times)
       + added_penalty(timetable, person, other, one, old_times)
