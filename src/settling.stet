@@ -26,11 +26,14 @@ pub fn settle(edit timetable: Timetable, old_times: OldTimes) {
   movable = timetable.movable()
   if movable.is_empty() { return }
 
-  // The seed is fixed, so that the same files always give the same cards.
-  var rng = random.new(1), best = score(timetable, old_times)
   tries = swapping.tries_per_meeting(:stir(old_times)) * movable.size
   diaries_per_round = tries + timetable.diaries.size
-  for _ in 0..min(max_rounds, max_steps / diaries_per_round / timetable.day.slot_count) {
+  rounds = min(max_rounds, max_steps / diaries_per_round / timetable.day.slot_count)
+  if rounds == 0 { return }
+
+  // The seed is fixed, so that the same files always give the same cards.
+  var rng = random.new(1), best = score(timetable, old_times)
+  for _ in 0..rounds {
     invariant timetable.rearranges(old timetable) and timetable.length() <= (old timetable).length()
     invariant gaps.waiting_of_all(timetable) <= gaps.waiting_of_all(old timetable)
     invariant shifting.is_settled(timetable, old_times)
