@@ -1,18 +1,19 @@
 # Buyer Meetings at the Fair
 
-`fair` schedules visiting buyers' meetings with a stand's product specialists. The old Python module,
-legacy/booking.py, turns requests into pairs and gives each the earliest free slot. The command keeps
-the pairs, swaps slots along alternating chains to shorten the day, and then reduces buyers' gaps. It
-prints an appointment card for everyone, and compares finishing times and waiting with the old rule's.
-It can also rebook the day around cards that have already been handed out.
+Buyers who visit an exporter's stand at a trade fair each want to see several product specialists.
+`fair` is a command that schedules those meetings and prints an appointment card for everyone. When
+the day changes, it rebooks around the cards that have already been handed out.
 
-## Running it
-Building needs Stet, Python 3.11 or later, and a C compiler. Keep tmp/main.foreign beside the program.
+It replaces the *old rule* in legacy/booking.py, which gives each meeting in turn the earliest free
+slot. The command still asks that Python module who meets whom. It then swaps slots along alternating
+chains of meetings to shorten the day, reduces the buyers' waiting, and compares the result with the
+old rule's.
 
-    stet build
-    tmp/main examples/morning.json
+## Booking a day
+Run `stet build` to build the command as tmp/main. That needs Stet, Python 3.11 or later, and a C
+compiler. If you move the program, keep tmp/main.foreign beside it.
 
-It reads a file like this one, or standard input. Times are local.
+The command reads the day from a file, or from standard input. This is examples/morning.json:
 
 ```json
 {
@@ -32,26 +33,43 @@ It reads a file like this one, or standard input. Times are local.
 }
 ```
 
-- `hours` are the stand's. For a lunch break, write `["09:00-12:00", "13:00-17:00"]`.
-- `wants` names products or specialists. A buyer's requests for one specialist share one meeting.
-  Those that count as the same are shown once, in the buyer's first spelling. A card lists them in the
-  order in which they were first asked for.
-- `available` lists when a buyer or a specialist is there. Without it, they're there all day.
-- Spellings count as the same if they only differ in case, extra spaces, full-width letters or
-  invisible characters. U+2018, U+2019 and U+02BC count as a plain apostrophe, and U+2010, U+2011 and
-  U+2013 as a plain hyphen, so "O'Neil" and "O’Neil" are refused as listed twice. That goes for names,
-  products, requests and plans. Cards and saved plans keep the spelling as typed.
-- Other differences still count. "Yılmaz" and "YILMAZ" are two people, who can be given the same time,
-  and so are "王芳" and "王 芳".
+This books it, and saves the timetable as a *plan* for rebooking later:
 
-The output begins with the cards, and ends with the comparison:
-
-```text
+```console
+$ tmp/main --save tmp/plan.json examples/morning.json
 Buyer: Amara Okafor
   09:00-09:20  李伟  solar panels, inverters
   09:20-09:40  王芳  LED lamps
 
-...
+Buyer: Diego Ruiz
+  09:40-10:00  陈静  batteries
+  10:00-10:20  李伟  solar panels
+
+Buyer: Ingrid Berg
+  09:00-09:20  陈静  batteries
+  09:20-09:40  李伟
+  09:40-10:00  王芳  LED lamps
+
+Buyer: Omar Haddad
+  09:20-09:40  陈静  batteries
+  09:40-10:00  李伟  inverters
+  10:00-10:20  王芳  LED lamps
+
+Specialist: 李伟
+  09:00-09:20  Amara Okafor  solar panels, inverters
+  09:20-09:40  Ingrid Berg
+  09:40-10:00  Omar Haddad   inverters
+  10:00-10:20  Diego Ruiz    solar panels
+
+Specialist: 王芳
+  09:20-09:40  Amara Okafor  LED lamps
+  09:40-10:00  Ingrid Berg   LED lamps
+  10:00-10:20  Omar Haddad   LED lamps
+
+Specialist: 陈静
+  09:00-09:20  Ingrid Berg  batteries
+  09:20-09:40  Omar Haddad  batteries
+  09:40-10:00  Diego Ruiz   batteries
 
 Buyer         Old finish  New finish  Old wait  New wait
 Amara Okafor       09:40       09:40     0 min     0 min
@@ -68,16 +86,37 @@ Buyers' waiting     0 min     0 min
 The busiest person has 4 meetings.
 ```
 
-It exits with 1 if it can't fit every meeting, 2 for a mistake in the input, 3 if output was lost or
-the plan can't be saved, and 4 if the Python module's answer fails its checks. If that module
-crashes, it exits with 101.
+"Slots" counts from opening to the last meeting, including any empty slots. A buyer waits in each free
+slot between their first and last meetings, unless they're away. Specialists never count as waiting.
 
 ## Rebooking
-Save a plan when you print the cards, and keep it each time that the day's file changes:
+At 09:30, Priya Nair walks up and asks about inverters and batteries. examples/late_buyer.json is the
+same day with her added. This fits her around the plan that was saved above. The output has the cards
+and the comparison again, and ends with what changed and whose cards to reprint:
 
-    tmp/main --save plan.json day.json
-    tmp/main --keep plan.json --save plan.json --now 14:05 day.json
+```console
+$ tmp/main --keep tmp/plan.json --save tmp/plan.json --now 09:30 examples/late_buyer.json > tmp/cards.txt
+$ tail -n 3 tmp/cards.txt
+New: Priya Nair with 陈静, 10:00-10:20
+New: Priya Nair with 李伟, 10:20-10:40
+Reprint: Priya Nair, 李伟, 陈静
+```
 
+## The day's file
+- `hours` are the stand's, in local time. For a lunch break, write `["09:00-12:00", "13:00-17:00"]`.
+- `slot_minutes` is the length of a slot. Each meeting takes one.
+- `wants` names products or specialists, and a request that fits no specialist, or several, is refused.
+  A buyer's requests for one specialist share one meeting. The cards show each topic once, in the
+  spelling and the order in which it was first asked for.
+- `available` lists when a buyer or a specialist is there. Without it, they're there all day.
+
+In names, products, requests and plans, spellings count as the same if they only differ in case, extra
+spaces, full-width letters or invisible characters. U+2018, U+2019 and U+02BC count as a plain
+apostrophe, and U+2010, U+2011 and U+2013 as a plain hyphen, so "O'Neil" and "O’Neil" are refused as
+listed twice. Cards and saved plans keep the spelling of the day's file. Other differences still count,
+so "Yılmaz" and "YILMAZ" are two people who can be given the same time, and so are "王芳" and "王 芳".
+
+## Options
 **`--save PLAN`** also writes the timetable, in the order of the buyers' cards, as JSON that you can edit:
 
 ```json
@@ -95,17 +134,10 @@ appointment in it:
 - otherwise *stands* if its time is exactly one of the day's slots, and both are there for it
 - otherwise is *moved*.
 
-Moved and new meetings are fitted around those that stand. The "Old" figures start from those too. It
-exits with 2 if the plan is missing or malformed, has an unknown field, lists a pair twice, or puts
-someone in two standing appointments at once. The output ends with `No changes.`, or with lines like
-these. A change of topics alone isn't listed.
-
-```text
-Cancelled: Dee with Li, 09:00-09:20
-Moved: Ana with Wu, 09:00-09:20 to 09:20-09:40
-New: Cy with Li, 09:40-10:00
-Reprint: Ana, Cy, Li, Wu
-```
+Moved and new meetings are fitted around those that stand, and the "Old" figures start from those too.
+The command exits with 2 if the plan is missing or malformed, has an unknown field, lists a pair twice,
+or puts someone in two standing appointments at once. The output ends with the cancelled, moved and new
+appointments, or with `No changes.` A change of topics alone isn't listed.
 
 **`--may-move`**, with `--keep`, lets standing appointments move if the day would otherwise be refused.
 It moves as few as it can find a way to, even if moving more would finish earlier.
@@ -116,16 +148,19 @@ is read like the day's times, and changes nothing at or before opening. It isn't
 computer's clock is never read.
 - A standing appointment that has begun is taken to have happened. It stays on the cards, and even
   `--may-move` leaves it. To rebook one that was missed, delete it from the plan.
-- The "Old" figures give each other pair its earliest free slot from TIME on. "Slots" still counts
-  from opening.
-- If the rest of the day doesn't fit, the message gives a TIME that's after opening, as in
-  `from 09:41 on, Ana and Li have no slot in common`.
+- The "Old" figures give each other pair its earliest free slot from TIME on.
+
+## Exit codes
+The command exits with 1 if it can't fit every meeting, and with 2 for a mistake in the input. It exits
+with 3 if the plan can't be saved or the output is lost, with 4 if the Python module's answer fails its
+checks, and with 101 if that module crashes.
 
 ## Which times it chooses
-It looks for the fewest moves, then the earliest finish, and then less waiting. Where those tie, a
-moved appointment starts as near its old start as it can, by the clock, and takes the later of two
-slots that are equally near. After that, new meetings go as early as they can. Without a plan, every
-meeting is new.
+The command looks for the fewest moves, then the earliest finish, and then less waiting. Where those
+tie, a moved appointment starts as near its old start as it can, by the clock, and takes the later of
+two slots that are equally near. After that, new meetings go as early as they can. Without a plan, every
+meeting is new. These aims are for the whole day, so one buyer may wait longer or finish much later than
+under the old rule.
 
 ## Warnings for staff
 - **Meetings that took place can be booked again** if you cut past hours from `available`, change
@@ -162,103 +197,53 @@ meeting is new.
   products and requests ignore those.
 
 ## What's proved
-These rules are proved of the timetable that the cards are printed from. Python's answers, and any
-from `--may-move`'s search, aren't proved right. They're checked on every run, as the next section
-says, and there are no cards if a check fails.
-- Each request gets exactly one meeting, with the specialist whose name or product it is, and nobody
-  else meets.
-- Nobody's meetings overlap by the clock. Each lasts `slot_minutes` and lies within the opening hours,
-  and both people are there for every minute of it.
-- No two people have names that a request would treat as one.
-- Each opening period is cut into as many slots as it holds, and anyone who is there for the whole of
-  a slot counts as available in it.
-- If everyone is available all day, no appointment stands, and as many slots are left as the
-  busiest person has meetings, the command finds a timetable. It uses exactly that many slots, from
-  the first that hasn't begun.
-- With `--now`, nobody meets in a slot that starts before TIME, except for a standing appointment.
-- If the old rule booked every meeting, so does the command, and the day finishes no later. If it
-  finishes at the same time, the buyers wait no more in total. One buyer may still wait longer, or
-  finish much later, than under the old rule.
-- If the command says that two people have no slot in common, or that someone has too few slots, that's
-  true of the meetings and slots that haven't begun, and no timetable could fit those.
-- A buyer's waiting counts exactly the slots between their first and last meetings in which they're
-  there and free. Time before their first meeting doesn't count, however long it is.
-- The last steps, which close buyers' gaps and settle their times, never lengthen the day or add
-  to their total waiting.
-- No new meeting could go to an earlier slot that's free for both people and hasn't begun, without
-  adding waiting. Nor could all of one buyer's new meetings together, by the same number of slots.
-- The search always ends. It can't crash, unless a total of waiting or of times overflows 64 bits.
-  Neither is proved of the further search that `--may-move` makes.
+`stet prove` proves these rules of the timetable that the cards are printed from, for every day and
+every plan. Most of them are stated in src/outcome.stet.
+- Each request gets exactly one meeting, with the specialist whom it means, and nobody else meets.
+- Nobody is in two meetings at once, or is booked when they're away or the stand is closed.
+- If everyone is there all day and no appointment stands, the meetings take exactly as many slots as the
+  busiest person has meetings. Such a day is never refused while that many slots are left.
+- If the old rule fits every meeting, so does the command, and the day finishes no later. If it finishes
+  at the same time, the buyers wait no more in total.
+- A standing appointment keeps its time, unless `--may-move` is given and the day would be refused
+  without it. With `--may-move`, a day that fits without the plan is never said not to fit.
+- The meetings that start before `--now` are exactly the appointments that stand at those times.
+- No new meeting could simply take an earlier free slot, and no moved appointment a nearer one, without
+  adding waiting or lengthening the day. With `--may-move`, this covers the appointments that its search
+  says it moved. That it says so of every one is only tested.
 
-With `--keep`, all of that holds whatever the plan says, with the old rule starting from the
-appointments that stand. So do these:
-- An appointment stands if, and only if, its meeting is still asked for, its time is exactly a slot,
-  and both people are there for it. It stays at that time, unless `--may-move` is given and the day
-  would be refused without it.
-- The meetings that start before `--now` are exactly the appointments that stand at those times. With
-  `--may-move`, that's checked on every run. A past appointment that no longer stands, as when the
-  slots or someone's hours have changed, is booked again even if it took place.
-- No moved appointment could go to a slot nearer its old start, or as near and later, that's free for
-  both people and hasn't begun, without adding waiting or lengthening the day. With `--may-move`, that
-  covers those that its search says it moved. That it says so of every one is only tested.
-- With `--may-move`, a day that fits without `--keep` is never said not to fit.
-- The cancelled, moved and new appointments are exactly the differences between the plan and the
-  timetable. Who is listed for reprinting is only tested.
+These are proved of the rest of a run:
+- The cancelled, moved and new appointments are exactly the differences from the plan.
+- If a refusal says that two people have no slot in common, or that someone has too few, that's true of
+  the meetings and slots that haven't begun.
+- With `--save`, exactly the timetable's meetings are saved before any card is printed. A run that exits
+  with 1, 2 or 4 saves nothing, and a run only succeeds once all of its output is written.
+- The search ends, and can't crash unless a total overflows 64 bits. That isn't proved of the further
+  search that `--may-move` makes, or of the code outside the search.
 
-And of a run as a whole:
-- It only succeeds once it has written the cards, the comparison and any changes for the file that it
-  read.
-- It only blames a request if the file really has one that's unclear.
-- With `--save`, it saves exactly the timetable's meetings before it prints anything. A run that exits
-  with 1, 2 or 4 saves nothing. Putting the old plan back when the cards are lost is only tested.
-
-The proofs don't cover how the files are parsed, or how the timetable, the plan and the changes are
-turned into text. Outside the search they don't rule out a crash, which would print no cards. The main
-claims are in src/outcome.stet, which uses the terms in src/rules.stet and src/keeping.stet, and in
-src/scheduling.stet and src/changes.stet.
-
-## What's checked on every run
-Nothing is proved about the Python module. The command exits with 4 unless:
-- its pairs cover each of a buyer's different requests exactly once, and each names the specialist
-  whom its requests mean
-- any request that it calls unclear really fits no specialist, or several
-- it gives each pair in turn the earliest free slot that hasn't begun, and leaves a pair out only if
-  there's none
-
-It's proved that these checks let through no missing or unrequested meeting, and no slot but the
-earliest. That right answers pass them is only tested.
-
-The steps of `--may-move`'s search aren't proved either. Its answer is checked on every call, and if
-that left a meeting out, made a clash or changed a slot that has begun, the command would exit with
-101 and print no cards.
+Two parts aren't proved right, but their answers are checked on every run, and the rules above rely on
+those checks. If the Python module pairs the wrong people or doesn't give the earliest free slots, the
+command exits with 4. If `--may-move`'s search loses a meeting, makes a clash or changes a slot that has
+begun, it exits with 101. No cards are printed in either case.
 
 ## What's only tested
-- Reading the file and `--now`, and printing the cards, the comparison and the messages.
-- Which spellings count as the same. The proofs take that from src/spelling.stet, which is tested
-  against the Python module on every character that Python knows, and on every case and form of
-  newer ones.
-- That no spelling leads to exit 4. The module is given a code for each text, which is the same for
-  spellings that match, so its version of Unicode plays no part.
-- That invisible characters and kinds of apostrophe or hyphen never change who meets whom, or when,
-  and that blank names and requests are refused.
-- That a card shows each topic once, in the buyer's first spelling and in the order of the requests.
-- That Python lists its pairs in the order of the requests. The "Old" figures depend on that order.
-- How well the search does when people are away. It matches an exhaustive search on 2,000 small days,
-  and fits 40 days in which thirty buyers have no slot to spare.
-- The same around standing appointments, where it matches an exhaustive search on 1,000 small days,
-  and on 600 more in which slots have begun.
-- That `--may-move` moves few. It moves as few as an exhaustive search, and then finishes as early, on
-  those of 600 small days that need a move. In 200 of the days, slots have begun.
-- That keeping a plan just saved gives the same cards, and the order of a saved plan and of the
-  moved appointments.
-- That a mistake in a plan is refused, naming its file, and when `--may-move` is suggested.
-- That `--save` replaces only an empty file or a plan, and that a kill, a power cut, a failing disk or
-  a second run never leaves it half written.
-- That putting a plan back leaves the file, and any symbolic link to it, as they were.
-- That waiting is actually reduced.
-- That a new meeting makes way for a moved one, and that `--may-move` moves the appointment that needs
-  to go least far.
-- Speed. A thousand buyers with five meetings each take a few seconds, even if they can't all fit.
-  Closing gaps takes longer if each buyer has dozens, and `--may-move` can add a few seconds more.
-  With `--now` as well, refusing such a day can take about fifteen. Refusals of fifteen buyers are timed
-  with slots of 1 to 30 minutes.
+`stet test --scripts` tests the things that the proofs leave out.
+- The files and options are read correctly, and the cards, comparison, messages, saved plan and list of
+  cards to reprint are written correctly.
+- Spellings match as described above, and a right answer from Python passes its checks.
+- When people are away or appointments stand, the day is as short as an exhaustive search makes it on
+  3,600 small days. `--may-move` moves as few as such a search on those of 600 more that need a move.
+- Waiting really is reduced, a new meeting makes way for a moved one, and `--may-move` moves the
+  appointment that needs to go least far.
+- Keeping a plan that was just saved gives the same cards.
+- `--save` replaces only an empty file or a plan, and a kill, a power cut, a failing disk or a second run
+  never leaves it half written. If the cards are lost, the file and any symbolic link to it are put back.
+- A thousand buyers with five meetings each take a few seconds, even if they can't all fit. It takes
+  longer if each buyer has dozens. `--may-move` can add a few seconds, and with `--now` as well,
+  refusing such a day can take about fifteen.
+
+## Finding your way in the code
+src/main.stet reads the inputs into a `Situation`, makes an `Outcome` of it, and prints and saves that.
+src/scheduling.stet runs the searches in turn, and src/chains.stet has the idea that they're built on.
+Each module's tests are beside it, src/command/ tests the whole command by subject, and the scripts in
+test/ run the built program. NOTES.md has the rules that must always hold, and the finer points.
