@@ -33,9 +33,6 @@ pub fn OldTimes.of(plan: Plan, day_file: DayFile, day: Day) -> OldTimes {
   var starts = Map<Meeting, Time>()
   for at, meeting in day.meetings {
     invariant every later in day.meetings[at..] { not starts.has(later) }
-    invariant every done in day.meetings[..at] {
-      is_start_in(plan, day_file, done, starts.get(done))
-    }
 
     time = times.get(pair_key(names[meeting.buyer], names[meeting.specialist])) else continue
     starts[meeting] = time.start

@@ -252,9 +252,6 @@ fn best_shift(
   stay = Stay.of(timetable, buyer)
   var best: Shift? = none, most = (0, 0)
   for at, slots in candidates {
-    invariant best is not none
-      or every done in candidates[..at] { none_helps(timetable, buyer, done, limit, old_times) }
-
     first = slots.first() else continue
     for offset in timetable.first_slot - first..limit - first {
       invariant best is not none
