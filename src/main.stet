@@ -9,6 +9,7 @@ import ./day_file { DayFile, are_different_people }
 import ./failure { Failure }
 import ./hours { ClockTime }
 import ./outcome { Outcome }
+import ./plan_file { Plan }
 import ./report
 import ./saving { Destination }
 import ./situation { Situation }
@@ -46,7 +47,10 @@ fn run(options: Options) {
     is_as_given(situation, options) and may_move == options.may_move
   }
 
-  claim before report.whole(shown, plan) { Outcome.of returned shown and plan == shown.plan() }
+  claim before report.whole(shown, plan) {
+    Outcome.of returned shown and plan == Plan.of(shown.given.day_file, shown.after)
+  }
+
   claim before saving.deliver(output, plan, _) { report.whole(_, plan) returned output }
   claim before io.write_stdout(bytes) {
     any report.whole returned output { bytes == output.bytes }
@@ -72,7 +76,7 @@ fn run(options: Options) {
   }
 
   outcome = Outcome.of(Situation.of(day_file, options.keep, options.now.time), options.may_move)
-  plan = outcome.plan()
+  plan = Plan.of(outcome.given.day_file, outcome.after)
   saving.deliver(report.whole(outcome, plan), plan, destination)
 }
 

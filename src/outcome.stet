@@ -3,7 +3,6 @@
 import ./failure { Failure }
 import ./fitting { is_sure_to_fit }
 import ./keeping
-import ./plan_file { Plan }
 import ./refusal
 import ./rules
 import ./scheduling { is_no_worse }
@@ -67,5 +66,3 @@ pub fn Outcome.of(take given: Situation, may_move: Bool) -> Outcome {
   proof rules.follow_from_the_day(after, given.day_file)
   Outcome { given, may_move, after }
 }
-
-pub fn Outcome.plan(self) -> Plan { Plan.of(@given.day_file, @after) }
