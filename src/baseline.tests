@@ -1,28 +1,22 @@
 import random { Rng }
 import unicode
 import ./day_file { Buyer, Name, Specialist }
+import ./files
 import ./samples {
   day_of, earliest_around, random_day, random_standing, shapeless_chars, standing_at,
 }
 import ./spelling
 
 fn file_where_bo_wants(request: Str) -> DayFile {
-  DayFile.read(
-    `
-      {
-        "hours": ["09:00-10:00"],
-        "slot_minutes": 20,
-        "specialists": [
-          {"name": "李伟", "products": ["lamps", "bulbs", "cables"]},
-          {"name": "王芳", "products": ["pumps", "cables"]}
-        ],
-        "buyers": [
-          {"name": "Amara", "wants": ["Lamps", "王芳", "bulbs", "bulbs"]},
-          {"name": "Bo", "wants": ["REQUEST"], "available": ["09:00-09:20"]}
-        ]
-      }
-      `.replace("REQUEST", request)
-  )
+  specialists = [
+    files.specialist("李伟", ["lamps", "bulbs", "cables"]),
+    files.specialist("王芳", ["pumps", "cables"]),
+  ]
+  buyers = [
+    files.buyer("Amara", ["Lamps", "王芳", "bulbs", "bulbs"]),
+    files.buyer("Bo", [request], available: ["09:00-09:20"]),
+  ]
+  DayFile.read(files.day_json(["09:00-10:00"], specialists, buyers))
 }
 
 test "the old module pairs people up, and gives each pair the earliest free slot" {

@@ -1,3 +1,4 @@
+import ./files { buyer, day_json, specialist }
 import ./samples { shapeless_chars }
 
 const sample = `
@@ -44,7 +45,10 @@ test "one name can't be listed in two spellings" {
     ("Zo\u{eb}", "Zoe\u{308}"),
     ("Πα\u{390}σιος", "ΠΑ\u{3aa}\u{301}ΣΙΟΣ"),
   )
-  source = sample.replace("Amara", one).replace(each("Bo", "李伟"), other)
+  source = each(
+    day_json(["09:00-10:00"], [], [buyer(one, []), buyer(other, [])]),
+    day_json(["09:00-10:00"], [specialist(other, [])], [buyer(one, [])]),
+  )
   expect DayFile.read(source) fails ListedTwice { .. }
 }
 
