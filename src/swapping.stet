@@ -18,6 +18,8 @@ pub table tries_per_meeting(purpose: Purpose) -> Int {
 
 pub fn close_gaps(edit timetable: Timetable) {
   proved require timetable.is_complete()
+  claim timetable.rearranges(old timetable) and timetable.length() <= (old timetable).length()
+  claim gaps.waiting_of_all(timetable) <= gaps.waiting_of_all(old timetable)
 
   // The seed is fixed, so that the same files always give the same cards.
   var rng = random.new(1)
